@@ -1,0 +1,16 @@
+# Notes
+
+## Open questions about the spec
+- **What makes two neighbors "compatible"?** Here any two that touch, with no barrier between them, are compatible, and a region picks the one that's most like it. There's no cutoff for being too different, since the spec's only reason for an island is that it's too small. So an outlier joins a region.
+- **May a region go around the end of a barrier?** Here it may. The spec says that the two sides don't touch, and not that they can't share a region.
+- **Should a heavy item count for more in a profile?** Here it doesn't. Weight only counts toward the minimum, and every item counts once in means, variation and contrast.
+- **May a weight be a fraction?** Here weights are whole numbers, so that rounding never decides whether a region meets the minimum. Callers use a smaller unit, such as cents.
+
+## Rules that must always hold
+1. Every region is in one piece, after every merge and every trade.
+2. Every item is in exactly one region or one reported island.
+3. Every region meets the minimum weight and the minimum size.
+4. Items on opposite sides of a barrier never count as touching, for a region or for a border.
+5. An item is only left on an island if it and all that it can reach are too small to be a region.
+6. Trading never makes the regions more varied.
+7. The profiles and contrasts describe the regions that are returned.
