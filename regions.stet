@@ -5,6 +5,13 @@
 
 pub module
 
+// The largest feature, above or below 0. Squared differences have to add up without overflowing.
+pub const max_feature = 1e100
+
+// Every item has the same number of features. The weight, such as a population or sales in cents,
+// only counts toward a region's minimum.
+pub data Item { features: List<F64>, weight: Int = 1 }
+
 // Says that two items touch. Their order doesn't matter, and nor does a repeat or a link from an
 // item to itself.
 pub type Link = (Int, Int)
@@ -12,6 +19,43 @@ pub type Link = (Int, Int)
 // Something like a river or a state line. No item on one side touches any item on the other,
 // whatever the links say. A region can still go around a barrier, through items on neither side.
 pub data Barrier { one_side: List<Int>, other_side: List<Int> }
+
+// A region has to meet both minimums. If neither is set, each item is a region of its own.
+pub data Options {
+  min_weight: Int = 0,
+  // The fewest items that a region may have.
+  min_size: Int = 1,
+  barriers: List<Barrier> = [],
+}
+
+// Why the input was refused. `item`, `link`, `barrier` and `feature` are positions in their lists.
+pub type Problem =
+  | negative_minimum
+  | wrong_feature_count(item: Int, expected: Int, found: Int)
+  | feature_out_of_range(item: Int, feature: Int)
+  | negative_weight(item: Int)
+  | total_weight_too_large
+  | unknown_item_in_link(link: Int, item: Int)
+  | unknown_item_in_barrier(barrier: Int, item: Int)
+  | item_on_both_sides(barrier: Int, item: Int)
+
+Problem is Shown {
+  fn text(self) -> Text {
+    match self {
+      :negative_minimum => "min_weight and min_size can't be negative"
+      :wrong_feature_count(item, expected, found) =>
+        "item {item} has {found.with_noun("feature", "features")}, but item 0 has {expected}"
+      :feature_out_of_range(item, feature) =>
+        "feature {feature} of item {item} isn't a number from -{max_feature} to {max_feature}"
+      :negative_weight(item) => "item {item} has a negative weight"
+      :total_weight_too_large => "the weights add up to more than {Int.max_value()}"
+      :unknown_item_in_link(link, item) => "link {link} names item {item}, which doesn't exist"
+      :unknown_item_in_barrier(barrier, item) =>
+        "barrier {barrier} names item {item}, which doesn't exist"
+      :item_on_both_sides(barrier, item) => "item {item} is on both sides of barrier {barrier}"
+    }
+  }
+}
 
 // The links of a grid whose cells are numbered row by row. A cell touches those that share a side
 // with it.

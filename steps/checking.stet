@@ -1,0 +1,51 @@
+// Refuses bad input, so that the other steps needn't look for it.
+import ../regions { Barrier, Item, Link, Options, Problem, max_feature }
+
+pub fn check_input(items: [Item], links: [Link], options: Options) fails Problem {
+  if options.min_weight < 0 or options.min_size < 0 { fail :negative_minimum }
+  check_features(items)
+  check_weights(items)
+  check_links(links, items.size)
+  check_barriers(options.barriers, items.size)
+}
+
+fn check_features(items: [Item]) fails Problem {
+  for item, Item { features, .. } in items {
+    expected = items[0].features.size
+    if features.size != expected { fail :wrong_feature_count(item, expected, features.size) }
+
+    // A NaN fails every comparison, so it's refused too.
+    if features.find_where(value => not (value.abs() <= max_feature)) is some(feature) {
+      fail :feature_out_of_range(item, feature)
+    }
+  }
+}
+
+fn check_weights(items: [Item]) fails Problem {
+  var total = 0
+  for item, Item { weight, .. } in items {
+    if weight < 0 { fail :negative_weight(item) }
+    total = total.checked_add(weight) else fail :total_weight_too_large
+  }
+}
+
+fn check_links(links: [Link], item_count: Size) fails Problem {
+  for link, (a, b) in links {
+    if not 0 <= a < item_count { fail :unknown_item_in_link(link, a) }
+    if not 0 <= b < item_count { fail :unknown_item_in_link(link, b) }
+  }
+}
+
+fn check_barriers(barriers: [Barrier], item_count: Size) fails Problem {
+  for barrier, Barrier { one_side, other_side } in barriers {
+    if (one_side + other_side).first_where(item => not 0 <= item < item_count) is some(item) {
+      fail :unknown_item_in_barrier(barrier, item)
+    }
+
+    // The caller may mean that such an item is a bridge, but it would be cut off from both sides.
+    near = Set.of(one_side)
+    if other_side.first_where(item => near.has(item)) is some(item) {
+      fail :item_on_both_sides(barrier, item)
+    }
+  }
+}

@@ -1,0 +1,53 @@
+// The message for the input's problem, or "ok".
+fn verdict(items: [Item], links: [Link] = [], options: Options = Options {}) -> Text {
+  check_input(items, links, options) catch problem { return "{problem}" }
+  "ok"
+}
+
+fn weighing(weights: [Int]) -> List<Item> { weights.map(weight => Item { features: [], weight }) }
+
+fn with_barrier(one_side: [Int], other_side: [Int]) -> Options {
+  Options { barriers: [Barrier { one_side, other_side }] }
+}
+
+test "input at the limits is accepted" {
+  expect verdict([]) == "ok"
+  expect verdict([Item { features: [1e100, -1e100] }], [(0, 0)], Options { min_size: 0 }) == "ok"
+  expect verdict(weighing([0, Int.max_value() - 1, 1]), [], with_barrier([0, 0], [])) == "ok"
+}
+
+test "a negative minimum is refused" {
+  options = each(Options { min_weight: -1 }, Options { min_size: -1 })
+  expect verdict([], [], options) == "min_weight and min_size can't be negative"
+}
+
+test "items have to have the same number of features" {
+  items = [Item { features: [1.0, 2.0] }, Item { features: [1.0] }]
+  expect verdict(items) == "item 1 has 1 feature, but item 0 has 2"
+}
+
+test "a feature has to be a number that can be squared" {
+  value = each(F64.nan(), F64.infinity(), -F64.infinity(), 2e100, -2e100)
+  expect verdict([Item { features: [0.0, value] }])
+    == "feature 1 of item 0 isn't a number from -1e+100 to 1e+100"
+}
+
+test "weights can't be negative or overflow" {
+  expect verdict(weighing([1, -1])) == "item 1 has a negative weight"
+  expect verdict(weighing([Int.max_value(), 1]))
+    == "the weights add up to more than 9223372036854775807"
+}
+
+test "links and barriers have to name real items" {
+  items = weighing([1, 1])
+  item = each(-1, 2)
+  expect verdict(items, [(0, 1), each((item, 0), (0, item))])
+    == "link 1 names item {item}, which doesn't exist"
+  expect verdict(items, [], each(with_barrier([item], [0]), with_barrier([0], [item])))
+    == "barrier 0 names item {item}, which doesn't exist"
+}
+
+test "an item can't be on both sides of a barrier" {
+  expect verdict(weighing([1, 1, 1]), [], with_barrier([0, 1], [2, 1]))
+    == "item 1 is on both sides of barrier 0"
+}
