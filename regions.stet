@@ -28,6 +28,11 @@ pub data Options {
   barriers: List<Barrier> = [],
 }
 
+// Whether a group of items is heavy and large enough to be a region.
+pub fn Options.qualifies(self, weight: Int, size: Int) -> Bool {
+  weight >= @min_weight and size >= @min_size
+}
+
 // Why the input was refused. `item`, `link`, `barrier` and `feature` are positions in their lists.
 pub type Problem =
   | negative_minimum

@@ -1,0 +1,74 @@
+// Merges touching groups until each one qualifies as a region, or has nothing left to merge with.
+//
+// The smallest group that doesn't qualify always goes next. So it either joins one that does, or at
+// least doubles in size, and no item is moved more than log2(n) + 1 times, whatever the links are.
+import ../regions { Item, Options }
+import ./partition { Partition }
+import ./points { Points, joining_cost }
+import ./touching { Neighbors }
+
+// A group's label is one of its items. A group that has been absorbed has no members.
+type Groups { labels: List<Size>, members: List<List<Size>>, weights: List<Int>, means: Points }
+
+// A group that didn't qualify when it had this size.
+type Waiting { size: Size, label: Size }
+
+pub fn merge(items: [Item], points: Points, neighbors: Neighbors, options: Options) -> Partition {
+  var groups = Groups.one_each(items, points)
+  var queue = Heap.of(List.filled_by(items.size, label => Waiting { size: 1, label }), goes_first)
+  while queue.pop(goes_first) is some(Waiting { size, label }) {
+    is_stale = groups.members[label].size != size
+    if is_stale or options.qualifies(groups.weights[label], size) { continue }
+
+    // With no partner, it's an island.
+    partner = groups.best_partner(label, neighbors) else continue
+    groups.absorb(partner, label)
+    merged_size = groups.members[partner].size
+    if not options.qualifies(groups.weights[partner], merged_size) {
+      queue.push(Waiting { size: merged_size, label: partner }, goes_first)
+    }
+  }
+
+  Partition.of(groups.labels)
+}
+
+fn goes_first(a: Waiting, b: Waiting) -> Bool { (a.size, a.label) < (b.size, b.label) }
+
+fn Groups.one_each(items: [Item], points: Points) -> Groups {
+  Groups {
+    labels: List.filled_by(items.size, item => item),
+    members: List.filled_by(items.size, item => [item]),
+    weights: items.map(item => item.weight),
+    means: points,
+  }
+}
+
+// The touching group that adds the least variation. A tie goes to the smaller one, or else one
+// region would swallow all of an area whose values are equal.
+fn Groups.best_partner(self, label: Size, neighbors: Neighbors) -> Size? {
+  mean = @means.row(label)
+  size = @members[label].size
+  var best: Size? = none, best_rank = (0.0, 0)
+  for item in @members[label] {
+    for neighbor in neighbors[item] {
+      other = @labels[neighbor]
+      if other == label or other == best { continue }
+      other_size = @members[other].size
+      rank = (joining_cost(mean, size, @means.row(other), other_size), other_size)
+      if best is none or rank < best_rank {
+        best = other
+        best_rank = rank
+      }
+    }
+  }
+
+  best
+}
+
+fn Groups.absorb(edit self, into: Size, from: Size) {
+  moved = @members[from].take()
+  for item in moved { @labels[item] = into }
+  @members[into].extend(moved)
+  @weights[into] += @weights[from]
+  @means.pull_row(into, from, F64(moved.size) / F64(@members[into].size))
+}

@@ -1,0 +1,47 @@
+import ../regions { Link, grid_links }
+import ./touching { find_neighbors }
+
+fn merged(items: [Item], links: [Link], options: Options) -> List<Size> {
+  merge(items, Points.of(items), find_neighbors(items.size, links, []), options).labels
+}
+
+// Merges a row of items that have one feature each.
+fn merged_row(values: [F64], min_size: Int) -> List<Size> {
+  items = values.map(value => Item { features: [value] })
+  merged(items, grid_links(items.size, 1), Options { min_size })
+}
+
+test "an item joins the neighbor that's most like it" {
+  expect merged_row([1.0, 1.0, 2.0, 9.0, 9.0], 2) == [0, 0, 0, 1, 1]
+  expect merged_row([1.0, 1.0, 8.0, 9.0, 9.0], 2) == [0, 0, 1, 1, 1]
+}
+
+test "a merged group has the mean and the weight of all its items" {
+  items = [0.0, 3.0, 9.0].map(value => Item { features: [value], weight: 2 })
+  var groups = Groups.one_each(items, Points.of(items))
+  groups.absorb(1, 0)
+  groups.absorb(2, 1)
+  expect groups.labels == [2, 2, 2] and groups.weights[2] == 6 and groups.means.row(2) == [4.0]
+}
+
+test "similar items that don't touch aren't merged" {
+  expect merged_row([1.0, 1.0, 9.0, 9.0, 1.0, 1.0], 2) == [0, 0, 1, 1, 2, 2]
+}
+
+test "merging stops once a group qualifies" {
+  expect merged_row([5.0, 5.0, 5.0], 1) == [0, 1, 2]
+  expect merged_row(List.filled(8, 5.0), 2) == [0, 0, 1, 1, 2, 2, 3, 3]
+  expect merged_row(List.filled(8, 5.0), 4) == [0, 0, 0, 0, 1, 1, 1, 1]
+}
+
+test "a group has to meet both minimums" {
+  items = [10, 0, 3, 3, 4].map(weight => Item { features: [], weight })
+  links = grid_links(5, 1)
+  expect merged(items, links, Options { min_weight: 4 }) == [0, 0, 1, 1, 2]
+  expect merged(items, links, Options { min_weight: 10, min_size: 2 }) == [0, 0, 1, 1, 1]
+}
+
+test "a group that can't qualify ends up with all that it can reach" {
+  items = List.filled(4, Item { features: [0.0] })
+  expect merged(items, [(0, 3), (3, 1)], Options { min_size: 9 }) == [0, 0, 1, 0]
+}

@@ -1,0 +1,22 @@
+// Says which group each item is in. A group ends up as a region or an island.
+
+// Groups are numbered from 0 to count - 1, in order of their first items.
+pub type Partition { pub readonly labels: List<Size>, pub readonly count: Size }
+
+// Items with equal labels are in the same group. Each label has to be less than `labels.size`.
+pub fn Partition.of(labels: [Size]) -> Partition {
+  var numbers = List<Size?>.filled(labels.size, none), renumbered = List<Size>(), count = 0
+  for label in labels {
+    number = numbers[label] else count
+    if number == count {
+      numbers[label] = number
+      count += 1
+    }
+
+    renumbered.push(number)
+  }
+
+  Partition { labels: renumbered, count }
+}
+
+expect Partition.of([3, 1, 3, 0]) == Partition { labels: [0, 1, 0, 2], count: 3 }

@@ -1,0 +1,37 @@
+// Rows of features, and the arithmetic on them.
+import ../regions { Item }
+
+// Rows of the same width, stored end to end.
+pub type Points { pub readonly width: Size, values: List<F64> }
+
+pub fn Points.of(items: [Item]) -> Points {
+  var values = List<F64>()
+  for item in items { values.extend(item.features) }
+  Points { width: items.first()?.features.size else 0, values }
+}
+
+pub inline fn Points.row(self, index: Int) -> edit [F64] {
+  @values[index * @width..(index + 1) * @width]
+}
+
+// Moves a row by a fraction of the way to another row.
+pub fn Points.pull_row(edit self, index: Int, toward: Int, fraction: F64) {
+  for k in 0..@width {
+    at = index * @width + k
+    @values[at] += (@values[toward * @width + k] - @values[at]) * fraction
+  }
+}
+
+pub fn squared_distance(a: [F64], b: [F64]) -> F64 {
+  require a.size == b.size
+
+  var total = 0.0
+  for k, value in a { total += (value - b[k]) * (value - b[k]) }
+  total
+}
+
+// How much the variation rises when two groups, with these means and sizes, become one. This is
+// Ward's criterion.
+pub fn joining_cost(mean_a: [F64], size_a: Int, mean_b: [F64], size_b: Int) -> F64 {
+  squared_distance(mean_a, mean_b) * (F64(size_a) * F64(size_b) / F64(size_a + size_b))
+}
