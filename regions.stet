@@ -5,6 +5,12 @@
 
 pub module
 
+import ./steps/checking { check_input }
+import ./steps/merging { merge }
+import ./steps/points { Points }
+import ./steps/reporting { report }
+import ./steps/touching { find_neighbors }
+
 // The largest feature, above or below 0. Squared differences have to add up without overflowing.
 pub const max_feature = 1e100
 
@@ -31,6 +37,23 @@ pub data Options {
 // Whether a group of items is heavy and large enough to be a region.
 pub fn Options.qualifies(self, weight: Int, size: Int) -> Bool {
   weight >= @min_weight and size >= @min_size
+}
+
+// Its members are in ascending order, and its weight is the sum of theirs.
+pub data Region { members: List<Size>, weight: Int }
+
+// Items that touch only each other, and together are too light or too few to be a region.
+pub data Island { members: List<Size>, weight: Int }
+
+// A position in a Grouping's `regions` or `islands`.
+pub type Place = region(Size) | island(Size)
+
+// Regions and islands are in order of their first members.
+pub data Grouping {
+  regions: List<Region>,
+  islands: List<Island>,
+  // Where each item ended up.
+  places: List<Place>,
 }
 
 // Why the input was refused. `item`, `link`, `barrier` and `feature` are positions in their lists.
@@ -60,6 +83,15 @@ Problem is Shown {
       :item_on_both_sides(barrier, item) => "item {item} is on both sides of barrier {barrier}"
     }
   }
+}
+
+// Divides the items into regions. The same input always gives the same answer.
+pub fn group(items: [Item], links: [Link], options: Options) -> Grouping fails Problem {
+  check_input(items, links, options)
+  neighbors = find_neighbors(items.size, links, options.barriers)
+  points = Points.of(items)
+  partition = merge(items, points, neighbors, options)
+  report(items, partition, options)
 }
 
 // The links of a grid whose cells are numbered row by row. A cell touches those that share a side

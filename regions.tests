@@ -1,3 +1,45 @@
 expect grid_links(3, 2) == [(0, 1), (0, 3), (1, 2), (1, 4), (2, 5), (3, 4), (4, 5)]
 expect grid_links(1, 3) == [(0, 1), (1, 2)]
 expect grid_links(1, 1).is_empty() and grid_links(0, 5).is_empty()
+
+// A row of items that have one feature each.
+fn row(values: [F64]) -> List<Item> { values.map(value => Item { features: [value] }) }
+
+fn members_of(grouping: Grouping) -> List<List<Size>> {
+  grouping.regions.map(region => region.members)
+}
+
+test "items that can't reach the minimum are reported as an island" {
+  items = [4, 6, 9, 5, 5].map(weight => Item { features: [0.0], weight })
+  grouping = group(items, [(0, 1), (3, 4)], Options { min_weight: 10 })
+  expect members_of(grouping) == [[0, 1], [3, 4]]
+  expect grouping.islands == [Island { members: [2], weight: 9 }]
+  expect grouping.places == [:region(0), :region(0), :island(0), :region(1), :region(1)]
+}
+
+test "a barrier keeps similar items apart" {
+  barriers = [Barrier { one_side: [1], other_side: [2] }]
+  items = row([1.0, 1.0, 1.0, 9.0, 9.0])
+  expect members_of(group(items, grid_links(5, 1), Options { min_size: 2 })) == [[0, 1, 2], [3, 4]]
+  expect members_of(group(items, grid_links(5, 1), Options { min_size: 2, barriers }))
+    == [[0, 1], [2, 3, 4]]
+}
+
+test "a region can go around the end of a barrier" {
+  options = Options { min_size: 4, barriers: [Barrier { one_side: [0], other_side: [1] }] }
+  expect members_of(group(row([1.0, 1.0, 1.0, 1.0]), grid_links(2, 2), options)) == [[0, 1, 2, 3]]
+}
+
+test "no items make no regions" {
+  grouping = group([], [], Options { min_weight: 5 })
+  expect grouping.regions.is_empty() and grouping.islands.is_empty() and grouping.places.is_empty()
+}
+
+test "weights are exact up to the largest total" {
+  items = [Int.max_value() - 1, 1].map(weight => Item { features: [], weight })
+  options = Options { min_weight: Int.max_value() }
+  expect members_of(group(items, [(0, 1)], options)) == [[0, 1]]
+  expect group(items, [], options).islands.size == 2
+}
+
+expect group(row([1.0]), [(0, 1)], Options {}) fails :unknown_item_in_link(0, 1)

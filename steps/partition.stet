@@ -19,4 +19,12 @@ pub fn Partition.of(labels: [Size]) -> Partition {
   Partition { labels: renumbered, count }
 }
 
+// Each group's items, in ascending order.
+pub fn Partition.members(self) -> List<List<Size>> {
+  var members = List.filled(@count, List<Size>())
+  for item, label in @labels { members[label].push(item) }
+  members
+}
+
+expect Partition.of([3, 1, 3, 0]).members() == [[0, 2], [1], [3]]
 expect Partition.of([3, 1, 3, 0]) == Partition { labels: [0, 1, 0, 2], count: 3 }

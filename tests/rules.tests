@@ -1,0 +1,51 @@
+// The rules in NOTES.md, on random maps.
+import random
+import regions { Item, Options, grid_links, group }
+import ./model { World }
+
+test "every region is connected and meets the minimums" (seed: Int) {
+  world = World.random(seed)
+  for region in group(world.items, world.links, world.options).regions {
+    expect world.is_connected(region.members) and world.is_enough(region.members)
+    expect region.weight == world.weight(region.members)
+  }
+}
+
+test "every item is in one region or one island" (seed: Int) {
+  world = World.random(seed)
+  grouping = group(world.items, world.links, world.options)
+  in_regions = grouping.regions.map(region => region.members)
+  on_islands = grouping.islands.map(island => island.members)
+  expect (in_regions + on_islands).flatten().sorted() == List.filled_by(world.items.size, i => i)
+  expect in_regions.is_sorted() and on_islands.is_sorted()
+  expect (in_regions + on_islands).all(members => members.is_sorted())
+
+  expect grouping.places.size == world.items.size
+  for item, place in grouping.places {
+    match place {
+      :region(number) => expect in_regions[number].has(item)
+      :island(number) => expect on_islands[number].has(item)
+    }
+  }
+}
+
+test "an island is too small, and has nothing else to join" (seed: Int) {
+  world = World.random(seed)
+  for island in group(world.items, world.links, world.options).islands {
+    expect world.is_connected(island.members) and not world.is_enough(island.members)
+    expect island.weight == world.weight(island.members)
+    for other in 0..world.items.size {
+      expect island.members.has(other) or not island.members.any(item => world.touch(item, other))
+    }
+  }
+}
+
+test "no region straddles two clearly different patches" (seed: Int) {
+  var rng = random.new(seed)
+  patches = List.filled_by(12 * 12, cell => cell / 12 / 4 * 3 + cell % 12 / 4)
+  items = patches.map(patch => Item { features: [F64(patch) * 10.0 + rng.float()] })
+  grouping = group(items, grid_links(12, 12), Options { min_size: 1 + rng.below(16) })
+  for region in grouping.regions {
+    expect region.members.all(item => patches[item] == patches[region.members[0]])
+  }
+}
