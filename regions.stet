@@ -39,8 +39,30 @@ pub fn Options.qualifies(self, weight: Int, size: Int) -> Bool {
   weight >= @min_weight and size >= @min_size
 }
 
-// Its members are in ascending order, and its weight is the sum of theirs.
-pub data Region { members: List<Size>, weight: Int }
+// One feature's values in one region. `deviation` is the population standard deviation.
+pub data Summary { mean: F64, deviation: F64, low: F64, high: F64 }
+
+pub data Region {
+  // In ascending order.
+  members: List<Size>,
+  // The sum of the members' weights.
+  weight: Int,
+  // A Summary for each feature.
+  profile: List<Summary>,
+  // The sum of the squared distances from the members' features to their mean.
+  variation: F64,
+}
+
+// Where two regions touch. `first` and `second` are positions in a Grouping's `regions`, and
+// `first` is the lower.
+pub data Border {
+  first: Size,
+  second: Size,
+  // How many pairs of items touch across the border.
+  length: Size,
+  // The mean distance between the features of those pairs.
+  contrast: F64,
+}
 
 // Items that touch only each other, and together are too light or too few to be a region.
 pub data Island { members: List<Size>, weight: Int }
@@ -54,7 +76,12 @@ pub data Grouping {
   islands: List<Island>,
   // Where each item ended up.
   places: List<Place>,
+  // In order of `first`, and then of `second`.
+  borders: List<Border>,
 }
+
+// The total variation inside the regions. Lower is better.
+pub fn Grouping.variation(self) -> F64 { @regions.sum(region => region.variation) }
 
 // Why the input was refused. `item`, `link`, `barrier` and `feature` are positions in their lists.
 pub type Problem =
@@ -91,7 +118,7 @@ pub fn group(items: [Item], links: [Link], options: Options) -> Grouping fails P
   neighbors = find_neighbors(items.size, links, options.barriers)
   points = Points.of(items)
   partition = merge(items, points, neighbors, options)
-  report(items, partition, options)
+  report(items, points, neighbors, partition, options)
 }
 
 // The links of a grid whose cells are numbered row by row. A cell touches those that share a side

@@ -43,3 +43,39 @@ test "weights are exact up to the largest total" {
 }
 
 expect group(row([1.0]), [(0, 1)], Options {}) fails :unknown_item_in_link(0, 1)
+
+test "a profile summarizes each feature" {
+  items = [Item { features: [1.0, -5.0], weight: 7 }, Item { features: [4.0, -5.0] }]
+  grouping = group(items, [(0, 1)], Options { min_size: 2 })
+  expect grouping.regions[0].profile == [
+    Summary { mean: 2.5, deviation: 1.5, low: 1.0, high: 4.0 },
+    Summary { mean: -5.0, deviation: 0.0, low: -5.0, high: -5.0 },
+  ]
+  expect grouping.variation() == 4.5
+}
+
+test "equal values have no variation, even if they can't be added exactly" {
+  grouping = group(row(List.filled(7, 0.1)), grid_links(7, 1), Options { min_size: 7 })
+  expect grouping.regions[0].profile[0].mean == 0.1 and grouping.variation() == 0.0
+}
+
+test "contrast is measured along the border, and not across a barrier" {
+  items = row([0.0, 1.0, 2.0, 20.0, 24.0, 22.0])
+  links = grid_links(3, 2) + [(3, 0)]
+  expect group(items, links, Options { min_size: 3 }).borders
+    == [Border { first: 0, second: 1, length: 3, contrast: 21.0 }]
+
+  wall = Barrier { one_side: [1], other_side: [4] }
+  expect group(items, links, Options { min_size: 3, barriers: [wall] }).borders
+    == [Border { first: 0, second: 1, length: 2, contrast: 20.0 }]
+
+  river = Barrier { one_side: [0, 1, 2], other_side: [3, 4, 5] }
+  expect group(items, links, Options { min_size: 3, barriers: [river] }).borders.is_empty()
+}
+
+test "the largest features don't overflow" {
+  items = row([max_feature, -max_feature, max_feature, -max_feature])
+  links = grid_links(4, 1)
+  expect group(items, links, Options { min_size: 4 }).variation().is_near(4e200, 1e190)
+  expect group(items, links, Options {}).borders[0].contrast == 2.0 * max_feature
+}

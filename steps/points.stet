@@ -10,6 +10,10 @@ pub fn Points.of(items: [Item]) -> Points {
   Points { width: items.first()?.features.size else 0, values }
 }
 
+pub fn Points.zeros(count: Size, width: Size) -> Points {
+  Points { width, values: List.filled(count * width, 0.0) }
+}
+
 pub inline fn Points.row(self, index: Int) -> edit [F64] {
   @values[index * @width..(index + 1) * @width]
 }

@@ -68,3 +68,26 @@ pub fn World.weight(self, members: [Size]) -> Int { members.sum(item => @items[i
 pub fn World.is_enough(self, members: [Size]) -> Bool {
   @weight(members) >= @options.min_weight and members.size >= @options.min_size
 }
+
+pub fn World.values(self, members: [Size], feature: Int) -> List<F64> {
+  members.map(item => @items[item].features[feature])
+}
+
+pub fn mean(values: [F64]) -> F64 { values.sum() / F64(values.size) }
+
+pub fn variance(values: [F64]) -> F64 { mean(values.map(value => (value - mean(values)).powi(2))) }
+
+pub fn World.squared_distance(self, a: Size, b: Size) -> F64 {
+  List
+    .filled_by(@items[a].features.size, feature => {
+      (@items[a].features[feature] - @items[b].features[feature]).powi(2)
+    })
+    .sum()
+}
+
+// This goes by the distances between all pairs, so it shares no formula with the package.
+pub fn World.variation(self, members: [Size]) -> F64 {
+  members.sum(a => members.sum(b => @squared_distance(a, b))) / F64(2 * members.size)
+}
+
+pub fn is_close(a: F64, b: F64) -> Bool { (a - b).abs() <= 1e-9 * (1.0 + b.abs()) }

@@ -1,7 +1,7 @@
 // The rules in NOTES.md, on random maps.
 import random
 import regions { Item, Options, grid_links, group }
-import ./model { World }
+import ./model { World, is_close, mean, variance }
 
 test "every region is connected and meets the minimums" (seed: Int) {
   world = World.random(seed)
@@ -48,4 +48,40 @@ test "no region straddles two clearly different patches" (seed: Int) {
   for region in grouping.regions {
     expect region.members.all(item => patches[item] == patches[region.members[0]])
   }
+}
+
+test "a profile describes its region's members" (seed: Int) {
+  world = World.random(seed)
+  for region in group(world.items, world.links, world.options).regions {
+    expect is_close(region.variation, world.variation(region.members))
+    expect region.profile.size == world.items[0].features.size
+    for feature, summary in region.profile {
+      values = world.values(region.members, feature)
+      expect is_close(summary.mean, mean(values))
+      expect is_close(summary.deviation, variance(values).sqrt())
+      expect summary.low == values.min() and summary.high == values.max()
+    }
+  }
+}
+
+test "there's a border, with its contrast, just where two regions touch" (seed: Int) {
+  world = World.random(seed)
+  grouping = group(world.items, world.links, world.options)
+  var found = 0
+  for first, one in grouping.regions {
+    for second in first + 1..grouping.regions.size {
+      distances = one.members.flat_map(a => {
+        across = grouping.regions[second].members.filter(b => world.touch(a, b))
+        across.map(b => world.squared_distance(a, b).sqrt())
+      })
+
+      if distances.is_empty() { continue }
+      border = grouping.borders[found]
+      expect (border.first, border.second, border.length) == (first, second, distances.size)
+      expect is_close(border.contrast, mean(distances))
+      found += 1
+    }
+  }
+
+  expect found == grouping.borders.size
 }
