@@ -10,6 +10,7 @@ import ./steps/merging { merge }
 import ./steps/points { Points }
 import ./steps/reporting { report }
 import ./steps/touching { find_neighbors }
+import ./steps/trading { trade }
 
 // The largest feature, above or below 0. Squared differences have to add up without overflowing.
 pub const max_feature = 1e100
@@ -32,6 +33,9 @@ pub data Options {
   // The fewest items that a region may have.
   min_size: Int = 1,
   barriers: List<Barrier> = [],
+  // The most times that trading may go over the items, where 0 only merges. With none, it goes on
+  // until no move helps.
+  max_passes: Size? = none,
 }
 
 // Whether a group of items is heavy and large enough to be a region.
@@ -117,8 +121,9 @@ pub fn group(items: [Item], links: [Link], options: Options) -> Grouping fails P
   check_input(items, links, options)
   neighbors = find_neighbors(items.size, links, options.barriers)
   points = Points.of(items)
-  partition = merge(items, points, neighbors, options)
-  report(items, points, neighbors, partition, options)
+  merged = merge(items, points, neighbors, options)
+  traded = trade(items, points, neighbors, merged, options)
+  report(items, points, neighbors, traded, options)
 }
 
 // The links of a grid whose cells are numbered row by row. A cell touches those that share a side

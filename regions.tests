@@ -79,3 +79,12 @@ test "the largest features don't overflow" {
   expect group(items, links, Options { min_size: 4 }).variation().is_near(4e200, 1e190)
   expect group(items, links, Options {}).borders[0].contrast == 2.0 * max_feature
 }
+
+test "trading mends a merge that turned out badly, unless it's turned off" {
+  // The 4 and the 5 pair up first, and so have to join the same side.
+  items = row([0.0, 0.0, 0.0, 4.0, 5.0, 9.1, 9.1, 9.1])
+  links = grid_links(8, 1)
+  expect members_of(group(items, links, Options { min_size: 3, max_passes: 0 }))
+    == [[0, 1, 2, 3, 4], [5, 6, 7]]
+  expect members_of(group(items, links, Options { min_size: 3 })) == [[0, 1, 2, 3], [4, 5, 6, 7]]
+}

@@ -12,7 +12,8 @@ pub fn report(
   partition: Partition,
   options: Options,
 ) -> Grouping {
-  variations = Centers.of(points, partition).variations(points, partition)
+  centers = Centers.of(points, partition.labels, partition.count)
+  variations = centers.variations(points, partition.labels)
   var regions = List<Region>(), islands = List<Island>(), group_places = List<Place>()
   for label, members in partition.members() {
     weight = members.sum(item => items[item].weight)

@@ -85,3 +85,33 @@ test "there's a border, with its contrast, just where two regions touch" (seed: 
 
   expect found == grouping.borders.size
 }
+
+test "more trading never makes the regions more varied, or changes their number" (seed: Int) {
+  world = World.random(seed)
+  limits: List<Size?> = [0, 1, 2, none]
+  groupings = limits.map(max_passes => {
+    group(world.items, world.links, Options { ..world.options, max_passes })
+  })
+
+  for later in 1..groupings.size {
+    expect groupings[later].variation() <= groupings[later - 1].variation()
+    expect groupings[later].regions.size == groupings[0].regions.size
+  }
+}
+
+test "no allowed move is left that would lower the variation" (seed: Int) {
+  world = World.random(seed)
+  grouping = group(world.items, world.links, world.options)
+  for from in grouping.regions {
+    for item in from.members {
+      rest = from.members.filter(other => other != item)
+      if not world.is_enough(rest) or not world.is_connected(rest) { continue }
+      for to in grouping.regions {
+        if to == from or not to.members.any(other => world.touch(item, other)) { continue }
+        before = world.variation(from.members) + world.variation(to.members)
+        after = world.variation(rest) + world.variation(to.members + [item])
+        expect after > before or is_close(after, before)
+      }
+    }
+  }
+}
