@@ -5,8 +5,15 @@
 // when one runs out of items. So it usually stays close to the item, however large the group is.
 import ./touching { Neighbors }
 
+// A turn follows at most this many of an item's links, so that an item that touches half the map
+// doesn't hold up searches that are about to meet.
+const links_per_turn = 8
+
 // Scratch space, which is kept between searches so that a short one takes a short time.
-pub type Detours { marks: List<Mark>, queue: List<Size>, round: Size }
+pub type Detours { marks: List<Mark>, queue: List<Turn>, round: Size }
+
+// An item to spread from, and how many of its links have been followed already.
+type Turn { from: Size, done: Size = 0 }
 
 // A mark only counts if it's from this round. Following `parent` leads to the item that stands for
 // the search, and that item's `pending` is how many items the search has yet to spread from.
@@ -27,29 +34,34 @@ pub fn Detours.can_leave(edit self, item: Size, labels: [Size], neighbors: Neigh
   for start in neighbors[item] {
     if labels[start] == labels[item] {
       @marks[start] = Mark { round: @round, parent: start, pending: 1 }
-      @queue.push(start)
+      @queue.push(Turn { from: start })
     }
   }
 
   var searches = @queue.size, next = 0
   while searches > 1 {
-    from = @queue[next]
+    Turn { from, done } = @queue[next]
     next += 1
     search = @search_of(from)
-    for to in neighbors[from] {
+    end = min(done + links_per_turn, neighbors[from].size)
+    for to in neighbors[from][done..end] {
       if to == item or labels[to] != labels[item] { continue }
       if @marks[to].round != @round {
         @marks[to] = Mark { round: @round, parent: search, pending: 0 }
         @marks[search].pending += 1
-        @queue.push(to)
+        @queue.push(Turn { from: to })
       } else if @join(search, @search_of(to)) {
         searches -= 1
         if searches == 1 { return true }
       }
     }
 
-    @marks[search].pending -= 1
-    if @marks[search].pending == 0 { return false }
+    if end < neighbors[from].size {
+      @queue.push(Turn { from, done: end })
+    } else {
+      @marks[search].pending -= 1
+      if @marks[search].pending == 0 { return false }
+    }
   }
 
   true

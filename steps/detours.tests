@@ -1,5 +1,6 @@
-import ../regions { grid_links, group }
+import ../regions { Link, grid_links, group }
 import ../tests/model { World }
+import ./necks { find_necks }
 import ./touching { find_neighbors }
 
 // Whether the middle cell of a square picture can leave the cells that are drawn like it.
@@ -27,7 +28,16 @@ test "a cell of a ring can leave, however far it is around" {
   expect not middle_can_leave(["##.##", "#...#", "#####", ".....", "....."])
 }
 
-test "it agrees with a search of the whole region" (seed: Int) {
+test "all of a hub's links are followed, over several turns" {
+  // Items 1 and 2 are hubs that both touch 0. The last of 1's spokes may lead to 2.
+  spokes: List<Link> = List.filled_by(60, spoke => (1 + spoke % 2, 3 + spoke))
+  has_detour = each(false, true)
+  links = spokes + [(0, 1), (0, 2), (61, if has_detour { 62 } else { 61 })]
+  var detours = Detours.new(63)
+  expect detours.can_leave(0, List.filled(63, 0), find_neighbors(63, links, [])) == has_detour
+}
+
+test "it and find_necks agree with a search of the whole region" (seed: Int) {
   world = World.random(seed)
   grouping = group(world.items, world.links, world.options)
   labels: List<Size> = grouping.places.map(place => match place {
@@ -36,12 +46,14 @@ test "it agrees with a search of the whole region" (seed: Int) {
   })
 
   neighbors = find_neighbors(labels.size, world.links, world.options.barriers)
+  necks = find_necks(labels, neighbors)
   var detours = Detours.new(labels.size)
   for region in grouping.regions {
     for item in region.members {
       rest = region.members.filter(other => other != item)
-      expect detours.can_leave(item, labels, neighbors)
-        == (rest.is_empty() or world.is_connected(rest))
+      stays_whole = rest.is_empty() or world.is_connected(rest)
+      expect detours.can_leave(item, labels, neighbors) == stays_whole
+      expect necks[item] == not stays_whole
     }
   }
 }

@@ -3,6 +3,7 @@ import math
 import ../regions { Item, Options }
 import ./centers { Centers }
 import ./detours { Detours }
+import ./necks { find_necks }
 import ./partition { Partition }
 import ./points { Points }
 import ./touching { Neighbors }
@@ -24,7 +25,12 @@ pub fn trade(
   var variations = trader.centers.variations(points, trader.labels)
   while passes != options.max_passes {
     passes += 1
-    for item in 0..items.size { trader.try_moving(item, items, points, neighbors, options) }
+
+    // Leaving necks alone only saves time, since a search takes longest to refuse one. If a move
+    // frees one of them, there's another pass.
+    for item, is_neck in find_necks(trader.labels, neighbors) {
+      if not is_neck { trader.try_moving(item, items, points, neighbors, options) }
+    }
 
     // Starting afresh keeps rounding errors from building up. It also makes the total depend on
     // the labels alone, so while it keeps falling no arrangement can come back, and the loop ends.
