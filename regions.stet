@@ -33,6 +33,10 @@ pub data Options {
   // The fewest items that a region may have.
   min_size: Int = 1,
   barriers: List<Barrier> = [],
+  // Whether to measure each feature in standard deviations, taken over all the items. Set this if
+  // the features have different units, or the one with the largest numbers decides everything.
+  // Variation and contrast are then measured that way too, but profiles keep your units.
+  standardize: Bool = false,
   // The most times that trading may go over the items, where 0 only merges. With none, it goes on
   // until no move helps.
   max_passes: Size? = none,
@@ -120,7 +124,7 @@ Problem is Shown {
 pub fn group(items: [Item], links: [Link], options: Options) -> Grouping fails Problem {
   check_input(items, links, options)
   neighbors = find_neighbors(items.size, links, options.barriers)
-  points = Points.of(items)
+  points = if options.standardize { Points.standardized(items) } else { Points.of(items) }
   merged = merge(items, points, neighbors, options)
   traded = trade(items, points, neighbors, merged, options)
   report(items, points, neighbors, traded, options)

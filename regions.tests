@@ -88,3 +88,24 @@ test "trading mends a merge that turned out badly, unless it's turned off" {
     == [[0, 1, 2, 3, 4], [5, 6, 7]]
   expect members_of(group(items, links, Options { min_size: 3 })) == [[0, 1, 2, 3], [4, 5, 6, 7]]
 }
+
+test "standardizing keeps a feature with large numbers from deciding everything" {
+  // The middle item is closer to the left in income, but just like the right in age.
+  people = [(5e4, 20.0), (5e4, 20.0), (6e4, 70.0), (9e4, 70.0), (9e4, 70.0)]
+  items = people.map(((income, age)) => Item { features: [income, age] })
+  links = grid_links(5, 1)
+  expect members_of(group(items, links, Options { min_size: 2 })) == [[0, 1, 2], [3, 4]]
+  expect members_of(group(items, links, Options { min_size: 2, standardize: true }))
+    == [[0, 1], [2, 3, 4]]
+}
+
+test "standardized variation and contrast are in deviations, and profiles in the given units" {
+  items = [100.0, 100.0, 300.0, 300.0].map(value => Item { features: [value, 7.0] })
+  links = grid_links(4, 1)
+  halves = group(items, links, Options { min_size: 2, standardize: true })
+  expect halves.borders[0].contrast == 2.0 and halves.regions[1].profile[0].mean == 300.0
+  expect group(items, links, Options { min_size: 4, standardize: true })
+    .variation()
+    .is_near(4.0, 1e-12)
+  expect group([], [], Options { standardize: true }).regions.is_empty()
+}

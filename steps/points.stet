@@ -1,5 +1,5 @@
 // Rows of features, and the arithmetic on them.
-import ../regions { Item }
+import ../regions { Item, Summary }
 
 // Rows of the same width, stored end to end.
 pub type Points { pub readonly width: Size, values: List<F64> }
@@ -8,6 +8,20 @@ pub fn Points.of(items: [Item]) -> Points {
   var values = List<F64>()
   for item in items { values.extend(item.features) }
   Points { width: items.first()?.features.size else 0, values }
+}
+
+// The items' features, each divided by its standard deviation.
+pub fn Points.standardized(items: [Item]) -> Points {
+  var points = Points.of(items)
+  for feature in 0..points.width {
+    deviation = summarize(items.map(item => item.features[feature])).deviation
+
+    // A feature that never varies adds nothing to any distance as it is.
+    if deviation == 0.0 { continue }
+    for item in 0..items.size { points.row(item)[feature] /= deviation }
+  }
+
+  points
 }
 
 pub fn Points.zeros(count: Size, width: Size) -> Points {
@@ -38,4 +52,18 @@ pub fn squared_distance(a: [F64], b: [F64]) -> F64 {
 // Ward's criterion.
 pub fn joining_cost(mean_a: [F64], size_a: Int, mean_b: [F64], size_b: Int) -> F64 {
   squared_distance(mean_a, mean_b) * (F64(size_a) * F64(size_b) / F64(size_a + size_b))
+}
+
+pub fn summarize(values: [F64]) -> Summary {
+  require not values.is_empty()
+
+  var mean = 0.0, low = values[0], high = values[0]
+  for earlier, value in values {
+    mean += (value - mean) / F64(earlier + 1)
+    low = min(low, value)
+    high = max(high, value)
+  }
+
+  variance = values.sum(value => (value - mean) * (value - mean)) / F64(values.size)
+  Summary { mean, deviation: variance.sqrt(), low, high }
 }

@@ -1,8 +1,8 @@
 // Turns the final groups into what the caller gets.
-import ../regions { Border, Grouping, Island, Item, Options, Place, Region, Summary }
+import ../regions { Border, Grouping, Island, Item, Options, Place, Region }
 import ./centers { Centers }
 import ./partition { Partition }
-import ./points { Points, squared_distance }
+import ./points { Points, squared_distance, summarize }
 import ./touching { Neighbors }
 
 pub fn report(
@@ -19,7 +19,10 @@ pub fn report(
     weight = members.sum(item => items[item].weight)
     if options.qualifies(weight, members.size) {
       group_places.push(:region(regions.size))
-      profile = List.filled_by(points.width, feature => summarize(items, members, feature))
+      profile = List.filled_by(points.width, feature => {
+        summarize(members.map(item => items[item].features[feature]))
+      })
+
       regions.push(Region { members, weight, profile, variation: variations[label] })
     } else {
       group_places.push(:island(islands.size))
@@ -29,20 +32,6 @@ pub fn report(
 
   places = partition.labels.map(label => group_places[label])
   Grouping { regions, islands, places, borders: find_borders(points, neighbors, places) }
-}
-
-// There has to be at least one member.
-fn summarize(items: [Item], members: [Size], feature: Int) -> Summary {
-  values = members.map(item => items[item].features[feature])
-  var mean = 0.0, low = F64.infinity(), high = -F64.infinity()
-  for earlier, value in values {
-    mean += (value - mean) / F64(earlier + 1)
-    low = min(low, value)
-    high = max(high, value)
-  }
-
-  variance = values.sum(value => (value - mean) * (value - mean)) / F64(values.size)
-  Summary { mean, deviation: variance.sqrt(), low, high }
 }
 
 fn find_borders(points: Points, neighbors: Neighbors, places: [Place]) -> List<Border> {
