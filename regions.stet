@@ -141,3 +141,17 @@ pub fn grid_links(width: Size, height: Size) -> List<Link> {
 
   links
 }
+
+// The claims are written in terms of these definitions, which are never compiled.
+
+// Whether two items are linked, and not on opposite sides of any barrier.
+pub spec fn touch(links: [Link], barriers: [Barrier], a: Int, b: Int) -> Bool {
+  a != b
+    and (links.has((a, b)) or links.has((b, a)))
+    and not separates(barriers, a, b)
+    and not separates(barriers, b, a)
+}
+
+pub spec fn separates(barriers: [Barrier], a: Int, b: Int) -> Bool {
+  any barrier in barriers { barrier.one_side.has(a) and barrier.other_side.has(b) }
+}

@@ -1,14 +1,18 @@
 // Works out which items touch. The other steps only see the answer, and never a link or a barrier.
-import ../regions { Barrier, Link }
+import ../regions { Barrier, Link, separates, touch }
 
 // For each item, the items that it touches, in ascending order.
 pub type Neighbors = List<List<Size>>
 
 // Every item that the links and barriers name has to be in `0..item_count`.
 pub fn find_neighbors(item_count: Size, links: [Link], barriers: [Barrier]) -> Neighbors {
+  claim result.size == item_count and lists_touching(result, links, barriers)
+
   sides = Sides.of(barriers)
   var neighbors = List.filled(item_count, List<Size>())
-  for (a, b) in links {
+  for at, (a, b) in links {
+    invariant neighbors.size == item_count and lists_touching(neighbors, links[..at], barriers)
+
     if a != b and not sides.face(a, b) and not sides.face(b, a) {
       neighbors[a].push(b)
       neighbors[b].push(a)
@@ -23,21 +27,71 @@ pub fn find_neighbors(item_count: Size, links: [Link], barriers: [Barrier]) -> N
   neighbors
 }
 
+// Whether these are exactly the pairs that touch.
+pub spec fn lists_touching(neighbors: Neighbors, links: [Link], barriers: [Barrier]) -> Bool {
+  (every a, list in neighbors {
+    every b in list { b < neighbors.size and touch(links, barriers, a, b) }
+  })
+    and every a, list in neighbors {
+      every b in 0..neighbors.size {
+        if touch(links, barriers, a, b) { list.has(b) }
+      }
+    }
+}
+
 // For each item, the barriers that have it on their one side, and on their other side. A long
 // barrier separates far too many pairs to list them.
 type Sides { one: Map<Int, Set<Int>>, other: Map<Int, Set<Int>> }
 
 fn Sides.of(barriers: [Barrier]) -> Sides {
-  var one = Map<Int, Set<Int>>(), other = Map<Int, Set<Int>>()
-  for number, barrier in barriers {
-    for item in barrier.one_side { _ = one.get_or_insert(item, Set()).add(number) }
-    for item in barrier.other_side { _ = other.get_or_insert(item, Set()).add(number) }
+  claim every a: Int {
+    every b: Int { result.face(a, b) == separates(barriers, a, b) }
   }
 
-  Sides { one, other }
+  Sides {
+    one: lists_with(barriers.map(barrier => barrier.one_side)),
+    other: lists_with(barriers.map(barrier => barrier.other_side)),
+  }
+}
+
+// For each item, the positions of the lists that have it.
+fn lists_with(lists: [List<Int>]) -> Map<Int, Set<Int>> {
+  claim every item: Int {
+    every number: Int {
+      holds(result, item, number) == (0 <= number < lists.size and lists[number].has(item))
+    }
+  }
+
+  var found = Map<Int, Set<Int>>()
+  for number, list in lists {
+    invariant every item: Int {
+      every n: Int {
+        holds(found, item, n) == (0 <= n < number and lists[n].has(item))
+      }
+    }
+
+    for at, member in list {
+      invariant every item: Int {
+        every n: Int {
+          holds(found, item, n)
+            == ((0 <= n < number and lists[n].has(item)) or (n == number and list[..at].has(item)))
+        }
+      }
+
+      _ = found.get_or_insert(member, Set()).add(number)
+    }
+  }
+
+  found
+}
+
+spec fn holds(found: Map<Int, Set<Int>>, item: Int, number: Int) -> Bool {
+  found.get(item) is some(numbers) and numbers.has(number)
 }
 
 // Whether some barrier has a on its one side and b on its other.
 fn Sides.face(self, a: Int, b: Int) -> Bool {
+  claim result == any number: Int { holds(@one, a, number) and holds(@other, b, number) }
+
   @one.get(a) is some(near) and @other.get(b) is some(far) and near.has_any(far)
 }
