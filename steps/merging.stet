@@ -6,35 +6,57 @@ import ../regions { Item, Options }
 import ./partition { Partition }
 import ./points { Points, joining_cost }
 import ./touching { Neighbors }
+import ./wholeness
 
 // A group's label is one of its items. A group that has been absorbed has no members.
 type Groups { labels: List<Size>, members: List<List<Size>>, weights: List<Int>, means: Points }
+
+spec fn Groups.is_consistent(self) -> Bool {
+  @members.size == @labels.size
+    and (every item, label in @labels { label < @members.size and @members[label].has(item) })
+    and every label, members in @members {
+      every item in members { item < @labels.size and @labels[item] == label }
+    }
+}
 
 // A group that didn't qualify when it had this size.
 type Waiting { size: Size, label: Size }
 
 pub fn merge(items: [Item], points: Points, neighbors: Neighbors, options: Options) -> Partition {
+  proved require neighbors.size == items.size
+  claim wholeness.are_whole(result.labels, neighbors)
+
   var groups = Groups.one_each(items, points)
+  proof wholeness.lone_items_are_whole(groups.labels, neighbors)
   var queue = Heap.of(List.filled_by(items.size, label => Waiting { size: 1, label }), goes_first)
   while queue.pop(goes_first) is some(Waiting { size, label }) {
+    invariant groups.is_consistent() and wholeness.are_whole(groups.labels, neighbors)
+
     is_stale = groups.members[label].size != size
     if is_stale or options.qualifies(groups.weights[label], size) { continue }
 
     // With no partner, it's an island.
     partner = groups.best_partner(label, neighbors) else continue
+    spec before = groups.labels
     groups.absorb(partner, label)
+    proof wholeness.merge_keeps_whole(before, groups.labels, neighbors, label, partner)
     merged_size = groups.members[partner].size
     if not options.qualifies(groups.weights[partner], merged_size) {
       queue.push(Waiting { size: merged_size, label: partner }, goes_first)
     }
   }
 
-  Partition.of(groups.labels)
+  partition = Partition.of(groups.labels)
+  proof wholeness.renaming_keeps_whole(groups.labels, partition.labels, neighbors)
+  partition
 }
 
 fn goes_first(a: Waiting, b: Waiting) -> Bool { (a.size, a.label) < (b.size, b.label) }
 
 fn Groups.one_each(items: [Item], points: Points) -> Groups {
+  claim result.is_consistent() and result.labels.size == items.size
+  claim every item, label in result.labels { label == item }
+
   Groups {
     labels: List.filled_by(items.size, item => item),
     members: List.filled_by(items.size, item => [item]),
@@ -46,11 +68,24 @@ fn Groups.one_each(items: [Item], points: Points) -> Groups {
 // The touching group that adds the least variation. A tie goes to the smaller one, or else one
 // region would swallow all of an area whose values are equal.
 fn Groups.best_partner(self, label: Size, neighbors: Neighbors) -> Size? {
+  proved require @is_consistent() and neighbors.size == @labels.size
+  claim if result is some(other) {
+    other != label and wholeness.are_adjacent(@labels, neighbors, label, other)
+  }
+
   mean = @means.row(label)
   size = @members[label].size
   var best: Size? = none, best_rank = (0.0, 0)
   for item in @members[label] {
+    invariant if best is some(b) {
+      b != label and wholeness.are_adjacent(@labels, neighbors, label, b)
+    }
+
     for neighbor in neighbors[item] {
+      invariant if best is some(b) {
+        b != label and wholeness.are_adjacent(@labels, neighbors, label, b)
+      }
+
       other = @labels[neighbor]
       if other == label or other == best { continue }
       other_size = @members[other].size
@@ -66,8 +101,22 @@ fn Groups.best_partner(self, label: Size, neighbors: Neighbors) -> Size? {
 }
 
 fn Groups.absorb(edit self, into: Size, from: Size) {
+  proved require @is_consistent() and into != from
+  claim @is_consistent() and @labels.size == old @labels.size
+  claim every item, label in old @labels {
+    @labels[item] == if label == from { into } else { label }
+  }
+
   moved = @members[from].take()
-  for item in moved { @labels[item] = into }
+  for at, item in moved {
+    invariant @labels.size == old @labels.size
+    invariant every i, label in old @labels {
+      @labels[i] == if moved[..at].has(i) { into } else { label }
+    }
+
+    @labels[item] = into
+  }
+
   @members[into].extend(moved)
   @weights[into] += @weights[from]
   @means.pull_row(into, from, F64(moved.size) / F64(@members[into].size))

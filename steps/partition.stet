@@ -1,12 +1,28 @@
 // Says which group each item is in. A group ends up as a region or an island.
+import ./wholeness { are_same_groups }
 
 // Groups are numbered from 0 to count - 1, in order of their first items.
 pub type Partition { pub readonly labels: List<Size>, pub readonly count: Size }
 
 // Items with equal labels are in the same group. Each label has to be less than `labels.size`.
 pub fn Partition.of(labels: [Size]) -> Partition {
+  claim are_same_groups(labels, result.labels)
+
   var numbers = List<Size?>.filled(labels.size, none), renumbered = List<Size>(), count = 0
-  for label in labels {
+  for at, label in labels {
+    invariant renumbered.size == at and numbers.size == labels.size
+    invariant every i in 0..at {
+      labels[i] < numbers.size and numbers[labels[i]] == renumbered[i]
+    }
+
+    invariant every a in 0..numbers.size {
+      if numbers[a] is some(n) {
+        n < count and every b in 0..numbers.size {
+          if numbers[b] == n { a == b }
+        }
+      }
+    }
+
     number = numbers[label] else count
     if number == count {
       numbers[label] = number

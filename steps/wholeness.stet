@@ -1,0 +1,161 @@
+// What it means for groups to be connected, and why a merge and a move keep them so. None of this
+// is compiled.
+//
+// Paint each item black or white, so that items that touch inside a group have the same color. A
+// group is connected if every such painting gives all of it one color.
+import ./touching { Neighbors }
+
+// The painting is free to differ across the links of the item `without`, which may be -1.
+pub spec fn is_painting(
+  colors: [Bool],
+  labels: [Size],
+  neighbors: Neighbors,
+  without: Int,
+) -> Bool {
+  colors.size == labels.size and neighbors.size == labels.size and every a, list in neighbors {
+    every b in list {
+      if b < labels.size and labels[a] == labels[b] and a != without and b != without {
+        colors[a] == colors[b]
+      }
+    }
+  }
+}
+
+pub spec fn is_solid(colors: [Bool], labels: [Size]) -> Bool {
+  colors.size == labels.size and every a in 0..labels.size {
+    every b in 0..labels.size {
+      if labels[a] == labels[b] { colors[a] == colors[b] }
+    }
+  }
+}
+
+// Whether every group is connected.
+pub spec fn are_whole(labels: [Size], neighbors: Neighbors) -> Bool {
+  opaque
+  neighbors.size == labels.size and every colors: List<Bool> {
+    if is_painting(colors, labels, neighbors, -1) { is_solid(colors, labels) }
+  }
+}
+
+// Whether a and b can reach each other inside their group, without going through one item.
+pub spec fn are_joined(labels: [Size], neighbors: Neighbors, without: Int, a: Int, b: Int) -> Bool {
+  0 <= a < labels.size and 0 <= b < labels.size and every colors: List<Bool> {
+    if is_painting(colors, labels, neighbors, without) { colors[a] == colors[b] }
+  }
+}
+
+// Whether the item's neighbors in its group can all reach each other without it.
+pub spec fn has_detours(labels: [Size], neighbors: Neighbors, item: Int) -> Bool {
+  0 <= item < neighbors.size and neighbors.size == labels.size and every a in neighbors[item] {
+    every b in neighbors[item] {
+      if a < labels.size
+          and b < labels.size
+          and labels[a] == labels[item]
+          and labels[b] == labels[item] {
+        are_joined(labels, neighbors, item, a, b)
+      }
+    }
+  }
+}
+
+pub spec fn is_mutual(neighbors: Neighbors) -> Bool {
+  every a, list in neighbors {
+    every b in list { b < neighbors.size and b != a and neighbors[b].has(a) }
+  }
+}
+
+pub spec fn are_same_groups(these: [Size], those: [Size]) -> Bool {
+  these.size == those.size and every a in 0..these.size {
+    every b in 0..these.size { (these[a] == these[b]) == (those[a] == those[b]) }
+  }
+}
+
+pub proof fn lone_items_are_whole(labels: List<Size>, neighbors: Neighbors) {
+  require neighbors.size == labels.size, every item, label in labels { label == item }
+  claim are_whole(labels, neighbors)
+}
+
+pub proof fn renaming_keeps_whole(before: List<Size>, after: List<Size>, neighbors: Neighbors) {
+  require are_whole(before, neighbors), are_same_groups(before, after)
+  claim are_whole(after, neighbors)
+
+  prove every colors: List<Bool> {
+    if is_painting(colors, after, neighbors, -1) { is_solid(colors, after) }
+  } by {
+    prove is_painting(colors, before, neighbors, -1)
+    prove is_solid(colors, before)
+  }
+}
+
+pub spec fn are_adjacent(labels: [Size], neighbors: Neighbors, one: Size, other: Size) -> Bool {
+  neighbors.size == labels.size and any a in 0..labels.size {
+    labels[a] == one and any b in neighbors[a] { b < labels.size and labels[b] == other }
+  }
+}
+
+// One group joins another that it touches.
+pub proof fn merge_keeps_whole(
+  before: List<Size>,
+  after: List<Size>,
+  neighbors: Neighbors,
+  from: Size,
+  into: Size,
+) {
+  require are_whole(before, neighbors),
+    after.size == before.size,
+    are_adjacent(before, neighbors, from, into)
+  require every item, label in before {
+    after[item] == if label == from { into } else { label }
+  }
+
+  claim are_whole(after, neighbors)
+
+  prove every colors: List<Bool> {
+    if is_painting(colors, after, neighbors, -1) { is_solid(colors, after) }
+  } by {
+    prove is_painting(colors, before, neighbors, -1)
+    prove is_solid(colors, before)
+  }
+}
+
+// One item moves to the group of its neighbor.
+pub proof fn move_keeps_whole(
+  before: List<Size>,
+  after: List<Size>,
+  neighbors: Neighbors,
+  item: Size,
+  neighbor: Size,
+) {
+  require is_mutual(neighbors), are_whole(before, neighbors), has_detours(before, neighbors, item)
+  require neighbors[item].has(neighbor), before[neighbor] != before[item]
+  require after == before.with_item_at(item, before[neighbor])
+  claim are_whole(after, neighbors)
+
+  prove every colors: List<Bool> {
+    if is_painting(colors, after, neighbors, -1) { is_solid(colors, after) }
+  } by {
+    prove is_painting(colors, before, neighbors, item)
+    solid_without(colors, before, neighbors, item)
+    prove colors[item] == colors[neighbor]
+  }
+}
+
+// The item's old neighbors all have one color. Giving it that color too makes a full painting.
+proof fn solid_without(colors: List<Bool>, labels: List<Size>, neighbors: Neighbors, item: Size) {
+  require is_mutual(neighbors), are_whole(labels, neighbors), has_detours(labels, neighbors, item)
+  require is_painting(colors, labels, neighbors, item)
+  claim every a in 0..labels.size {
+    every b in 0..labels.size {
+      if a != item and b != item and labels[a] == labels[b] { colors[a] == colors[b] }
+    }
+  }
+
+  color = neighbors[item].any(other => labels[other] == labels[item] and colors[other])
+  prove every other in neighbors[item] {
+    if labels[other] == labels[item] { colors[other] == color }
+  }
+
+  repainted = colors.with_item_at(item, color)
+  prove is_painting(repainted, labels, neighbors, -1)
+  prove is_solid(repainted, labels)
+}
