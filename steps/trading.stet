@@ -7,6 +7,7 @@ import ./necks { find_necks }
 import ./partition { Partition }
 import ./points { Points }
 import ./touching { Neighbors }
+import ./wholeness { are_whole, is_mutual }
 
 // An item only moves if it would add less than this fraction of the variation that it adds now.
 // Otherwise rounding could pass it back and forth between two regions that suit it equally well.
@@ -21,14 +22,21 @@ pub fn trade(
   partition: Partition,
   options: Options,
 ) -> Partition {
+  proved require is_mutual(neighbors) and are_whole(partition.labels, neighbors)
+  claim are_whole(result.labels, neighbors)
+
   var trader = Trader.new(items, points, partition), passes = 0
   var variations = trader.centers.variations(points, trader.labels)
   while passes != options.max_passes {
+    invariant are_whole(trader.labels, neighbors)
+
     passes += 1
 
     // Leaving necks alone only saves time, since a search takes longest to refuse one. If a move
     // frees one of them, there's another pass.
     for item, is_neck in find_necks(trader.labels, neighbors) {
+      invariant are_whole(trader.labels, neighbors)
+
       if not is_neck { trader.try_moving(item, items, points, neighbors, options) }
     }
 
@@ -39,7 +47,9 @@ pub fn trade(
     if not has_lower_total(variations, before) { break }
   }
 
-  Partition.of(trader.labels)
+  traded = Partition.of(trader.labels)
+  proof wholeness.renaming_keeps_whole(trader.labels, traded.labels, neighbors)
+  traded
 }
 
 // This is exact, so that one region's huge variation can't hide the gains of the others.
@@ -71,6 +81,9 @@ fn Trader.try_moving(
   neighbors: Neighbors,
   options: Options,
 ) {
+  proved require is_mutual(neighbors) and are_whole(@labels, neighbors)
+  claim are_whole(@labels, neighbors)
+
   from = @labels[item]
   if neighbors[item].all(neighbor => @labels[neighbor] == from) { return }
   weight = items[item].weight
@@ -81,7 +94,9 @@ fn Trader.try_moving(
   to = @better_region(from, point, neighbors[item]) else return
   if not @detours.can_leave(item, @labels, neighbors) { return }
 
+  spec before = @labels
   @labels[item] = to
+  proof wholeness.move_keeps_whole(before, @labels, neighbors, item, to)
   @weights[from] -= weight
   @weights[to] += weight
   @centers.remove(from, point)
@@ -90,8 +105,16 @@ fn Trader.try_moving(
 
 // The neighbor's region in which the point would add the least variation, if that beats its own.
 fn Trader.better_region(self, own: Size, point: [F64], neighbors: [Size]) -> Size? {
+  claim if result is some(other) {
+    other != own and any n in neighbors { @labels.get(n) == other }
+  }
+
   var best: Size? = none, best_cost = @centers.cost_of_keeping(own, point) * clear_gain
   for neighbor in neighbors {
+    invariant if best is some(b) {
+      b != own and any n in neighbors { @labels.get(n) == b }
+    }
+
     other = @labels[neighbor]
     if other == own { continue }
     cost = @centers.cost_of_adding(other, point)

@@ -37,23 +37,46 @@ pub spec fn are_whole(labels: [Size], neighbors: Neighbors) -> Bool {
   }
 }
 
-// Whether a and b can reach each other inside their group, without going through one item.
-pub spec fn are_joined(labels: [Size], neighbors: Neighbors, without: Int, a: Int, b: Int) -> Bool {
-  0 <= a < labels.size and 0 <= b < labels.size and every colors: List<Bool> {
-    if is_painting(colors, labels, neighbors, without) { colors[a] == colors[b] }
+// The group of one item, without that item.
+pub spec data Scope { labels: List<Size>, neighbors: Neighbors, without: Int }
+
+pub spec fn Scope.has(self, item: Int) -> Bool {
+  0 <= item < @labels.size
+    and 0 <= @without < @labels.size
+    and item != @without
+    and @labels[item] == @labels[@without]
+}
+
+// Whether a and b can reach each other.
+pub spec fn Scope.joins(self, a: Int, b: Int) -> Bool {
+  opaque
+  0 <= a < @labels.size and 0 <= b < @labels.size and every colors: List<Bool> {
+    if is_painting(colors, @labels, @neighbors, @without) { colors[a] == colors[b] }
   }
+}
+
+pub proof fn joins_itself(scope: Scope, a: Int, b: Int) {
+  about scope.joins(a, b)
+  claim if a == b and 0 <= a < scope.labels.size { scope.joins(a, b) }
+  claim scope.joins(a, b) == scope.joins(b, a)
+}
+
+pub proof fn joins_onward(scope: Scope, a: Int, b: Int, c: Int) {
+  about scope.joins(a, b), scope.joins(b, c)
+  claim if scope.joins(a, b) and scope.joins(b, c) { scope.joins(a, c) }
+}
+
+pub proof fn link_joins(scope: Scope, a: Size, b: Size) {
+  require scope.has(a), scope.has(b), a < scope.neighbors.size, scope.neighbors[a].has(b)
+  claim scope.joins(a, b)
 }
 
 // Whether the item's neighbors in its group can all reach each other without it.
 pub spec fn has_detours(labels: [Size], neighbors: Neighbors, item: Int) -> Bool {
-  0 <= item < neighbors.size and neighbors.size == labels.size and every a in neighbors[item] {
+  scope = Scope { labels, neighbors, without: item }
+  0 <= item < neighbors.size and every a in neighbors[item] {
     every b in neighbors[item] {
-      if a < labels.size
-          and b < labels.size
-          and labels[a] == labels[item]
-          and labels[b] == labels[item] {
-        are_joined(labels, neighbors, item, a, b)
-      }
+      if scope.has(a) and scope.has(b) { scope.joins(a, b) }
     }
   }
 }
@@ -118,17 +141,17 @@ pub proof fn merge_keeps_whole(
   }
 }
 
-// One item moves to the group of its neighbor.
+// One item moves to a group that it touches.
 pub proof fn move_keeps_whole(
   before: List<Size>,
   after: List<Size>,
   neighbors: Neighbors,
   item: Size,
-  neighbor: Size,
+  into: Size,
 ) {
   require is_mutual(neighbors), are_whole(before, neighbors), has_detours(before, neighbors, item)
-  require neighbors[item].has(neighbor), before[neighbor] != before[item]
-  require after == before.with_item_at(item, before[neighbor])
+  require into != before[item], any neighbor in neighbors[item] { before[neighbor] == into }
+  require after == before.with_item_at(item, into)
   claim are_whole(after, neighbors)
 
   prove every colors: List<Bool> {
@@ -136,7 +159,6 @@ pub proof fn move_keeps_whole(
   } by {
     prove is_painting(colors, before, neighbors, item)
     solid_without(colors, before, neighbors, item)
-    prove colors[item] == colors[neighbor]
   }
 }
 
