@@ -11,6 +11,7 @@ import ./steps/points { Points }
 import ./steps/reporting { report }
 import ./steps/touching { find_neighbors }
 import ./steps/trading { trade }
+import ./steps/wholeness
 
 // The largest feature, above or below 0. Squared differences have to add up without overflowing.
 pub const max_feature = 1e100
@@ -122,12 +123,24 @@ Problem is Shown {
 
 // Divides the items into regions. The same input always gives the same answer.
 pub fn group(items: [Item], links: [Link], options: Options) -> Grouping fails Problem {
+  claim fails == not is_valid_input(items, links, options)
+  claim if succeeds {
+    result.places.size == items.size and result.lists_each_item_once()
+  }
+
+  claim if succeeds { result.follows_minimums(items, options) }
+  claim if succeeds { result.is_connected(links, options.barriers) }
+  claim if succeeds { result.has_isolated_islands(links, options.barriers) }
+  claim if succeeds { result.has_real_borders(links, options.barriers) }
+
   check_input(items, links, options)
   neighbors = find_neighbors(items.size, links, options.barriers)
   points = if options.standardize { Points.standardized(items) } else { Points.of(items) }
   merged = merge(items, points, neighbors, options)
   traded = trade(items, points, neighbors, merged, options)
-  report(items, points, neighbors, traded, options)
+  grouping = report(items, points, neighbors, traded, options)
+  proof wholeness.whole_is_connected(grouping, traded.labels, neighbors, links, options.barriers)
+  grouping
 }
 
 // The links of a grid whose cells are numbered row by row. A cell touches those that share a side
@@ -154,4 +167,116 @@ pub spec fn touch(links: [Link], barriers: [Barrier], a: Int, b: Int) -> Bool {
 
 pub spec fn separates(barriers: [Barrier], a: Int, b: Int) -> Bool {
   any barrier in barriers { barrier.one_side.has(a) and barrier.other_side.has(b) }
+}
+
+pub spec fn is_valid_input(items: [Item], links: [Link], options: Options) -> Bool {
+  options.min_weight >= 0
+    and options.min_size >= 0
+    and has_valid_features(items)
+    and has_valid_weights(items)
+    and (every link in links { 0 <= link.0 < items.size and 0 <= link.1 < items.size })
+    and every barrier in options.barriers { barrier.is_valid(items.size) }
+}
+
+pub spec fn has_valid_features(items: [Item]) -> Bool {
+  every item in items {
+    item.features.size == items[0].features.size
+      and every value in item.features { value.abs() <= max_feature }
+  }
+}
+
+pub spec fn has_valid_weights(items: [Item]) -> Bool {
+  (every item in items { item.weight >= 0 }) and items.sum(item => item.weight) <= Int.max_value()
+}
+
+pub spec fn Barrier.is_valid(self, item_count: Int) -> Bool {
+  (every item in @one_side { 0 <= item < item_count })
+    and every item in @other_side { 0 <= item < item_count and not @one_side.has(item) }
+}
+
+// Each item is a member of the one region or island that its place names, and of no other.
+pub spec fn Grouping.lists_each_item_once(self) -> Bool {
+  (every place in @places {
+    match place {
+      :region(number) => number < @regions.size
+      :island(number) => number < @islands.size
+    }
+  })
+    and (every number, region in @regions { are_all_at(region.members, @places, :region(number)) })
+    and every number, island in @islands { are_all_at(island.members, @places, :island(number)) }
+}
+
+// The members are just the items that have this value, in ascending order and with no repeats.
+pub spec fn are_all_at<T: Exact + Equal>(members: [Size], places: [T], place: T) -> Bool {
+  (every member in members { member < places.size and places[member] == place })
+    and (every item in 0..places.size {
+      if places[item] == place { members.has(item) }
+    })
+    and every i in 1..members.size { members[i - 1] < members[i] }
+}
+
+// Every region meets both minimums, and no island does, going by their members' own weights.
+pub spec fn Grouping.follows_minimums(self, items: [Item], options: Options) -> Bool {
+  (every region in @regions {
+    region.weight == weight_of(region.members, items)
+      and region.weight >= options.min_weight
+      and region.members.size >= options.min_size
+  })
+    and every island in @islands {
+      island.weight == weight_of(island.members, items)
+        and (island.weight < options.min_weight or island.members.size < options.min_size)
+    }
+}
+
+pub spec fn weight_of(members: [Size], items: [Item]) -> Int {
+  members.sum(member => if member < items.size { items[member].weight } else { 0 })
+}
+
+// Paint each item black or white, so that items that touch inside a region or an island have the
+// same color. If one of those were in two pieces, they could have different colors.
+pub spec fn Grouping.is_connected(self, links: [Link], barriers: [Barrier]) -> Bool {
+  every colors: List<Bool> {
+    if colors.size == @places.size and @is_painted_along(colors, links, barriers) {
+      every a in 0..@places.size {
+        every b in 0..@places.size {
+          if @places[a] == @places[b] { colors[a] == colors[b] }
+        }
+      }
+    }
+  }
+}
+
+pub spec fn Grouping.is_painted_along(
+  self,
+  colors: [Bool],
+  links: [Link],
+  barriers: [Barrier],
+) -> Bool {
+  colors.size == @places.size and every a in 0..@places.size {
+    every b in 0..@places.size {
+      if @places[a] == @places[b] and touch(links, barriers, a, b) { colors[a] == colors[b] }
+    }
+  }
+}
+
+// Nothing on an island touches anything off it.
+pub spec fn Grouping.has_isolated_islands(self, links: [Link], barriers: [Barrier]) -> Bool {
+  every a in 0..@places.size {
+    every b in 0..@places.size {
+      if @places[a] is :island(_) and touch(links, barriers, a, b) { @places[b] == @places[a] }
+    }
+  }
+}
+
+// A border is only reported between two regions that touch.
+pub spec fn Grouping.has_real_borders(self, links: [Link], barriers: [Barrier]) -> Bool {
+  every border in @borders {
+    border.first < border.second and any a in 0..@places.size {
+      any b in 0..@places.size {
+        @places[a] == :region(border.first)
+          and @places[b] == :region(border.second)
+          and touch(links, barriers, a, b)
+      }
+    }
+  }
 }

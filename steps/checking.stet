@@ -2,6 +2,8 @@
 import ../regions { Barrier, Item, Link, Options, Problem, max_feature }
 
 pub fn check_input(items: [Item], links: [Link], options: Options) fails Problem {
+  claim fails == not regions.is_valid_input(items, links, options)
+
   if options.min_weight < 0 or options.min_size < 0 { fail :negative_minimum }
   check_features(items)
   check_weights(items)
@@ -10,6 +12,8 @@ pub fn check_input(items: [Item], links: [Link], options: Options) fails Problem
 }
 
 fn check_features(items: [Item]) fails Problem {
+  claim fails == not regions.has_valid_features(items)
+
   for item, Item { features, .. } in items {
     expected = items[0].features.size
     if features.size != expected { fail :wrong_feature_count(item, expected, features.size) }
@@ -22,6 +26,8 @@ fn check_features(items: [Item]) fails Problem {
 }
 
 fn check_weights(items: [Item]) fails Problem {
+  claim fails == not regions.has_valid_weights(items)
+
   var total = 0
   for item, Item { weight, .. } in items {
     if weight < 0 { fail :negative_weight(item) }
@@ -37,6 +43,8 @@ fn check_links(links: [Link], item_count: Size) fails Problem {
 }
 
 fn check_barriers(barriers: [Barrier], item_count: Size) fails Problem {
+  claim fails == any barrier in barriers { not barrier.is_valid(item_count) }
+
   for barrier, Barrier { one_side, other_side } in barriers {
     if (one_side + other_side).first_where(item => not 0 <= item < item_count) is some(item) {
       fail :unknown_item_in_barrier(barrier, item)

@@ -1,8 +1,10 @@
 // Says which group each item is in. A group ends up as a region or an island.
+import ../regions { are_all_at }
 import ./wholeness { are_same_groups }
 
 // Groups are numbered from 0 to count - 1, in order of their first items.
 pub type Partition { pub readonly labels: List<Size>, pub readonly count: Size }
+  claim every label in @labels { label < @count }
 
 // Items with equal labels are in the same group. Each label has to be less than `labels.size`.
 pub fn Partition.of(labels: [Size]) -> Partition {
@@ -37,8 +39,16 @@ pub fn Partition.of(labels: [Size]) -> Partition {
 
 // Each group's items, in ascending order.
 pub fn Partition.members(self) -> List<List<Size>> {
+  claim result.size == @count and every label, list in result { are_all_at(list, @labels, label) }
+
   var members = List.filled(@count, List<Size>())
-  for item, label in @labels { members[label].push(item) }
+  for item, label in @labels {
+    invariant members.size == @count
+      and every number, list in members { are_all_at(list, @labels[..item], number) }
+
+    members[label].push(item)
+  }
+
   members
 }
 

@@ -4,6 +4,7 @@ import ./centers { Centers }
 import ./partition { Partition }
 import ./points { Points, squared_distance, summarize }
 import ./touching { Neighbors }
+import ./wholeness { are_same_groups }
 
 pub fn report(
   items: [Item],
@@ -12,10 +13,24 @@ pub fn report(
   partition: Partition,
   options: Options,
 ) -> Grouping {
+  claim are_same_groups(partition.labels, result.places)
+  claim result.lists_each_item_once() and result.follows_minimums(items, options)
+  claim are_islands_alone(result.places, neighbors)
+  claim every border in result.borders {
+    is_real(border.first, border.second, result.places, neighbors)
+  }
+
   centers = Centers.of(points, partition.labels, partition.count)
   variations = centers.variations(points, partition.labels)
   var regions = List<Region>(), islands = List<Island>(), group_places = List<Place>()
-  for label, members in partition.members() {
+  groups = partition.members()
+  for label, members in groups {
+    invariant group_places.size == label
+      and group_labels_match(group_places, regions, islands, groups)
+    invariant Grouping { regions, islands, places: [], borders: [] }.follows_minimums(
+      items, options,
+    )
+
     weight = members.sum(item => items[item].weight)
     if options.qualifies(weight, members.size) {
       group_places.push(:region(regions.size))
@@ -35,9 +50,23 @@ pub fn report(
 }
 
 fn find_borders(points: Points, neighbors: Neighbors, places: [Place]) -> List<Border> {
+  claim are_islands_alone(places, neighbors)
+  claim every border in result { is_real(border.first, border.second, places, neighbors) }
+
   var borders = Map<(Size, Size), Border>()
   for item, place in places {
-    for neighbor in neighbors[item] {
+    invariant every a in 0..item {
+      a < neighbors.size and is_alone_if_island(places, a, neighbors[a])
+    }
+
+    invariant every _, border in borders { is_real(border.first, border.second, places, neighbors) }
+
+    for at, neighbor in neighbors[item] {
+      invariant is_alone_if_island(places, item, neighbors[item][..at])
+      invariant every _, border in borders {
+        is_real(border.first, border.second, places, neighbors)
+      }
+
       if places[neighbor] == place { continue }
       (:region(first), :region(second)) =
         (place, places[neighbor]) else panic("merging left an island that has something to join")
@@ -53,4 +82,45 @@ fn find_borders(points: Points, neighbors: Neighbors, places: [Place]) -> List<B
   }
 
   borders.values().sorted_by(border => (border.first, border.second))
+}
+
+// Each group has a place of its own, which holds its members, and there are no other places.
+spec fn group_labels_match(
+  places: [Place],
+  regions: [Region],
+  islands: [Island],
+  groups: [List<Size>],
+) -> Bool {
+  places.size <= groups.size
+    and (every label, place in places {
+      match place {
+        :region(number) => number < regions.size and regions[number].members == groups[label]
+        :island(number) => number < islands.size and islands[number].members == groups[label]
+      }
+    })
+    and (every a in 0..places.size {
+      every b in 0..a { places[a] != places[b] }
+    })
+    and (every number in 0..regions.size { places.has(:region(number)) })
+    and every number in 0..islands.size { places.has(:island(number)) }
+}
+
+spec fn is_alone_if_island(places: [Place], item: Int, neighbors: [Size]) -> Bool {
+  if places.get(item) is some(:island(_)) {
+    every other in neighbors { places.get(other) == places[item] }
+  } else {
+    true
+  }
+}
+
+spec fn are_islands_alone(places: [Place], neighbors: Neighbors) -> Bool {
+  every item in 0..places.size {
+    item < neighbors.size and is_alone_if_island(places, item, neighbors[item])
+  }
+}
+
+spec fn is_real(first: Size, second: Size, places: [Place], neighbors: Neighbors) -> Bool {
+  first < second and any a, list in neighbors {
+    places.get(a) == :region(first) and any b in list { places.get(b) == :region(second) }
+  }
 }

@@ -3,7 +3,8 @@
 //
 // Paint each item black or white, so that items that touch inside a group have the same color. A
 // group is connected if every such painting gives all of it one color.
-import ./touching { Neighbors }
+import ../regions { Barrier, Grouping, Link }
+import ./touching { Neighbors, lists_touching }
 
 // The painting is free to differ across the links of the item `without`, which may be -1.
 pub spec fn is_painting(
@@ -87,7 +88,7 @@ pub spec fn is_mutual(neighbors: Neighbors) -> Bool {
   }
 }
 
-pub spec fn are_same_groups(these: [Size], those: [Size]) -> Bool {
+pub spec fn are_same_groups<T: Exact + Equal>(these: [Size], those: [T]) -> Bool {
   these.size == those.size and every a in 0..these.size {
     every b in 0..these.size { (these[a] == these[b]) == (those[a] == those[b]) }
   }
@@ -180,4 +181,23 @@ proof fn solid_without(colors: List<Bool>, labels: List<Size>, neighbors: Neighb
   repainted = colors.with_item_at(item, color)
   prove is_painting(repainted, labels, neighbors, -1)
   prove is_solid(repainted, labels)
+}
+
+// Restates `are_whole` in the caller's terms.
+pub proof fn whole_is_connected(
+  grouping: Grouping,
+  labels: List<Size>,
+  neighbors: Neighbors,
+  links: [Link],
+  barriers: [Barrier],
+) {
+  require are_whole(labels, neighbors), lists_touching(neighbors, links, barriers)
+  require are_same_groups(labels, grouping.places)
+  claim grouping.is_connected(links, barriers)
+
+  prove every colors: List<Bool> {
+    if grouping.is_painted_along(colors, links, barriers) { is_solid(colors, labels) }
+  } by {
+    prove is_painting(colors, labels, neighbors, -1)
+  }
 }
