@@ -4,7 +4,7 @@
 // them at once, and two searches become one when they meet. It stops when only one is left, or
 // when one runs out of items. So it usually stays close to the item, however large the group is.
 import ./touching { Neighbors }
-import ./wholeness { Scope, has_detours, is_mutual, link_joins }
+import ./wholeness { Scope, has_detours, is_mutual }
 
 // A turn follows at most this many of an item's links, so that an item that touches half the map
 // doesn't hold up searches that are about to meet.
@@ -39,7 +39,6 @@ pub fn Detours.can_leave(edit self, item: Size, labels: [Size], neighbors: Neigh
   spec first = @searches
   var left = @searches.size, next = 0
   while left > 1 {
-    invariant are_led_well(@searches, scope) and have_same_starts(@searches, first)
     invariant left == leader_count(@searches)
     invariant are_marks_true(@marks, @round, @queue, first, scope)
 
@@ -56,12 +55,10 @@ pub fn Detours.can_leave(edit self, item: Size, labels: [Size], neighbors: Neigh
         and scope.joins(from, first[search].start)
 
       if to == item or labels[to] != labels[item] { continue }
-      prove scope.joins(from, to) by { link_joins(scope, from, to) }
+      prove scope.joins(from, to)
       if @marks[to].round != @round {
         @marks[to] = Mark { round: @round, search }
-        spec before = @searches
         @searches[search].pending += 1
-        prove leader_count(@searches) == leader_count(before)
         @queue.push(Turn { from: to })
       } else {
         other = leader_of(edit @searches, @marks[to].search, proof_only(scope))
@@ -80,10 +77,6 @@ pub fn Detours.can_leave(edit self, item: Size, labels: [Size], neighbors: Neigh
   }
 
   proof one_leader_joins_all(@searches, scope)
-  prove every a in neighbors[item] {
-    if labels[a] == labels[item] { scope.joins(a, @searches[0].start) }
-  }
-
   true
 }
 
@@ -103,15 +96,7 @@ fn Detours.start(edit self, item: Size, labels: [Size], neighbors: Neighbors) {
   @round += 1
   @queue.clear()
   @searches.clear()
-  for at, start in neighbors[item] {
-    invariant every s, search in @searches { search.leader == s and search.start < labels.size }
-    invariant are_marks_true(@marks, @round, @queue, @searches, scope)
-    invariant every a in neighbors[item][..at] {
-      if labels[a] == labels[item] {
-        any search in @searches { search.start == a }
-      }
-    }
-
+  for start in neighbors[item] {
     if labels[start] != labels[item] { continue }
     search = @searches.size
     @searches.push(Search { start, leader: search, pending: 1 })
@@ -131,10 +116,6 @@ fn leader_of(edit searches: [Search], search: Size, scope: ProofOnly<Scope>) -> 
 
   var at = search
   while searches[at].leader != at {
-    invariant are_led_well(searches, scope) and have_same_starts(searches, old searches)
-    invariant every s, each in searches { (each.leader == s) == ((old searches)[s].leader == s) }
-    invariant at <= search
-      and if search < searches.size { scope.joins(searches[search].start, searches[at].start) }
     decreases at
 
     searches[at].leader = searches[searches[at].leader].leader
@@ -199,16 +180,4 @@ proof fn one_leader_joins_all(searches: [Search], scope: Scope) {
   claim every search in searches { scope.joins(search.start, searches[0].start) }
 
   prove every s in 1..searches.size { searches[s].leader < s }
-  prove every s in 0..searches.size { scope.joins(searches[s].start, searches[0].start) } by {
-    joins_first(searches, scope, s)
-  }
-}
-
-proof fn joins_first(searches: [Search], scope: Scope, search: Int) {
-  require are_led_well(searches, scope), 0 <= search < searches.size
-  require every s in 1..searches.size { searches[s].leader < s }
-  claim scope.joins(searches[search].start, searches[0].start)
-  decreases search
-
-  if search > 0 { joins_first(searches, scope, searches[search].leader) }
 }

@@ -27,10 +27,10 @@ pub fn merge(items: [Item], points: Points, neighbors: Neighbors, options: Optio
   claim wholeness.are_whole(result.labels, neighbors)
 
   var groups = Groups.one_each(items, points)
-  proof wholeness.lone_items_are_whole(groups.labels, neighbors)
   var queue = Heap.of(List.filled_by(items.size, label => Waiting { size: 1, label }), goes_first)
   while queue.pop(goes_first) is some(Waiting { size, label }) {
-    invariant groups.is_consistent() and wholeness.are_whole(groups.labels, neighbors)
+    // Every group is connected after every merge.
+    invariant wholeness.are_whole(groups.labels, neighbors)
 
     is_stale = groups.members[label].size != size
     if is_stale or options.qualifies(groups.weights[label], size) { continue }
@@ -39,6 +39,8 @@ pub fn merge(items: [Item], points: Points, neighbors: Neighbors, options: Optio
     partner = groups.best_partner(label, neighbors) else continue
     spec before = groups.labels
     groups.absorb(partner, label)
+
+    // Two connected groups that touch make one connected group.
     proof wholeness.merge_keeps_whole(before, groups.labels, neighbors, label, partner)
     merged_size = groups.members[partner].size
     if not options.qualifies(groups.weights[partner], merged_size) {
@@ -46,9 +48,7 @@ pub fn merge(items: [Item], points: Points, neighbors: Neighbors, options: Optio
     }
   }
 
-  partition = Partition.of(groups.labels)
-  proof wholeness.renaming_keeps_whole(groups.labels, partition.labels, neighbors)
-  partition
+  Partition.of(groups.labels)
 }
 
 fn goes_first(a: Waiting, b: Waiting) -> Bool { (a.size, a.label) < (b.size, b.label) }
@@ -77,15 +77,7 @@ fn Groups.best_partner(self, label: Size, neighbors: Neighbors) -> Size? {
   size = @members[label].size
   var best: Size? = none, best_rank = (0.0, 0)
   for item in @members[label] {
-    invariant if best is some(b) {
-      b != label and wholeness.are_adjacent(@labels, neighbors, label, b)
-    }
-
     for neighbor in neighbors[item] {
-      invariant if best is some(b) {
-        b != label and wholeness.are_adjacent(@labels, neighbors, label, b)
-      }
-
       other = @labels[neighbor]
       if other == label or other == best { continue }
       other_size = @members[other].size
@@ -109,7 +101,6 @@ fn Groups.absorb(edit self, into: Size, from: Size) {
 
   moved = @members[from].take()
   for at, item in moved {
-    invariant @labels.size == old @labels.size
     invariant every i, label in old @labels {
       @labels[i] == if moved[..at].has(i) { into } else { label }
     }

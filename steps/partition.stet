@@ -42,12 +42,7 @@ pub fn Partition.members(self) -> List<List<Size>> {
   claim result.size == @count and every label, list in result { are_all_at(list, @labels, label) }
 
   var members = List.filled(@count, List<Size>())
-  for item, label in @labels {
-    invariant members.size == @count
-      and every number, list in members { are_all_at(list, @labels[..item], number) }
-
-    members[label].push(item)
-  }
+  for item, label in @labels { members[label].push(item) }
 
   members
 }

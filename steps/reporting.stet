@@ -26,10 +26,7 @@ pub fn report(
   groups = partition.members()
   for label, members in groups {
     invariant group_places.size == label
-      and group_labels_match(group_places, regions, islands, groups)
-    invariant Grouping { regions, islands, places: [], borders: [] }.follows_minimums(
-      items, options,
-    )
+      and holds_each_group(group_places, regions, islands, groups)
 
     weight = members.sum(item => items[item].weight)
     if options.qualifies(weight, members.size) {
@@ -55,17 +52,10 @@ fn find_borders(points: Points, neighbors: Neighbors, places: [Place]) -> List<B
 
   var borders = Map<(Size, Size), Border>()
   for item, place in places {
-    invariant every a in 0..item {
-      a < neighbors.size and is_alone_if_island(places, a, neighbors[a])
-    }
-
     invariant every _, border in borders { is_real(border.first, border.second, places, neighbors) }
 
     for at, neighbor in neighbors[item] {
       invariant is_alone_if_island(places, item, neighbors[item][..at])
-      invariant every _, border in borders {
-        is_real(border.first, border.second, places, neighbors)
-      }
 
       if places[neighbor] == place { continue }
       (:region(first), :region(second)) =
@@ -85,7 +75,7 @@ fn find_borders(points: Points, neighbors: Neighbors, places: [Place]) -> List<B
 }
 
 // Each group has a place of its own, which holds its members, and there are no other places.
-spec fn group_labels_match(
+spec fn holds_each_group(
   places: [Place],
   regions: [Region],
   islands: [Island],

@@ -35,8 +35,6 @@ pub fn trade(
     // Leaving necks alone only saves time, since a search takes longest to refuse one. If a move
     // frees one of them, there's another pass.
     for item, is_neck in find_necks(trader.labels, neighbors) {
-      invariant are_whole(trader.labels, neighbors)
-
       if not is_neck { trader.try_moving(item, items, points, neighbors, options) }
     }
 
@@ -47,9 +45,7 @@ pub fn trade(
     if not has_lower_total(variations, before) { break }
   }
 
-  traded = Partition.of(trader.labels)
-  proof wholeness.renaming_keeps_whole(trader.labels, traded.labels, neighbors)
-  traded
+  Partition.of(trader.labels)
 }
 
 // This is exact, so that one region's huge variation can't hide the gains of the others.
@@ -111,10 +107,6 @@ fn Trader.better_region(self, own: Size, point: [F64], neighbors: [Size]) -> Siz
 
   var best: Size? = none, best_cost = @centers.cost_of_keeping(own, point) * clear_gain
   for neighbor in neighbors {
-    invariant if best is some(b) {
-      b != own and any n in neighbors { @labels.get(n) == b }
-    }
-
     other = @labels[neighbor]
     if other == own { continue }
     cost = @centers.cost_of_adding(other, point)

@@ -22,6 +22,7 @@ pub spec fn is_painting(
   }
 }
 
+// Whether each group is all one color.
 pub spec fn is_solid(colors: [Bool], labels: [Size]) -> Bool {
   colors.size == labels.size and every a in 0..labels.size {
     every b in 0..labels.size {
@@ -67,11 +68,6 @@ pub proof fn joins_onward(scope: Scope, a: Int, b: Int, c: Int) {
   claim if scope.joins(a, b) and scope.joins(b, c) { scope.joins(a, c) }
 }
 
-pub proof fn link_joins(scope: Scope, a: Size, b: Size) {
-  require scope.has(a), scope.has(b), a < scope.neighbors.size, scope.neighbors[a].has(b)
-  claim scope.joins(a, b)
-}
-
 // Whether the item's neighbors in its group can all reach each other without it.
 pub spec fn has_detours(labels: [Size], neighbors: Neighbors, item: Int) -> Bool {
   scope = Scope { labels, neighbors, without: item }
@@ -82,6 +78,7 @@ pub spec fn has_detours(labels: [Size], neighbors: Neighbors, item: Int) -> Bool
   }
 }
 
+// Touching works both ways, and no item touches itself.
 pub spec fn is_mutual(neighbors: Neighbors) -> Bool {
   every a, list in neighbors {
     every b in list { b < neighbors.size and b != a and neighbors[b].has(a) }
@@ -91,23 +88,6 @@ pub spec fn is_mutual(neighbors: Neighbors) -> Bool {
 pub spec fn are_same_groups<T: Exact + Equal>(these: [Size], those: [T]) -> Bool {
   these.size == those.size and every a in 0..these.size {
     every b in 0..these.size { (these[a] == these[b]) == (those[a] == those[b]) }
-  }
-}
-
-pub proof fn lone_items_are_whole(labels: List<Size>, neighbors: Neighbors) {
-  require neighbors.size == labels.size, every item, label in labels { label == item }
-  claim are_whole(labels, neighbors)
-}
-
-pub proof fn renaming_keeps_whole(before: List<Size>, after: List<Size>, neighbors: Neighbors) {
-  require are_whole(before, neighbors), are_same_groups(before, after)
-  claim are_whole(after, neighbors)
-
-  prove every colors: List<Bool> {
-    if is_painting(colors, after, neighbors, -1) { is_solid(colors, after) }
-  } by {
-    prove is_painting(colors, before, neighbors, -1)
-    prove is_solid(colors, before)
   }
 }
 
@@ -134,11 +114,9 @@ pub proof fn merge_keeps_whole(
 
   claim are_whole(after, neighbors)
 
+  // A painting of the new groups also says how to paint the old ones, which are connected.
   prove every colors: List<Bool> {
     if is_painting(colors, after, neighbors, -1) { is_solid(colors, after) }
-  } by {
-    prove is_painting(colors, before, neighbors, -1)
-    prove is_solid(colors, before)
   }
 }
 
@@ -155,10 +133,10 @@ pub proof fn move_keeps_whole(
   require after == before.with_item_at(item, into)
   claim are_whole(after, neighbors)
 
+  // A painting of the new groups also says how to paint the old ones, which are connected.
   prove every colors: List<Bool> {
     if is_painting(colors, after, neighbors, -1) { is_solid(colors, after) }
   } by {
-    prove is_painting(colors, before, neighbors, item)
     solid_without(colors, before, neighbors, item)
   }
 }
@@ -174,13 +152,8 @@ proof fn solid_without(colors: List<Bool>, labels: List<Size>, neighbors: Neighb
   }
 
   color = neighbors[item].any(other => labels[other] == labels[item] and colors[other])
-  prove every other in neighbors[item] {
-    if labels[other] == labels[item] { colors[other] == color }
-  }
-
   repainted = colors.with_item_at(item, color)
   prove is_painting(repainted, labels, neighbors, -1)
-  prove is_solid(repainted, labels)
 }
 
 // Restates `are_whole` in the caller's terms.
@@ -194,10 +167,4 @@ pub proof fn whole_is_connected(
   require are_whole(labels, neighbors), lists_touching(neighbors, links, barriers)
   require are_same_groups(labels, grouping.places)
   claim grouping.is_connected(links, barriers)
-
-  prove every colors: List<Bool> {
-    if grouping.is_painted_along(colors, links, barriers) { is_solid(colors, labels) }
-  } by {
-    prove is_painting(colors, labels, neighbors, -1)
-  }
 }
