@@ -115,3 +115,20 @@ test "no allowed move is left that would lower the variation" (seed: Int) {
     }
   }
 }
+
+test "features of wildly different sizes still give whole regions and finite numbers" (seed: Int) {
+  var rng = random.new(seed), world = World.random(seed)
+  extremes = [0.0, 1e-300, 1e-160, 0.1, 1e15, 1e15 + 0.125, -3.4e38, 1e100, -1e100]
+  choices = rng.sample(extremes, 3)
+  for edit item in world.items {
+    item.features = item.features.map(_ => choices[rng.below(3)])
+  }
+
+  world.options.standardize = rng.chance(0.5)
+  grouping = group(world.items, world.links, world.options)
+  expect grouping.variation().is_finite() and grouping.borders.all(b => b.contrast.is_finite())
+  for region in grouping.regions {
+    expect world.is_connected(region.members) and world.is_enough(region.members)
+    expect region.profile.all(of => of.low <= of.mean <= of.high and of.deviation.is_finite())
+  }
+}
