@@ -14,3 +14,14 @@
 5. An item is only left on an island if it and all that it can reach are too small to be a region.
 6. Trading never makes the regions more varied.
 7. The profiles and contrasts describe the regions that are returned.
+
+## Other rules
+- Merging stops as soon as a group qualifies, and trading never changes the number of regions. The number isn't always the most that the minimum allows.
+- A trade moves one item. Two regions that are both right at a minimum don't swap a pair of items.
+- A trade has to gain more than a billionth of what the item adds to its region's variation. Trading ends after a pass that doesn't lower the total.
+- When two merges cost the same, the one with the smaller group wins. Other ties depend on the order of the items, but never on the order of the links.
+- `standardize` takes each deviation over all the items, including those on islands. A feature that never varies has no effect.
+- Differences under about 1e-160 count as none, since their squares round to 0.
+- Items may have no features, and a weight may be 0. A negative weight or minimum is refused, and so is a total weight that doesn't fit in an Int.
+- A feature has to be a number from -1e100 to 1e100.
+- An item that's on both sides of one barrier is refused. A barrier may name items that aren't linked.

@@ -46,3 +46,15 @@ An item is known by its position in the list. `grouping.places[item]` says which
 No single move improves the result, but it may not be the best one possible. Regions are typically one to three times the minimum, so a large uniform area becomes several regions, with low contrast between them. Nothing keeps their shapes compact, but adding an item's coordinates to its features helps.
 
 On a grid of a million items with three features, regions of at least 50 took 1 to 7 seconds on one core. Regions of at least 50,000 took up to 52 seconds, since borders have further to travel, and `max_passes: 10` brought a 29-second case down to 2, for 7% more variation. bench/main.stet has those maps.
+
+## What's proved
+These hold for every input, whenever `group` returns.
+- Every region is connected, after each merge and each trade and in the result, and so is every island.
+- Every item is in exactly one region or one island, and `places` says which.
+- Every region meets both minimums, and its weight is the sum of its members' weights. No island meets both.
+- Two items touch just when they're linked and aren't on opposite sides of a barrier. Only such pairs hold a region together, and a border is only reported between regions that have such a pair.
+- `group` fails just when the input is invalid.
+
+It's checked on every call that an island touches nothing outside itself, so a bug that left a group too small would panic and not pass for an island.
+
+The rest is only tested, mostly against slow, plain versions on random maps: that `group` finishes without a panic, that it merges the most similar neighbors, that trading lowers the variation and leaves no helpful move, that every border is reported, which `Problem` is reported, `grid_links`, and the numbers in profiles, variations, lengths and contrasts.
