@@ -50,7 +50,7 @@ On a grid of a million items with three features, regions of at least 50 took 1 
 ## What's proved
 These hold for every input, whenever `group` returns.
 - Every region is connected, after each merge and each trade and in the result, and so is every island.
-- Every item is in exactly one region or one island, and `places` says which.
+- Every item is in exactly one region or one island, and `places` says which. No region or island is empty.
 - Every region meets both minimums, and its weight is the sum of its members' weights. No island meets both.
 - Two items touch just when they're linked and aren't on opposite sides of a barrier. Only such pairs hold a region together, and a border is only reported between regions that have such a pair.
 - `group` fails just when the input is invalid.

@@ -128,6 +128,7 @@ pub fn group(items: [Item], links: [Link], options: Options) -> Grouping fails P
     result.places.size == items.size and result.lists_each_item_once()
   }
 
+  claim if succeeds { result.has_no_empty_group() }
   claim if succeeds { result.follows_minimums(items, options) }
   claim if succeeds { result.is_connected(links, options.barriers) }
   claim if succeeds { result.has_isolated_islands(links, options.barriers) }
@@ -213,6 +214,11 @@ pub spec fn are_all_at<T: Exact + Equal>(members: [Size], places: [T], place: T)
       if places[item] == place { members.has(item) }
     })
     and every i in 1..members.size { members[i - 1] < members[i] }
+}
+
+pub spec fn Grouping.has_no_empty_group(self) -> Bool {
+  (every region in @regions { region.members.size > 0 })
+    and every island in @islands { island.members.size > 0 }
 }
 
 // Every region meets both minimums, and no island does, going by their members' own weights.

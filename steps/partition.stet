@@ -5,6 +5,7 @@ import ./wholeness { are_same_groups }
 // Groups are numbered from 0 to count - 1, in order of their first items.
 pub type Partition { pub readonly labels: List<Size>, pub readonly count: Size }
   claim every label in @labels { label < @count }
+  claim every label in 0..@count { @labels.has(label) }
 
 // Items with equal labels are in the same group. Each label has to be less than `labels.size`.
 pub fn Partition.of(labels: [Size]) -> Partition {
@@ -40,6 +41,7 @@ pub fn Partition.of(labels: [Size]) -> Partition {
 // Each group's items, in ascending order.
 pub fn Partition.members(self) -> List<List<Size>> {
   claim result.size == @count and every label, list in result { are_all_at(list, @labels, label) }
+  claim every list in result { list.size > 0 }
 
   var members = List.filled(@count, List<Size>())
   for item, label in @labels { members[label].push(item) }

@@ -15,6 +15,7 @@ pub fn report(
 ) -> Grouping {
   claim are_same_groups(partition.labels, result.places)
   claim result.lists_each_item_once() and result.follows_minimums(items, options)
+  claim result.has_no_empty_group()
   claim are_islands_alone(result.places, neighbors)
   claim every border in result.borders {
     is_real(border.first, border.second, result.places, neighbors)
