@@ -53,6 +53,7 @@ These hold for every input, whenever `group` returns.
 - Every item is in exactly one region or one island, and `places` says which. No region or island is empty.
 - Every region meets both minimums, and its weight is the sum of its members' weights. No island meets both.
 - Two items touch just when they're linked and aren't on opposite sides of a barrier. Only such pairs hold a region together, and a border is only reported between regions that have such a pair.
+- The answer is the same, to the last bit, if links are reordered, reversed or repeated.
 - `group` fails just when the input is invalid.
 
 It's checked on every call that an island touches nothing outside itself, so a bug that left a group too small would panic and not pass for an island.

@@ -144,6 +144,27 @@ pub fn group(items: [Item], links: [Link], options: Options) -> Grouping fails P
   grouping
 }
 
+// Reordering, reversing or repeating links doesn't change the answer, and nor does adding one from
+// an item to itself, or across a barrier.
+pub proof fn only_touching_matters(items: [Item], links: [Link], others: [Link], options: Options) {
+  require every a: Int {
+    every b: Int {
+      touch(links, options.barriers, a, b) == touch(others, options.barriers, a, b)
+    }
+  }
+
+  claim if group(items, links, options) returns one {
+    if group(items, others, options) returns other { identical(one, other) }
+  } by {
+    touching.neighbors_are_unique(
+      find_neighbors(items.size, links, options.barriers),
+      find_neighbors(items.size, others, options.barriers),
+      links,
+      options.barriers,
+    )
+  }
+}
+
 // The links of a grid whose cells are numbered row by row. A cell touches those that share a side
 // with it.
 pub fn grid_links(width: Size, height: Size) -> List<Link> {

@@ -7,6 +7,7 @@ pub type Neighbors = List<List<Size>>
 // Every item that the links and barriers name has to be in `0..item_count`.
 pub fn find_neighbors(item_count: Size, links: [Link], barriers: [Barrier]) -> Neighbors {
   claim result.size == item_count and lists_touching(result, links, barriers)
+  claim every list in result { list.strictly_sorted((a, b) => a < b) }
 
   sides = Sides.of(barriers)
   var neighbors = List.filled(item_count, List<Size>())
@@ -37,6 +38,24 @@ pub spec fn lists_touching(neighbors: Neighbors, links: [Link], barriers: [Barri
         if touch(links, barriers, a, b) { list.has(b) }
       }
     }
+}
+
+// The neighbors depend only on which pairs touch, and not on how the links and barriers say so.
+pub proof fn neighbors_are_unique(
+  these: Neighbors,
+  those: Neighbors,
+  links: [Link],
+  barriers: [Barrier],
+) {
+  require these.size == those.size
+  require lists_touching(these, links, barriers), lists_touching(those, links, barriers)
+  require every list in these { list.strictly_sorted((a, b) => a < b) }
+  require every list in those { list.strictly_sorted((a, b) => a < b) }
+  claim identical(these, those)
+
+  prove every item in 0..these.size { identical(these[item], those[item]) } by {
+    same_members_sorted(these[item], those[item], (a, b) => a < b)
+  }
 }
 
 // For each item, the barriers that have it on their one side, and on their other side. A long

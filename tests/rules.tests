@@ -40,6 +40,17 @@ test "an island is too small, and has nothing else to join" (seed: Int) {
   }
 }
 
+test "the same links in another order give the same answer" (seed: Int) {
+  var rng = random.new(seed)
+  World { items, links, options } = World.random(seed)
+  var others = (links + links.filter(_ => rng.chance(0.2))).map(((a, b)) => {
+    if rng.chance(0.5) { (b, a) } else { (a, b) }
+  })
+
+  rng.shuffle(edit others)
+  expect group(items, others, options) == group(items, links, options)
+}
+
 test "no region straddles two clearly different patches" (seed: Int) {
   var rng = random.new(seed)
   patches = List.filled_by(12 * 12, cell => cell / 12 / 4 * 3 + cell % 12 / 4)
