@@ -43,7 +43,7 @@ fn members_of(labels: [Size], label: Size) -> List<Size> {
 
 test "each move lowers the variation, and leaves both regions whole and large enough" (seed: Int) {
   world = World.random(seed)
-  World { items, links, options } = world
+  World { items, links, options, .. } = world
   points = Points.of(items)
   neighbors = find_neighbors(items.size, links, options.barriers)
   var trader = Trader.new(items, points, merge(items, points, neighbors, options))

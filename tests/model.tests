@@ -3,17 +3,26 @@
 import random
 import regions { Barrier, Item, Link, Options }
 
-pub data World { items: List<Item>, links: List<Link>, options: Options }
+// `units` says what a difference in each feature is divided by.
+pub data World { items: List<Item>, links: List<Link>, options: Options, units: List<F64> }
+
+// What a world's features look like.
+pub type Values = near_zero | mixed_units
+
+// A test that calls this runs once for each kind of values, with and without `standardize`.
+pub fn World.of_each_kind(seed: Int) -> World {
+  World.random(seed, each(Values.all), each(false, true))
+}
 
 // A grid of up to 7 by 7 with some links missing and others added. Half of the worlds have only a
 // few different values, so that they're full of ties.
-pub fn World.random(seed: Int) -> World {
+pub fn World.random(seed: Int, values: Values = :near_zero, standardize: Bool = false) -> World {
   var rng = random.new(seed)
   width = 1 + rng.below(7)
   count = width * (1 + rng.below(7))
   feature_count = 1 + rng.below(3)
   has_ties = rng.chance(0.5)
-  items = List.filled_by(count, _ => Item {
+  var items = List.filled_by(count, _ => Item {
     features: List.filled_by(feature_count, _ => {
       if has_ties { F64(rng.below(3)) / 10.0 } else { rng.normal() * 10.0 }
     }),
@@ -39,8 +48,25 @@ pub fn World.random(seed: Int) -> World {
     barrier
   })
 
-  options = Options { min_weight: rng.below(20), min_size: rng.below(5), barriers }
-  World { items, links, options }
+  options = Options { min_weight: rng.below(20), min_size: rng.below(5), barriers, standardize }
+  units = List.filled_by(feature_count, feature => {
+    column = disguised(items.map(item => item.features[feature]), values, edit rng)
+    for item, value in column { items[item].features[feature] = value }
+    if standardize and deviation(column) > 0.0 { deviation(column) } else { 1.0 }
+  })
+
+  World { items, links, options, units }
+}
+
+// Turns one feature's values, which are near 0, into values of the given kind.
+fn disguised(column: [F64], values: Values, edit rng: random.Rng) -> List<F64> {
+  match values {
+    :near_zero => column
+    :mixed_units => {
+      scale = (10.0).powi(rng.between(-6, 6))
+      column.map(value => value * scale)
+    }
+  }
 }
 
 pub fn World.touch(self, a: Int, b: Int) -> Bool {
@@ -48,6 +74,10 @@ pub fn World.touch(self, a: Int, b: Int) -> Bool {
     (barrier.one_side.has(a) and barrier.other_side.has(b))
       or (barrier.one_side.has(b) and barrier.other_side.has(a))
   })
+}
+
+pub fn World.are_adjacent(self, these: [Size], those: [Size]) -> Bool {
+  these.any(a => those.any(b => @touch(a, b)))
 }
 
 pub fn World.is_connected(self, members: [Size]) -> Bool {
@@ -75,12 +105,15 @@ pub fn World.values(self, members: [Size], feature: Int) -> List<F64> {
 
 pub fn mean(values: [F64]) -> F64 { values.sum() / F64(values.size) }
 
-pub fn variance(values: [F64]) -> F64 { mean(values.map(value => (value - mean(values)).powi(2))) }
+// This goes by the differences between all pairs, so a rounded mean can't spoil it.
+pub fn deviation(values: [F64]) -> F64 {
+  (values.sum(a => values.sum(b => (a - b).powi(2))) / 2.0).sqrt() / F64(values.size)
+}
 
 pub fn World.squared_distance(self, a: Size, b: Size) -> F64 {
   List
     .filled_by(@items[a].features.size, feature => {
-      (@items[a].features[feature] - @items[b].features[feature]).powi(2)
+      ((@items[a].features[feature] - @items[b].features[feature]) / @units[feature]).powi(2)
     })
     .sum()
 }
@@ -90,4 +123,12 @@ pub fn World.variation(self, members: [Size]) -> F64 {
   members.sum(a => members.sum(b => @squared_distance(a, b))) / F64(2 * members.size)
 }
 
-pub fn is_close(a: F64, b: F64) -> Bool { (a - b).abs() <= 1e-9 * (1.0 + b.abs()) }
+// How much the variation rises when two groups become one.
+pub fn World.joining_cost(self, these: [Size], those: [Size]) -> F64 {
+  @variation(these + those) - @variation(these) - @variation(those)
+}
+
+// Whether a is within a billionth of b, or of `scale` if that's larger.
+pub fn is_close(a: F64, b: F64, scale: F64 = 0.0) -> Bool {
+  (a - b).abs() <= 1e-9 * max(b.abs(), scale)
+}

@@ -1,10 +1,10 @@
 // The rules in NOTES.md, on random maps.
 import random
 import regions { Item, Options, grid_links, group }
-import ./model { World, is_close, mean, variance }
+import ./model { World, is_close, deviation, mean }
 
 test "every region is connected and meets the minimums" (seed: Int) {
-  world = World.random(seed)
+  world = World.of_each_kind(seed)
   for region in group(world.items, world.links, world.options).regions {
     expect world.is_connected(region.members) and world.is_enough(region.members)
     expect region.weight == world.weight(region.members)
@@ -12,7 +12,7 @@ test "every region is connected and meets the minimums" (seed: Int) {
 }
 
 test "every item is in one region or one island" (seed: Int) {
-  world = World.random(seed)
+  world = World.of_each_kind(seed)
   grouping = group(world.items, world.links, world.options)
   in_regions = grouping.regions.map(region => region.members)
   on_islands = grouping.islands.map(island => island.members)
@@ -30,7 +30,7 @@ test "every item is in one region or one island" (seed: Int) {
 }
 
 test "an island is too small, and has nothing else to join" (seed: Int) {
-  world = World.random(seed)
+  world = World.of_each_kind(seed)
   for island in group(world.items, world.links, world.options).islands {
     expect world.is_connected(island.members) and not world.is_enough(island.members)
     expect island.weight == world.weight(island.members)
@@ -42,7 +42,7 @@ test "an island is too small, and has nothing else to join" (seed: Int) {
 
 test "the same links in another order give the same answer" (seed: Int) {
   var rng = random.new(seed)
-  World { items, links, options } = World.random(seed)
+  World { items, links, options, .. } = World.of_each_kind(seed)
   var others = (links + links.filter(_ => rng.chance(0.2))).map(((a, b)) => {
     if rng.chance(0.5) { (b, a) } else { (a, b) }
   })
@@ -62,21 +62,21 @@ test "no region straddles two clearly different patches" (seed: Int) {
 }
 
 test "a profile describes its region's members" (seed: Int) {
-  world = World.random(seed)
+  world = World.of_each_kind(seed)
   for region in group(world.items, world.links, world.options).regions {
     expect is_close(region.variation, world.variation(region.members))
     expect region.profile.size == world.items[0].features.size
     for feature, summary in region.profile {
       values = world.values(region.members, feature)
-      expect is_close(summary.mean, mean(values))
-      expect is_close(summary.deviation, variance(values).sqrt())
+      expect is_close(summary.mean, mean(values), deviation(values))
+      expect is_close(summary.deviation, deviation(values))
       expect summary.low == values.min() and summary.high == values.max()
     }
   }
 }
 
 test "there's a border, with its contrast, just where two regions touch" (seed: Int) {
-  world = World.random(seed)
+  world = World.of_each_kind(seed)
   grouping = group(world.items, world.links, world.options)
   var found = 0
   for first, one in grouping.regions {
@@ -98,7 +98,7 @@ test "there's a border, with its contrast, just where two regions touch" (seed: 
 }
 
 test "more trading never makes the regions more varied, or changes their number" (seed: Int) {
-  world = World.random(seed)
+  world = World.of_each_kind(seed)
   limits: List<Size?> = [0, 1, 2, none]
   groupings = limits.map(max_passes => {
     group(world.items, world.links, Options { ..world.options, max_passes })
@@ -111,7 +111,7 @@ test "more trading never makes the regions more varied, or changes their number"
 }
 
 test "no allowed move is left that would lower the variation" (seed: Int) {
-  world = World.random(seed)
+  world = World.of_each_kind(seed)
   grouping = group(world.items, world.links, world.options)
   for from in grouping.regions {
     for item in from.members {
