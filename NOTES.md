@@ -18,7 +18,7 @@
 ## Other rules
 - Merging stops as soon as a group qualifies, and trading never changes the number of regions. The number isn't always the most that the minimum allows.
 - A trade moves one item. Two regions that are both right at a minimum don't swap a pair of items.
-- A trade has to gain more than a billionth of what the item adds to its region's variation. Trading ends after a pass that doesn't lower the total.
+- A trade has to gain more than a billionth of what the item adds to its region's variation, and more than rounding could explain. Trading ends after a pass that moves nothing.
 - When two merges cost the same, the one with the smaller group wins. Other ties depend on the order of the items, but never on the order of the links.
 - `standardize` takes each deviation over all the items, including those on islands. A feature that never varies has no effect.
 - Differences under about 1e-160 count as none, since their squares round to 0.

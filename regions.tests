@@ -109,3 +109,13 @@ test "standardized variation and contrast are in deviations, and profiles in the
     .is_near(4.0, 1e-12)
   expect group([], [], Options { standardize: true }).regions.is_empty()
 }
+
+test "variation is right for features that are far from 0" {
+  grouping = group(row([1e15, 1e15 + 0.125]), [(0, 1)], Options { min_size: 2 })
+  expect grouping.variation() == 2.0 * 0.0625 * 0.0625
+}
+
+test "trading doesn't spoil a good merge of features that are far from 0" {
+  items = row([3.0, 2.0, 1.0, 0.0, 0.0].map(eighths => 1e15 + eighths / 8.0))
+  expect members_of(group(items, grid_links(5, 1), Options { min_size: 2 })) == [[0, 1], [2, 3, 4]]
+}

@@ -1,51 +1,105 @@
 // The size and the mean of each group.
-import ./points { Points, joining_cost, squared_distance }
+//
+// A mean is never stored. One near 1e15 would be rounded to an eighth, which may be as much as its
+// items differ by. Instead a group measures from one item, its anchor, and adds up how far its
+// items are from that. So rounding is small beside their differences, and equal items have none at
+// all.
+import ./points { Points }
 
-// It keeps running means and not sums, so that equal values have exactly that value as their mean.
-pub type Centers { pub readonly sizes: List<Size>, means: Points }
+pub type Centers { groups: List<Center>, width: Size, sums: List<F64> }
+
+// The anchor stays the same even if it leaves the group. `traffic` is the total size of the numbers
+// that have been rounded on their way into the group's sums, which limits how wrong those can be.
+type Center { size: Size = 0, anchor: Size = 0, traffic: F64 = 0.0 }
+
+// A move has to save more than a billionth of what the item costs. Costs go by squared distances,
+// so this is the same limit for a distance.
+const clear_gain = (1.0 - 1e-9).sqrt()
+
+// The most that a distance loses, for each feature, when a square is too small for an F64.
+const underflow = 1e-161
 
 pub fn Centers.of(points: Points, labels: [Size], count: Size) -> Centers {
-  var centers = Centers { sizes: List.filled(count, 0), means: Points.zeros(count, points.width) }
+  var centers = Centers {
+    groups: List.filled(count, Center {}),
+    width: points.width,
+    sums: List.filled(count * points.width, 0.0),
+  }
 
-  for item, label in labels { centers.add(label, points.row(item)) }
+  for item, label in labels { centers.add(label, item, points) }
   centers
 }
 
-pub fn Centers.add(edit self, label: Size, point: [F64]) {
-  @sizes[label] += 1
-  size = F64(@sizes[label])
-  edit mean = @means.row(label)
-  for k, value in point { mean[k] += (value - mean[k]) / size }
+pub fn Centers.size(self, label: Size) -> Size { @groups[label].size }
+
+pub fn Centers.add(edit self, label: Size, item: Size, points: Points) {
+  if @groups[label].size == 0 { @groups[label].anchor = item }
+  @add_copies(label, item, 1, points)
 }
 
-pub fn Centers.remove(edit self, label: Size, point: [F64]) {
-  require @sizes[label] > 1
+pub fn Centers.remove(edit self, label: Size, item: Size, points: Points) {
+  require @size(label) > 1
 
-  @sizes[label] -= 1
-  size = F64(@sizes[label])
-  edit mean = @means.row(label)
-  for k, value in point { mean[k] -= (value - mean[k]) / size }
+  @add_copies(label, item, -1, points)
 }
 
-// How much the group's variation would rise if it took in the point.
-pub fn Centers.cost_of_adding(self, label: Size, point: [F64]) -> F64 {
-  joining_cost(@means.row(label), @sizes[label], point, 1)
+inline fn Centers.add_copies(edit self, label: Size, item: Size, copies: Int, points: Points) {
+  edit center = @groups[label]
+  center.size += copies
+  for feature in 0..@width {
+    change = points.gap(item, center.anchor, feature) * F64(copies)
+    edit sum = @sums[label * @width + feature]
+    sum += change
+    center.traffic += change.abs() + sum.abs()
+  }
 }
 
-// How much the group's variation would fall if it gave up the point, which is one of its own.
-pub fn Centers.cost_of_keeping(self, label: Size, point: [F64]) -> F64 {
-  require @sizes[label] > 1
+// How far the group's mean is from its anchor.
+inline fn Centers.offset(self, label: Size, feature: Int) -> F64 {
+  @sums[label * @width + feature] / F64(@groups[label].size)
+}
 
-  size = F64(@sizes[label])
-  squared_distance(@means.row(label), point) * size / (size - 1.0)
+// From the item to the group's mean.
+fn Centers.squared_distance(self, label: Size, item: Size, points: Points) -> F64 {
+  var total = 0.0
+  for feature in 0..@width {
+    gap = points.gap(item, @groups[label].anchor, feature) - @offset(label, feature)
+    total += gap * gap
+  }
+
+  total
+}
+
+// How much the group's variation would rise if it took in the item.
+pub fn Centers.cost_of_adding(self, label: Size, item: Size, points: Points) -> F64 {
+  size = F64(@size(label))
+  @squared_distance(label, item, points) * size / (size + 1.0)
+}
+
+// How much the group's variation would fall if it gave up the item, which is one of its own.
+pub fn Centers.cost_of_keeping(self, label: Size, item: Size, points: Points) -> F64 {
+  require @size(label) > 1
+
+  size = F64(@size(label))
+  @squared_distance(label, item, points) * size / (size - 1.0)
+}
+
+// Whether a move with these costs lowers the variation, however the two means have been rounded.
+pub fn Centers.is_sure_gain(self, from: Size, keeping: F64, to: Size, adding: F64) -> Bool {
+  adding.sqrt() + @blur(to) < keeping.sqrt() * clear_gain - @blur(from)
+}
+
+// How wrong the square root of one of the group's costs can be, beyond its last few digits.
+// Rounding moves the mean by at most 3 epsilons of the traffic for each item, and a cost is at most
+// twice a squared distance.
+fn Centers.blur(self, label: Size) -> F64 {
+  Center { size, traffic, .. } = @groups[label]
+  8.0 * F64.epsilon() * traffic / F64(size) + underflow * F64(@width)
 }
 
 // For each group, the sum of the squared distances from its items to their mean.
 pub fn Centers.variations(self, points: Points, labels: [Size]) -> List<F64> {
-  var variations = List.filled(@sizes.size, 0.0)
-  for item, label in labels {
-    variations[label] += squared_distance(points.row(item), @means.row(label))
-  }
-
+  var variations = List.filled(@groups.size, 0.0)
+  for item, label in labels { variations[label] += @squared_distance(label, item, points) }
   variations
 }

@@ -24,8 +24,9 @@ pub fn Points.standardized(items: [Item]) -> Points {
   points
 }
 
-pub fn Points.zeros(count: Size, width: Size) -> Points {
-  Points { width, values: List.filled(count * width, 0.0) }
+// How far item a is above item b in one feature.
+pub inline fn Points.gap(self, a: Size, b: Size, feature: Int) -> F64 {
+  @values[a * @width + feature] - @values[b * @width + feature]
 }
 
 pub inline fn Points.row(self, index: Int) -> edit [F64] {

@@ -1,5 +1,7 @@
 // Moves border items between regions, one at a time, for as long as that lowers the variation.
-import math
+//
+// An item only moves if the gain is more than rounding could explain. So every move really lowers
+// the variation, no arrangement can come back, and trading ends.
 import ../regions { Item, Options }
 import ./centers { Centers }
 import ./detours { Detours }
@@ -8,10 +10,6 @@ import ./partition { Partition }
 import ./points { Points }
 import ./touching { Neighbors }
 import ./wholeness { are_whole, is_mutual }
-
-// An item only moves if it would add less than this fraction of the variation that it adds now.
-// Otherwise rounding could pass it back and forth between two regions that suit it equally well.
-const clear_gain = 1.0 - 1e-9
 
 type Trader { labels: List<Size>, weights: List<Int>, centers: Centers, detours: Detours }
 
@@ -26,34 +24,17 @@ pub fn trade(
   claim are_whole(result.labels, neighbors)
 
   var trader = Trader.new(items, points, partition), passes = 0
-  var variations = trader.centers.variations(points, trader.labels)
   while passes != options.max_passes {
     invariant are_whole(trader.labels, neighbors)
 
     passes += 1
+    if not trader.make_pass(items, points, neighbors, options) { break }
 
-    // Leaving necks alone only saves time, since a search takes longest to refuse one. If a move
-    // frees one of them, there's another pass.
-    for item, is_neck in find_necks(trader.labels, neighbors) {
-      if not is_neck { trader.try_moving(item, items, points, neighbors, options) }
-    }
-
-    // Starting afresh keeps rounding errors from building up. It also makes the total depend on
-    // the labels alone, so while it keeps falling no arrangement can come back, and the loop ends.
+    // Starting afresh keeps rounding errors from building up, and from holding up a move for long.
     trader.centers = Centers.of(points, trader.labels, partition.count)
-    before = replace(edit variations, trader.centers.variations(points, trader.labels))
-    if not has_lower_total(variations, before) { break }
   }
 
   Partition.of(trader.labels)
-}
-
-// This is exact, so that one region's huge variation can't hide the gains of the others.
-fn has_lower_total(after: [F64], before: [F64]) -> Bool {
-  var change = math.ExactSum.new()
-  change.add_all(after)
-  for variation in before { change.add(-variation) }
-  change.value() < 0.0
 }
 
 fn Trader.new(items: [Item], points: Points, partition: Partition) -> Trader {
@@ -68,7 +49,29 @@ fn Trader.new(items: [Item], points: Points, partition: Partition) -> Trader {
   }
 }
 
-// Moves the item to a region that suits it better, if its own can do without it.
+// Gives each item a turn to move, and says whether any did.
+fn Trader.make_pass(
+  edit self,
+  items: [Item],
+  points: Points,
+  neighbors: Neighbors,
+  options: Options,
+) -> Bool {
+  proved require is_mutual(neighbors) and are_whole(@labels, neighbors)
+  claim are_whole(@labels, neighbors)
+
+  // Leaving necks alone only saves time, since a search takes longest to refuse one. If a move
+  // frees one of them, there's another pass.
+  var has_moved = false
+  for item, is_neck in find_necks(@labels, neighbors) {
+    if not is_neck and @try_moving(item, items, points, neighbors, options) { has_moved = true }
+  }
+
+  has_moved
+}
+
+// Moves the item to a region that suits it better, if its own can do without it, and says whether
+// it did.
 fn Trader.try_moving(
   edit self,
   item: Size,
@@ -76,41 +79,43 @@ fn Trader.try_moving(
   points: Points,
   neighbors: Neighbors,
   options: Options,
-) {
+) -> Bool {
   proved require is_mutual(neighbors) and are_whole(@labels, neighbors)
   claim are_whole(@labels, neighbors)
 
   from = @labels[item]
-  if neighbors[item].all(neighbor => @labels[neighbor] == from) { return }
+  if neighbors[item].all(neighbor => @labels[neighbor] == from) { return false }
   weight = items[item].weight
-  size_left = @centers.sizes[from] - 1
-  if size_left == 0 or not options.qualifies(@weights[from] - weight, size_left) { return }
+  size_left = @centers.size(from) - 1
+  if size_left == 0 or not options.qualifies(@weights[from] - weight, size_left) { return false }
 
-  point = points.row(item)
-  to = @better_region(from, point, neighbors[item]) else return
-  if not @detours.can_leave(item, @labels, neighbors) { return }
+  to = @better_region(item, points, neighbors[item]) else return false
+  if not @detours.can_leave(item, @labels, neighbors) { return false }
 
   spec before = @labels
   @labels[item] = to
   proof wholeness.move_keeps_whole(before, @labels, neighbors, item, to)
   @weights[from] -= weight
   @weights[to] += weight
-  @centers.remove(from, point)
-  @centers.add(to, point)
+  @centers.remove(from, item, points)
+  @centers.add(to, item, points)
+  true
 }
 
-// The neighbor's region in which the point would add the least variation, if that beats its own.
-fn Trader.better_region(self, own: Size, point: [F64], neighbors: [Size]) -> Size? {
+// The neighbor's region in which the item would add the least variation, if that beats its own.
+fn Trader.better_region(self, item: Size, points: Points, neighbors: [Size]) -> Size? {
   claim if result is some(other) {
-    other != own and any n in neighbors { @labels.get(n) == other }
+    other != @labels[item] and any n in neighbors { @labels.get(n) == other }
   }
 
-  var best: Size? = none, best_cost = @centers.cost_of_keeping(own, point) * clear_gain
+  own = @labels[item]
+  keeping = @centers.cost_of_keeping(own, item, points)
+  var best: Size? = none, best_cost = keeping
   for neighbor in neighbors {
     other = @labels[neighbor]
     if other == own { continue }
-    cost = @centers.cost_of_adding(other, point)
-    if cost < best_cost {
+    cost = @centers.cost_of_adding(other, item, points)
+    if cost < best_cost and @centers.is_sure_gain(own, keeping, other, cost) {
       best = other
       best_cost = cost
     }

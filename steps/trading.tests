@@ -41,8 +41,8 @@ fn members_of(labels: [Size], label: Size) -> List<Size> {
   List<Size>.filled_by(labels.size, item => item).filter(item => labels[item] == label)
 }
 
-test "each move lowers the variation, and leaves both regions whole and large enough" (seed: Int) {
-  world = World.random(seed)
+// Checks that each move lowers the variation, and leaves both regions whole and large enough.
+fn check_each_move(world: World) {
   World { items, links, options, .. } = world
   points = Points.of(items)
   neighbors = find_neighbors(items.size, links, options.barriers)
@@ -50,8 +50,9 @@ test "each move lowers the variation, and leaves both regions whole and large en
   for step in 0..3 * items.size {
     item = step % items.size
     before = copy trader.labels
-    trader.try_moving(item, items, points, neighbors, options)
-    if trader.labels == before { continue }
+    has_moved = trader.try_moving(item, items, points, neighbors, options)
+    expect has_moved == (trader.labels != before)
+    if not has_moved { continue }
 
     changed = [before[item], trader.labels[item]]
     now = changed.map(label => members_of(trader.labels, label))
@@ -59,4 +60,12 @@ test "each move lowers the variation, and leaves both regions whole and large en
     expect now.sum(members => world.variation(members))
       < changed.sum(label => world.variation(members_of(before, label)))
   }
+}
+
+test "each move lowers the variation, and leaves both regions whole and large enough" (seed: Int) {
+  check_each_move(World.random(seed))
+}
+
+test "an item doesn't move for a gain that's only rounding" {
+  check_each_move(World.random(-6158386547088296960))
 }
