@@ -1,4 +1,5 @@
 import ../regions { Link, grid_links }
+import ../tests/model { World }
 import ./touching { find_neighbors }
 
 fn merged(items: [Item], links: [Link], options: Options) -> List<Size> {
@@ -44,4 +45,39 @@ test "a group has to meet both minimums" {
 test "a group that can't qualify ends up with all that it can reach" {
   items = List.filled(4, Item { features: [0.0] })
   expect merged(items, [(0, 3), (3, 1)], Options { min_size: 9 }) == [0, 0, 1, 0]
+}
+
+test "a small group wins over a large one that's a little closer" {
+  // Joining the 0s would add 9 * 3/4 to the variation, and joining the 6.5 only 12.25 / 2.
+  items = [0.0, 0.0, 0.0, 3.0, 6.5].map(value => Item { features: [value] })
+  var groups = Groups.one_each(items, Points.of(items))
+  groups.absorb(0, 1)
+  groups.absorb(0, 2)
+  expect groups.best_partner(3, find_neighbors(5, grid_links(5, 1), [])) == 4
+}
+
+// The plain version of all of merging gives up at a tie, and this doesn't.
+test "no group would add less than the partner, or as little and be smaller" (seed: Int) {
+  world = World.of_each_kind(seed)
+  World { items, links, options, .. } = world
+  neighbors = find_neighbors(items.size, links, options.barriers)
+  points = if options.standardize { Points.standardized(items) } else { Points.of(items) }
+  var groups = Groups.one_each(items, points)
+  for label in 0..items.size {
+    own = copy groups.members[label]
+    others = groups.members.filter(other => other != own and world.are_adjacent(own, other))
+    partner = groups.best_partner(label, neighbors) else {
+      expect others.is_empty()
+      continue
+    }
+
+    chosen = copy groups.members[partner]
+    for other in others {
+      scale = world.variation(own + chosen) + world.variation(own + other)
+      expect world.joining_cost(own, chosen) <= world.joining_cost(own, other) + 1e-12 * scale
+      expect scale > 0.0 or chosen.size <= other.size
+    }
+
+    groups.absorb(partner, label)
+  }
 }

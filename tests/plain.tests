@@ -1,0 +1,65 @@
+// Slow, plain versions of merging and trading, written from README.md and NOTES.md. They work out
+// everything afresh at each step. They return none if a choice is too close to call, since rounding
+// or the order of the items may then decide it.
+import regions { Options, group }
+import ./model { Values, World }
+
+// The members of each region and island. Some of the lists may be empty.
+type Groups = List<List<Size>>
+
+fn in_order(groups: Groups) -> Groups {
+  groups.filter(members => not members.is_empty()).map(members => members.sorted()).sorted()
+}
+
+fn grouped(world: World, max_passes: Size?) -> Groups {
+  grouping = group(world.items, world.links, Options { ..world.options, max_passes })
+  in_order(grouping.regions.map(region => region.members) + grouping.islands.map(it => it.members))
+}
+
+// The positions of the groups that touch these items, and don't have them.
+fn touching(world: World, groups: Groups, items: [Size]) -> List<Size> {
+  List<Size>
+    .filled_by(groups.size, at => at)
+    .filter(at => not groups[at].has(items[0]) and world.are_adjacent(items, groups[at]))
+}
+
+// Which of the candidates these items would add the least variation to.
+fn cheapest(world: World, groups: Groups, candidates: [Size], items: [Size]) -> Size? {
+  ranked = candidates.map(at => (world.joining_cost(items, groups[at]), at)).sorted_by(it => it.0)
+  if ranked is [(least, best), (next, other), ..] {
+    scale = world.variation(groups[best] + items) + world.variation(groups[other] + items)
+    if next - least <= 1e-12 * scale { return none }
+  }
+
+  ranked[0].1
+}
+
+fn merged(world: World) -> Groups? {
+  var groups = Groups.filled_by(world.items.size, item => [item])
+  loop {
+    waiting = List<Size>.filled_by(groups.size, at => at).filter(at => {
+      not groups[at].is_empty() and not world.is_enough(groups[at])
+    })
+
+    from = waiting
+        .sorted_by(at => groups[at].size)
+        .first_where(at => not touching(world, groups, groups[at]).is_empty())
+      else break
+    into = try cheapest(world, groups, touching(world, groups, groups[from]), groups[from])
+    members = groups[from].take()
+    groups[into].extend(members)
+  }
+
+  in_order(groups)
+}
+
+test "merging gives the same groups as the plain version" (seed: Int) {
+  world = World.of_each_kind(seed)
+  if merged(world) is some(expected) { expect grouped(world, 0) == expected }
+}
+
+test "the plain versions can call most worlds of each kind" {
+  (values, standardize) = (each(Values.all), each(false, true))
+  worlds = List.filled_by(20, seed => World.random(seed, values, standardize))
+  expect worlds.count(world => merged(world) is not none) >= 10
+}
