@@ -22,10 +22,14 @@ pub fn trade(
 ) -> Partition {
   proved require is_mutual(neighbors) and are_whole(partition.labels, neighbors)
   claim are_whole(result.labels, neighbors)
+  claim if options.max_passes is some(limit) { Trader.make_pass.calls.size <= limit }
+  claim Trader.make_pass.calls.size == options.max_passes or last Trader.make_pass returned false
 
   var trader = Trader.new(items, points, partition), passes = 0
   while passes != options.max_passes {
     invariant are_whole(trader.labels, neighbors)
+    invariant Trader.make_pass.calls.size == passes
+    invariant if options.max_passes is some(limit) { passes <= limit }
 
     passes += 1
     if not trader.make_pass(items, points, neighbors, options) { break }
@@ -59,6 +63,7 @@ fn Trader.make_pass(
 ) -> Bool {
   proved require is_mutual(neighbors) and are_whole(@labels, neighbors)
   claim are_whole(@labels, neighbors)
+  claim result or @labels == old @labels
 
   // Leaving necks alone only saves time, since a search takes longest to refuse one. If a move
   // frees one of them, there's another pass.

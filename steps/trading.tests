@@ -3,15 +3,43 @@ import ../tests/model { World }
 import ./merging { merge }
 import ./touching { find_neighbors }
 
-fn traded(values: [F64], links: [Link], labels: [Size], min_size: Int) -> List<Size> {
+fn traded(
+  values: [F64],
+  links: [Link],
+  labels: [Size],
+  min_size: Int,
+  max_passes: Size? = none,
+) -> List<Size> {
   items = values.map(value => Item { features: [value] })
   neighbors = find_neighbors(items.size, links, [])
-  trade(items, Points.of(items), neighbors, Partition.of(labels), Options { min_size }).labels
+  options = Options { min_size, max_passes }
+  trade(items, Points.of(items), neighbors, Partition.of(labels), options).labels
+}
+
+// The labels of a row that's cut in two.
+fn split_at(border: Int, size: Size) -> List<Size> {
+  List.filled_by(size, item => if item < border { 0 } else { 1 })
 }
 
 test "a border moves to where the values change, over several passes" {
   values = [0.0, 0.0, 9.0, 9.0, 9.0, 9.0, 9.0]
   expect traded(values, grid_links(7, 1), [0, 0, 0, 0, 0, 1, 1], 2) == [0, 0, 1, 1, 1, 1, 1]
+}
+
+test "max_passes is the number of passes" {
+  // A pass goes from left to right, so it can only move this border one item to the left.
+  values = List.filled(2, 0.0) + List.filled(30, 9.0)
+  max_passes = each(0..40)
+  expect traded(values, grid_links(32, 1), split_at(30, 32), 1, max_passes)
+    == split_at(max(30 - max_passes, 2), 32)
+}
+
+test "an item goes to the region that suits it best, and not just to one that's better" {
+  // Item 1 is far from its partner, and touches three regions that would all suit it better.
+  others = each([6.0, 7.0, 9.0], [6.0, 9.0, 7.0], [9.0, 7.0, 6.0])
+  links: List<Link> = [(0, 1), (1, 2), (1, 3), (1, 4)]
+  labels = traded([0.0, 9.0] + others[..], links, [0, 0, 1, 2, 3], 1, max_passes: 1)
+  expect labels[1] == labels[2 + (others.find(9.0) else panic("one of them is 9"))]
 }
 
 test "a region keeps an item that it needs for its minimum" {

@@ -53,13 +53,59 @@ fn merged(world: World) -> Groups? {
   in_order(groups)
 }
 
+fn after_pass(world: World, start: Groups) -> Groups? {
+  var groups = copy start
+  for item in 0..world.items.size {
+    from = groups.find_where(members => members.has(item)) else panic("an item has a group")
+    rest = groups[from].filter(other => other != item)
+    if not world.is_enough(rest) or not world.is_connected(rest) { continue }
+
+    // An item that held its region together when the pass began waits for the next one.
+    if not world.is_connected(start[from].filter(other => other != item)) { continue }
+
+    var helpful = List<Size>()
+    for to in touching(world, groups, [item]) {
+      gain =
+        world.joining_cost(rest, [item]) * (1.0 - 1e-9) - world.joining_cost(groups[to], [item])
+      scale = world.variation(groups[from]) + world.variation(groups[to] + [item])
+      if gain.abs() < 1e-12 * scale { return none }
+      if gain > 0.0 { helpful.push(to) }
+    }
+
+    if helpful.is_empty() { continue }
+    to = try cheapest(world, groups, helpful, [item])
+    groups[from] = rest
+    groups[to].push(item)
+  }
+
+  in_order(groups)
+}
+
+// The groups that merging left, and then those after each pass that moves an item.
+fn traded(world: World) -> List<Groups>? {
+  var history: List<Groups> = [grouped(world, 0)]
+  loop {
+    groups = try after_pass(world, history[history.size - 1])
+    if history.last() == groups { return history }
+    history.push(groups)
+  }
+}
+
 test "merging gives the same groups as the plain version" (seed: Int) {
   world = World.of_each_kind(seed)
   if merged(world) is some(expected) { expect grouped(world, 0) == expected }
+}
+
+test "each pass of trading gives the same groups as the plain version" (seed: Int) {
+  world = World.of_each_kind(seed)
+  history = traded(world) else return
+  for passes, expected in history { expect grouped(world, passes) == expected }
+  expect grouped(world, each(history.size, none)) == history.last()
 }
 
 test "the plain versions can call most worlds of each kind" {
   (values, standardize) = (each(Values.all), each(false, true))
   worlds = List.filled_by(20, seed => World.random(seed, values, standardize))
   expect worlds.count(world => merged(world) is not none) >= 10
+  expect worlds.count(world => traded(world) is not none) >= 10
 }
