@@ -110,6 +110,23 @@ test "standardized variation and contrast are in deviations, and profiles in the
   expect group([], [], Options { standardize: true }).regions.is_empty()
 }
 
+test "a profile is right for features that are far from 0" {
+  pair = group(row([1e15, 1e15 + 0.125]), [(0, 1)], Options { min_size: 2 })
+  expect pair.regions[0].profile[0].deviation == 0.0625
+
+  // Times in microseconds, which creep up by 1 in every 100 items.
+  times = row(List.filled_by(10_000, item => 1.8e15 + F64(item / 100)))
+  summary = group(times, grid_links(10_000, 1), Options { min_size: 10_000 }).regions[0].profile[0]
+  expect summary.mean == 1.8e15 + 49.5 and summary.deviation.is_near((9999.0 / 12.0).sqrt(), 1e-9)
+}
+
+test "a profile is right for huge features that cancel, and for tiny ones" {
+  huge = group(row([1e100, 3.0, -1e100]), grid_links(3, 1), Options { min_size: 3 })
+  expect huge.regions[0].profile[0].mean == 1.0
+  tiny = group(row([-1e-200, 1e-200]), [(0, 1)], Options { min_size: 2 })
+  expect tiny.regions[0].profile[0].deviation == 1e-200
+}
+
 test "variation is right for features that are far from 0" {
   grouping = group(row([1e15, 1e15 + 0.125]), [(0, 1)], Options { min_size: 2 })
   expect grouping.variation() == 2.0 * 0.0625 * 0.0625

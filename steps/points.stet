@@ -1,4 +1,5 @@
 // Rows of features, and the arithmetic on them.
+import math
 import ../regions { Item, Summary }
 
 // Rows of the same width, stored end to end.
@@ -58,13 +59,26 @@ pub fn joining_cost(mean_a: [F64], size_a: Int, mean_b: [F64], size_b: Int) -> F
 pub fn summarize(values: [F64]) -> Summary {
   require not values.is_empty()
 
-  var mean = 0.0, low = values[0], high = values[0]
-  for earlier, value in values {
-    mean += (value - mean) / F64(earlier + 1)
+  var low = values[0], high = values[0]
+  for value in values {
     low = min(low, value)
     high = max(high, value)
   }
 
-  variance = values.sum(value => (value - mean) * (value - mean)) / F64(values.size)
-  Summary { mean, deviation: variance.sqrt(), low, high }
+  if low == high { return Summary { mean: low, deviation: 0.0, low, high } }
+
+  // A running mean would stop moving once its steps were too small for its last digit.
+  count = F64(values.size)
+  mean = math.exact_sum(values) / count
+
+  // Rounding the mean can move it by as much as the values differ, so that's taken back out. Gaps
+  // are squared as fractions of the range, so that tiny ones don't round to 0.
+  rounding = values.sum(value => value - mean) / count
+  squares = values.sum(value => ((value - mean - rounding) / (high - low)).powi(2))
+  Summary {
+    mean: mean.clamp(low, high),
+    deviation: (squares / count).sqrt() * (high - low),
+    low,
+    high,
+  }
 }
