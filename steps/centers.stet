@@ -43,6 +43,17 @@ pub fn Centers.remove(edit self, label: Size, item: Size, points: Points) {
   @add_copies(label, item, -1, points)
 }
 
+// Adds all of one group's items to another. The first group mustn't be used after that.
+pub fn Centers.absorb(edit self, into: Size, from: Size, points: Points) {
+  Center { size, anchor, traffic } = @groups[from]
+  @add_copies(into, anchor, size, points)
+  @groups[into].traffic += traffic
+  for feature in 0..@width {
+    @sums[into * @width + feature] += @sums[from * @width + feature]
+    @groups[into].traffic += @sums[into * @width + feature].abs()
+  }
+}
+
 inline fn Centers.add_copies(edit self, label: Size, item: Size, copies: Int, points: Points) {
   edit center = @groups[label]
   center.size += copies
@@ -68,6 +79,18 @@ fn Centers.squared_distance(self, label: Size, item: Size, points: Points) -> F6
   }
 
   total
+}
+
+// How much the variation would rise if two groups became one. This is Ward's criterion.
+pub fn Centers.cost_of_joining(self, one: Size, other: Size, points: Points) -> F64 {
+  (a, b) = (@groups[one], @groups[other])
+  var total = 0.0
+  for feature in 0..@width {
+    gap = points.gap(a.anchor, b.anchor, feature) + @offset(one, feature) - @offset(other, feature)
+    total += gap * gap
+  }
+
+  total * (F64(a.size) * F64(b.size) / F64(a.size + b.size))
 }
 
 // How much the group's variation would rise if it took in the item.

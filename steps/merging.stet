@@ -3,13 +3,14 @@
 // The smallest group that doesn't qualify always goes next. So it either joins one that does, or at
 // least doubles in size, and no item is moved more than log2(n) + 1 times, whatever the links are.
 import ../regions { Item, Options }
+import ./centers { Centers }
 import ./partition { Partition }
-import ./points { Points, joining_cost }
+import ./points { Points }
 import ./touching { Neighbors }
 import ./wholeness
 
 // A group's label is one of its items. A group that has been absorbed has no members.
-type Groups { labels: List<Size>, members: List<List<Size>>, weights: List<Int>, means: Points }
+type Groups { labels: List<Size>, members: List<List<Size>>, weights: List<Int>, centers: Centers }
 
 spec fn Groups.is_consistent(self) -> Bool {
   @members.size == @labels.size
@@ -36,9 +37,9 @@ pub fn merge(items: [Item], points: Points, neighbors: Neighbors, options: Optio
     if is_stale or options.qualifies(groups.weights[label], size) { continue }
 
     // With no partner, it's an island.
-    partner = groups.best_partner(label, neighbors) else continue
+    partner = groups.best_partner(label, points, neighbors) else continue
     spec before = groups.labels
-    groups.absorb(partner, label)
+    groups.absorb(partner, label, points)
 
     // Two connected groups that touch make one connected group.
     proof wholeness.merge_keeps_whole(before, groups.labels, neighbors, label, partner)
@@ -57,31 +58,29 @@ fn Groups.one_each(items: [Item], points: Points) -> Groups {
   claim result.is_consistent() and result.labels.size == items.size
   claim every item, label in result.labels { label == item }
 
+  labels = List<Size>.filled_by(items.size, item => item)
   Groups {
-    labels: List.filled_by(items.size, item => item),
+    labels,
     members: List.filled_by(items.size, item => [item]),
     weights: items.map(item => item.weight),
-    means: points,
+    centers: Centers.of(points, labels, items.size),
   }
 }
 
 // The touching group that adds the least variation. A tie goes to the smaller one, or else one
 // region would swallow all of an area whose values are equal.
-fn Groups.best_partner(self, label: Size, neighbors: Neighbors) -> Size? {
+fn Groups.best_partner(self, label: Size, points: Points, neighbors: Neighbors) -> Size? {
   proved require @is_consistent() and neighbors.size == @labels.size
   claim if result is some(other) {
     other != label and wholeness.are_adjacent(@labels, neighbors, label, other)
   }
 
-  mean = @means.row(label)
-  size = @members[label].size
   var best: Size? = none, best_rank = (0.0, 0)
   for item in @members[label] {
     for neighbor in neighbors[item] {
       other = @labels[neighbor]
       if other == label or other == best { continue }
-      other_size = @members[other].size
-      rank = (joining_cost(mean, size, @means.row(other), other_size), other_size)
+      rank = (@centers.cost_of_joining(label, other, points), @centers.size(other))
       if best is none or rank < best_rank {
         best = other
         best_rank = rank
@@ -92,7 +91,7 @@ fn Groups.best_partner(self, label: Size, neighbors: Neighbors) -> Size? {
   best
 }
 
-fn Groups.absorb(edit self, into: Size, from: Size) {
+fn Groups.absorb(edit self, into: Size, from: Size, points: Points) {
   proved require @is_consistent() and into != from
   claim @is_consistent() and @labels.size == old @labels.size
   claim every item, label in old @labels {
@@ -110,5 +109,5 @@ fn Groups.absorb(edit self, into: Size, from: Size) {
 
   @members[into].extend(moved)
   @weights[into] += @weights[from]
-  @means.pull_row(into, from, F64(moved.size) / F64(@members[into].size))
+  @centers.absorb(into, from, points)
 }

@@ -18,11 +18,15 @@ test "an item joins the neighbor that's most like it" {
 }
 
 test "a merged group has the mean and the weight of all its items" {
-  items = [0.0, 3.0, 9.0].map(value => Item { features: [value], weight: 2 })
-  var groups = Groups.one_each(items, Points.of(items))
-  groups.absorb(1, 0)
-  groups.absorb(2, 1)
-  expect groups.labels == [2, 2, 2] and groups.weights[2] == 6 and groups.means.row(2) == [4.0]
+  items = [0.0, 3.0, 9.0, 4.0, 6.0].map(value => Item { features: [value], weight: 2 })
+  points = Points.of(items)
+  var groups = Groups.one_each(items, points)
+  groups.absorb(1, 0, points)
+  groups.absorb(2, 1, points)
+  expect groups.labels == [2, 2, 2, 3, 4] and groups.weights[2] == 6
+
+  // The mean is 4, so another 4 would add nothing, and a 6 would add 2 * 2 * 3/4.
+  expect [3, 4].map(other => groups.centers.cost_of_joining(2, other, points)) == [0.0, 3.0]
 }
 
 test "similar items that don't touch aren't merged" {
@@ -50,10 +54,11 @@ test "a group that can't qualify ends up with all that it can reach" {
 test "a small group wins over a large one that's a little closer" {
   // Joining the 0s would add 9 * 3/4 to the variation, and joining the 6.5 only 12.25 / 2.
   items = [0.0, 0.0, 0.0, 3.0, 6.5].map(value => Item { features: [value] })
-  var groups = Groups.one_each(items, Points.of(items))
-  groups.absorb(0, 1)
-  groups.absorb(0, 2)
-  expect groups.best_partner(3, find_neighbors(5, grid_links(5, 1), [])) == 4
+  points = Points.of(items)
+  var groups = Groups.one_each(items, points)
+  groups.absorb(0, 1, points)
+  groups.absorb(0, 2, points)
+  expect groups.best_partner(3, points, find_neighbors(5, grid_links(5, 1), [])) == 4
 }
 
 // The plain version of all of merging gives up at a tie, and this doesn't.
@@ -66,7 +71,7 @@ test "no group would add less than the partner, or as little and be smaller" (se
   for label in 0..items.size {
     own = copy groups.members[label]
     others = groups.members.filter(other => other != own and world.are_adjacent(own, other))
-    partner = groups.best_partner(label, neighbors) else {
+    partner = groups.best_partner(label, points, neighbors) else {
       expect others.is_empty()
       continue
     }
@@ -78,6 +83,6 @@ test "no group would add less than the partner, or as little and be smaller" (se
       expect scale > 0.0 or chosen.size <= other.size
     }
 
-    groups.absorb(partner, label)
+    groups.absorb(partner, label, points)
   }
 }

@@ -34,26 +34,12 @@ pub inline fn Points.row(self, index: Int) -> edit [F64] {
   @values[index * @width..(index + 1) * @width]
 }
 
-// Moves a row by a fraction of the way to another row.
-pub fn Points.pull_row(edit self, index: Int, toward: Int, fraction: F64) {
-  for k in 0..@width {
-    at = index * @width + k
-    @values[at] += (@values[toward * @width + k] - @values[at]) * fraction
-  }
-}
-
 pub fn squared_distance(a: [F64], b: [F64]) -> F64 {
   require a.size == b.size
 
   var total = 0.0
   for k, value in a { total += (value - b[k]) * (value - b[k]) }
   total
-}
-
-// How much the variation rises when two groups, with these means and sizes, become one. This is
-// Ward's criterion.
-pub fn joining_cost(mean_a: [F64], size_a: Int, mean_b: [F64], size_b: Int) -> F64 {
-  squared_distance(mean_a, mean_b) * (F64(size_a) * F64(size_b) / F64(size_a + size_b))
 }
 
 pub fn summarize(values: [F64]) -> Summary {

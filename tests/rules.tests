@@ -51,6 +51,22 @@ test "the same links in another order give the same answer" (seed: Int) {
   expect group(items, others, options) == group(items, links, options)
 }
 
+test "adding 1e15 to every feature changes no region, variation or contrast" (seed: Int) {
+  World { items, links, options, .. } = World.random(seed)
+  groupings = [0.0, 1e15].map(base => {
+    // Whole eighths are exact at either size.
+    moved = items.map(item => Item {
+      ..item,
+      features: item.features.map(it => base + (it * 10.0).round() / 8.0),
+    })
+
+    group(moved, links, options)
+  })
+
+  expect groupings[1].places == groupings[0].places and groupings[1].borders == groupings[0].borders
+  expect groupings[1].variation() == groupings[0].variation()
+}
+
 test "no region straddles two clearly different patches" (seed: Int) {
   var rng = random.new(seed)
   patches = List.filled_by(12 * 12, cell => cell / 12 / 4 * 3 + cell % 12 / 4)
