@@ -20,7 +20,7 @@
 - A trade moves one item. Two regions that are both right at a minimum don't swap a pair of items.
 - A trade has to gain more than a billionth of what the item adds to its region's variation, and more than rounding could explain. Trading ends after a pass that moves nothing.
 - When two merges cost the same, the one with the smaller group wins. Other ties depend on the order of the items, but never on the order of the links.
-- `standardize` takes each deviation over all the items, including those on islands. A feature that never varies has no effect.
+- `standardize` takes each deviation over all the items, including those on islands. A feature whose deviation is 0, or under about 1e-308, has no effect.
 - Without `standardize`, differences under about 1e-160 count as none in variation and contrast, since their squares round to 0.
 - Items may have no features, and a weight may be 0. A negative weight or minimum is refused, and so is a total weight that doesn't fit in an Int.
 - A feature has to be a number from -1e100 to 1e100.

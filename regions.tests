@@ -136,3 +136,12 @@ test "trading doesn't spoil a good merge of features that are far from 0" {
   items = row([3.0, 2.0, 1.0, 0.0, 0.0].map(eighths => 1e15 + eighths / 8.0))
   expect members_of(group(items, grid_links(5, 1), Options { min_size: 2 })) == [[0, 1], [2, 3, 4]]
 }
+
+test "standardizing works wherever the features are, and however small" {
+  (base, step) = each((0.0, 1.0), (1e15, 0.125), (-1e100, 1e90), (0.0, 1e-300))
+  items = row([0.0, 1.0, 3.0].map(steps => base + steps * step))
+  grouping = group(items, grid_links(3, 1), Options { min_size: 3, standardize: true })
+
+  // The mean squared distance from the mean is one deviation, by definition.
+  expect grouping.variation().is_near(3.0, 1e-12)
+}

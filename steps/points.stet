@@ -2,24 +2,25 @@
 import math
 import ../regions { Item, Summary }
 
-// Rows of the same width, stored end to end.
-pub type Points { pub readonly width: Size, values: List<F64> }
+// Rows of the same width, stored end to end. A difference in a feature is multiplied by its scale.
+// Scaling the values themselves would round away the differences between large ones.
+pub type Points { pub readonly width: Size, values: List<F64>, scales: List<F64> }
 
 pub fn Points.of(items: [Item]) -> Points {
   var values = List<F64>()
   for item in items { values.extend(item.features) }
-  Points { width: items.first()?.features.size else 0, values }
+  width = items.first()?.features.size else 0
+  Points { width, values, scales: List.filled(width, 1.0) }
 }
 
-// The items' features, each divided by its standard deviation.
+// The items' features, each measured in its standard deviation.
 pub fn Points.standardized(items: [Item]) -> Points {
   var points = Points.of(items)
-  for feature in 0..points.width {
+  for feature, edit scale in points.scales {
     deviation = summarize(items.map(item => item.features[feature])).deviation
 
-    // A feature that never varies adds nothing to any distance as it is.
-    if deviation == 0.0 { continue }
-    for item in 0..items.size { points.row(item)[feature] /= deviation }
+    // Dividing by less would overflow. Such a feature adds nothing to any distance as it is.
+    if deviation >= F64.smallest_normal() { scale = 1.0 / deviation }
   }
 
   points
@@ -27,19 +28,13 @@ pub fn Points.standardized(items: [Item]) -> Points {
 
 // How far item a is above item b in one feature.
 pub inline fn Points.gap(self, a: Size, b: Size, feature: Int) -> F64 {
-  @values[a * @width + feature] - @values[b * @width + feature]
+  (@values[a * @width + feature] - @values[b * @width + feature]) * @scales[feature]
 }
 
-pub inline fn Points.row(self, index: Int) -> edit [F64] {
-  @values[index * @width..(index + 1) * @width]
-}
-
-pub fn squared_distance(a: [F64], b: [F64]) -> F64 {
-  require a.size == b.size
-
+pub fn Points.distance(self, a: Size, b: Size) -> F64 {
   var total = 0.0
-  for k, value in a { total += (value - b[k]) * (value - b[k]) }
-  total
+  for feature in 0..@width { total += @gap(a, b, feature).powi(2) }
+  total.sqrt()
 }
 
 pub fn summarize(values: [F64]) -> Summary {

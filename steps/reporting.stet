@@ -2,7 +2,7 @@
 import ../regions { Border, Grouping, Island, Item, Options, Place, Region }
 import ./centers { Centers }
 import ./partition { Partition }
-import ./points { Points, squared_distance, summarize }
+import ./points { Points, summarize }
 import ./touching { Neighbors }
 import ./wholeness { are_same_groups }
 
@@ -66,7 +66,7 @@ fn find_borders(points: Points, neighbors: Neighbors, places: [Place]) -> List<B
       if first > second { continue }
       empty = Border { first, second, length: 0, contrast: 0.0 }
       edit border = borders.get_or_insert((first, second), empty)
-      distance = squared_distance(points.row(item), points.row(neighbor)).sqrt()
+      distance = points.distance(item, neighbor)
       border.length += 1
       border.contrast += (distance - border.contrast) / F64(border.length)
     }
