@@ -1,5 +1,5 @@
 import ../regions { Link, grid_links }
-import ../tests/model { World }
+import ../tests/model { World, least_precise }
 import ./touching { find_neighbors }
 
 fn merged(items: [Item], links: [Link], options: Options) -> List<Size> {
@@ -79,8 +79,10 @@ test "no group would add less than the partner, or as little and be smaller" (se
     chosen = copy groups.members[partner]
     for other in others {
       scale = world.variation(own + chosen) + world.variation(own + other)
-      expect world.joining_cost(own, chosen) <= world.joining_cost(own, other) + 1e-12 * scale
-      expect scale > 0.0 or chosen.size <= other.size
+      rounding = 1e-12 * max(scale, least_precise)
+      expect world.joining_cost(own, chosen) <= world.joining_cost(own, other) + rounding
+      is_tie = (own + chosen + other).all(item => items[item].features == items[own[0]].features)
+      if is_tie { expect chosen.size <= other.size }
     }
 
     groups.absorb(partner, label, points)

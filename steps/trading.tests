@@ -72,7 +72,7 @@ fn members_of(labels: [Size], label: Size) -> List<Size> {
 // Checks that each move lowers the variation, and leaves both regions whole and large enough.
 fn check_each_move(world: World) {
   World { items, links, options, .. } = world
-  points = Points.of(items)
+  points = if options.standardize { Points.standardized(items) } else { Points.of(items) }
   neighbors = find_neighbors(items.size, links, options.barriers)
   var trader = Trader.new(items, points, merge(items, points, neighbors, options))
   for step in 0..3 * items.size {
@@ -85,15 +85,24 @@ fn check_each_move(world: World) {
     changed = [before[item], trader.labels[item]]
     now = changed.map(label => members_of(trader.labels, label))
     expect now.all(members => world.is_connected(members) and world.is_enough(members))
-    expect now.sum(members => world.variation(members))
-      < changed.sum(label => world.variation(members_of(before, label)))
+    expect world.precise_cost(item, members_of(before, changed[1]))
+      < world.precise_cost(item, now[0])
+
+    was = changed.sum(label => world.variation(members_of(before, label)))
+    total = now.sum(members => world.variation(members))
+    expect total < was or world.may_hide_gain(was, total)
   }
 }
 
 test "each move lowers the variation, and leaves both regions whole and large enough" (seed: Int) {
-  check_each_move(World.random(seed))
+  check_each_move(World.of_each_kind(seed))
 }
 
 test "an item doesn't move for a gain that's only rounding" {
   check_each_move(World.random(-6158386547088296960))
+}
+
+test "a move that's too small to show in the total is still a real gain" {
+  check_each_move(World.random(81604378628, :mixed_units))
+  check_each_move(World.random(-1877597915222137, :with_outliers, standardize: true))
 }

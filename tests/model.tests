@@ -1,13 +1,22 @@
 // Random maps, and slow, obvious versions of the spec's terms. These call none of the package's
 // code.
+import math
 import random
 import regions { Barrier, Item, Link, Options }
 
 // `units` says what a difference in each feature is divided by.
-pub data World { items: List<Item>, links: List<Link>, options: Options, units: List<F64> }
+pub data World {
+  items: List<Item>,
+  links: List<Link>,
+  options: Options,
+  kind: Values,
+  units: List<F64>,
+}
 
 // What a world's features look like.
-pub type Values = near_zero | mixed_units
+pub type Values = near_zero | mixed_units | far_from_zero | tiny | with_outliers | wild
+
+const extremes = [0.0, 1e-300, 1e-160, 0.1, 1e15, 1e15 + 0.125, -1e15, -3.4e38, 1e100, -1e100]
 
 // A test that calls this runs once for each kind of values, with and without `standardize`.
 pub fn World.of_each_kind(seed: Int) -> World {
@@ -55,7 +64,7 @@ pub fn World.random(seed: Int, values: Values = :near_zero, standardize: Bool = 
     if standardize and deviation(column) > 0.0 { deviation(column) } else { 1.0 }
   })
 
-  World { items, links, options, units }
+  World { items, links, options, kind: values, units }
 }
 
 // Turns one feature's values, which are near 0, into values of the given kind.
@@ -65,6 +74,22 @@ fn disguised(column: [F64], values: Values, edit rng: random.Rng) -> List<F64> {
     :mixed_units => {
       scale = (10.0).powi(rng.between(-6, 6))
       column.map(value => value * scale)
+    }
+    :far_from_zero => {
+      base = (10.0).powi(rng.between(9, 16)) * if rng.chance(0.5) { 1.0 } else { -1.0 }
+      column.map(value => base + value)
+    }
+    :tiny => {
+      scale = (0.1).powi(rng.between(150, 170))
+      column.map(value => value * scale)
+    }
+    :with_outliers => {
+      outliers = rng.sample(extremes, 2)
+      column.map(value => if rng.chance(0.15) { outliers[rng.below(2)] } else { value })
+    }
+    :wild => {
+      choices = rng.sample(extremes, 3)
+      column.map(_ => choices[rng.below(3)])
     }
   }
 }
@@ -107,7 +132,10 @@ pub fn mean(values: [F64]) -> F64 { values.sum() / F64(values.size) }
 
 // This goes by the differences between all pairs, so a rounded mean can't spoil it.
 pub fn deviation(values: [F64]) -> F64 {
-  (values.sum(a => values.sum(b => (a - b).powi(2))) / 2.0).sqrt() / F64(values.size)
+  gaps = values.flat_map(a => values.map(b => a - b))
+  widest = gaps.max() else 0.0
+  if widest == 0.0 { return 0.0 }
+  widest * (mean(gaps.map(gap => (gap / widest).powi(2))) / 2.0).sqrt()
 }
 
 pub fn World.squared_distance(self, a: Size, b: Size) -> F64 {
@@ -126,6 +154,26 @@ pub fn World.variation(self, members: [Size]) -> F64 {
 // How much the variation rises when two groups become one.
 pub fn World.joining_cost(self, these: [Size], those: [Size]) -> F64 {
   @variation(these + those) - @variation(these) - @variation(those)
+}
+
+// The same for one item, but right to its last few digits even if the group's variation is huge.
+pub fn World.precise_cost(self, item: Size, others: [Size]) -> F64 {
+  squares = List.filled_by(@units.size, feature => {
+    gaps = @values(others, feature).flat_map(value => [@items[item].features[feature], -value])
+    (math.exact_sum(gaps) / @units[feature]).powi(2)
+  })
+
+  squares.sum() / F64(others.size * (others.size + 1))
+}
+
+// A variation under this has lost some of its digits, since its squares were too small for an F64.
+pub const least_precise = 1e-290
+
+// Whether a real gain may be lost in the last digits of a total, as it can beside an outlier, or
+// a feature in much larger units.
+pub fn World.may_hide_gain(self, before: F64, after: F64) -> Bool {
+  @kind is not :near_zero | :far_from_zero
+    and (after - before).abs() <= 1e-14 * max(before, least_precise)
 }
 
 // Whether a is within a billionth of b, or of `scale` if that's larger.

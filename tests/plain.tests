@@ -2,7 +2,10 @@
 // everything afresh at each step. They return none if a choice is too close to call, since rounding
 // or the order of the items may then decide it.
 import regions { Options, group }
-import ./model { Values, World }
+import ./model { Values, World, least_precise }
+
+// The kinds in which no feature mixes values of very different sizes, and no square rounds to 0.
+const tame_values: List<Values> = [:near_zero, :mixed_units, :far_from_zero]
 
 // The members of each region and island. Some of the lists may be empty.
 type Groups = List<List<Size>>
@@ -28,7 +31,7 @@ fn cheapest(world: World, groups: Groups, candidates: [Size], items: [Size]) -> 
   ranked = candidates.map(at => (world.joining_cost(items, groups[at]), at)).sorted_by(it => it.0)
   if ranked is [(least, best), (next, other), ..] {
     scale = world.variation(groups[best] + items) + world.variation(groups[other] + items)
-    if next - least <= 1e-12 * scale { return none }
+    if next - least <= 1e-12 * max(scale, least_precise) { return none }
   }
 
   ranked[0].1
@@ -96,15 +99,16 @@ test "merging gives the same groups as the plain version" (seed: Int) {
   if merged(world) is some(expected) { expect grouped(world, 0) == expected }
 }
 
+// In a wilder world, a move may wait for the next pass to clear away an outlier's rounding error.
 test "each pass of trading gives the same groups as the plain version" (seed: Int) {
-  world = World.of_each_kind(seed)
+  world = World.random(seed, each(tame_values), each(false, true))
   history = traded(world) else return
   for passes, expected in history { expect grouped(world, passes) == expected }
   expect grouped(world, each(history.size, none)) == history.last()
 }
 
-test "the plain versions can call most worlds of each kind" {
-  (values, standardize) = (each(Values.all), each(false, true))
+test "the plain versions can call most tame worlds" {
+  (values, standardize) = (each(tame_values), each(false, true))
   worlds = List.filled_by(20, seed => World.random(seed, values, standardize))
   expect worlds.count(world => merged(world) is not none) >= 10
   expect worlds.count(world => traded(world) is not none) >= 10

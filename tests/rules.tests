@@ -1,7 +1,7 @@
 // The rules in NOTES.md, on random maps.
 import random
 import regions { Item, Options, grid_links, group }
-import ./model { World, is_close, deviation, mean }
+import ./model { World, deviation, is_close, least_precise, mean }
 
 test "every region is connected and meets the minimums" (seed: Int) {
   world = World.of_each_kind(seed)
@@ -80,11 +80,14 @@ test "no region straddles two clearly different patches" (seed: Int) {
 test "a profile describes its region's members" (seed: Int) {
   world = World.of_each_kind(seed)
   for region in group(world.items, world.links, world.options).regions {
-    expect is_close(region.variation, world.variation(region.members))
+    expect is_close(region.variation, world.variation(region.members), least_precise)
     expect region.profile.size == world.items[0].features.size
     for feature, summary in region.profile {
       values = world.values(region.members, feature)
-      expect is_close(summary.mean, mean(values), deviation(values))
+
+      // The mean is right to its last digit or two, or to a billionth of the deviation.
+      error = mean(values.map(value => value - summary.mean)).abs()
+      expect error <= max(2.0 * F64.epsilon() * summary.mean.abs(), 1e-9 * deviation(values))
       expect is_close(summary.deviation, deviation(values))
       expect summary.low == values.min() and summary.high == values.max()
     }
@@ -105,7 +108,7 @@ test "there's a border, with its contrast, just where two regions touch" (seed: 
       if distances.is_empty() { continue }
       border = grouping.borders[found]
       expect (border.first, border.second, border.length) == (first, second, distances.size)
-      expect is_close(border.contrast, mean(distances))
+      expect is_close(border.contrast, mean(distances), least_precise.sqrt())
       found += 1
     }
   }
@@ -121,7 +124,8 @@ test "more trading never makes the regions more varied, or changes their number"
   })
 
   for later in 1..groupings.size {
-    expect groupings[later].variation() <= groupings[later - 1].variation()
+    (before, after) = (groupings[later - 1].variation(), groupings[later].variation())
+    expect after <= before or world.may_hide_gain(before, after)
     expect groupings[later].regions.size == groupings[0].regions.size
   }
 }
@@ -137,7 +141,7 @@ test "no allowed move is left that would lower the variation" (seed: Int) {
         if to == from or not to.members.any(other => world.touch(item, other)) { continue }
         before = world.variation(from.members) + world.variation(to.members)
         after = world.variation(rest) + world.variation(to.members + [item])
-        expect after > before or is_close(after, before)
+        expect after > before or is_close(after, before, least_precise)
       }
     }
   }
