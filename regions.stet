@@ -133,6 +133,7 @@ pub fn group(items: [Item], links: [Link], options: Options) -> Grouping fails P
   claim if succeeds { result.is_connected(links, options.barriers) }
   claim if succeeds { result.has_isolated_islands(links, options.barriers) }
   claim if succeeds { result.has_real_borders(links, options.barriers) }
+  claim if succeeds { result.has_every_border(links, options.barriers) }
 
   check_input(items, links, options)
   neighbors = find_neighbors(items.size, links, options.barriers)
@@ -305,5 +306,23 @@ pub spec fn Grouping.has_real_borders(self, links: [Link], barriers: [Barrier]) 
           and touch(links, barriers, a, b)
       }
     }
+  }
+}
+
+// Any two regions that touch have a border.
+pub spec fn Grouping.has_every_border(self, links: [Link], barriers: [Barrier]) -> Bool {
+  every a in 0..@places.size {
+    every b in 0..@places.size {
+      if touch(links, barriers, a, b) { has_border(@borders, @places[a], @places[b]) }
+    }
+  }
+}
+
+// This asks nothing unless the places are two regions, with the lower first.
+pub spec fn has_border(borders: [Border], one: Place, other: Place) -> Bool {
+  if one is :region(first) and other is :region(second) and first < second {
+    any border in borders { border.first == first and border.second == second }
+  } else {
+    true
   }
 }

@@ -21,6 +21,8 @@ pub fn report(
     is_real(border.first, border.second, result.places, neighbors)
   }
 
+  claim has_all_borders(result.borders, result.places, neighbors)
+
   centers = Centers.of(points, partition.labels, partition.count)
   variations = centers.variations(points, partition.labels)
   var regions = List<Region>(), islands = List<Island>(), group_places = List<Place>()
@@ -50,12 +52,19 @@ pub fn report(
 fn find_borders(points: Points, neighbors: Neighbors, places: [Place]) -> List<Border> {
   claim are_islands_alone(places, neighbors)
   claim every border in result { is_real(border.first, border.second, places, neighbors) }
+  claim has_all_borders(result, places, neighbors)
 
   var borders = Map<(Size, Size), Border>()
   for item, place in places {
     invariant every _, border in borders { is_real(border.first, border.second, places, neighbors) }
+    invariant every pair, border in borders { pair == (border.first, border.second) }
+    invariant every a in 0..item {
+      a < neighbors.size and has_keys(borders, places, a, neighbors[a])
+    }
 
     for at, neighbor in neighbors[item] {
+      invariant every a in 0..item { has_keys(borders, places, a, neighbors[a]) }
+      invariant has_keys(borders, places, item, neighbors[item][..at])
       invariant is_alone_if_island(places, item, neighbors[item][..at])
 
       if places[neighbor] == place { continue }
@@ -113,5 +122,29 @@ spec fn are_islands_alone(places: [Place], neighbors: Neighbors) -> Bool {
 spec fn is_real(first: Size, second: Size, places: [Place], neighbors: Neighbors) -> Bool {
   first < second and any a, list in neighbors {
     places.get(a) == :region(first) and any b in list { places.get(b) == :region(second) }
+  }
+}
+
+// Whether the map has a border for each of these neighbors that's in a later region than the item.
+spec fn has_keys(
+  borders: Map<(Size, Size), Border>,
+  places: [Place],
+  item: Int,
+  neighbors: [Size],
+) -> Bool {
+  every other in neighbors {
+    if places.get(item) is some(:region(first))
+        and places.get(other) is some(:region(second))
+        and first < second {
+      borders.has((first, second))
+    }
+  }
+}
+
+spec fn has_all_borders(borders: [Border], places: [Place], neighbors: Neighbors) -> Bool {
+  every a in 0..places.size {
+    a < neighbors.size and every b in neighbors[a] {
+      if b < places.size { regions.has_border(borders, places[a], places[b]) }
+    }
   }
 }
