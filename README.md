@@ -52,10 +52,9 @@ These hold for every input, whenever `group` returns.
 - Every region is connected, after each merge and each trade and in the result, and so is every island.
 - Every item is in exactly one region or one island, and `places` says which. No region or island is empty.
 - Every region meets both minimums, and its weight is the sum of its members' weights. No island meets both.
+- An island touches nothing outside itself. Merging leaves no group too small while it has something to join, and no trade takes a region below a minimum.
 - Two items touch just when they're linked and aren't on opposite sides of a barrier. Only such pairs hold a region together, and two regions have a border just when they have such a pair.
 - The answer is the same, to the last bit, if links are reordered, reversed or repeated.
 - `group` fails just when the input is invalid.
-
-It's checked on every call that an island touches nothing outside itself, so a bug that left a group too small would panic and not pass for an island.
 
 The rest is only tested, mostly against slow, plain versions on random maps: that `group` finishes without a panic, that it merges the most similar neighbors, that trading lowers the variation and leaves no helpful move, which `Problem` is reported, `grid_links`, and the numbers in profiles, variations, lengths and contrasts.

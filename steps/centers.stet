@@ -5,6 +5,7 @@
 // items are from that. So rounding is small beside their differences, and equal items have none at
 // all.
 import ./points { Points }
+import ./settling { group_size }
 
 pub type Centers { groups: List<Center>, width: Size, sums: List<F64> }
 
@@ -20,17 +21,30 @@ const clear_gain = (1.0 - 1e-9).sqrt()
 const underflow = 1e-161
 
 pub fn Centers.of(points: Points, labels: [Size], count: Size) -> Centers {
+  claim result.has_sizes_of(labels)
+
   var centers = Centers {
     groups: List.filled(count, Center {}),
     width: points.width,
     sums: List.filled(count * points.width, 0.0),
   }
 
-  for item, label in labels { centers.add(label, item, points) }
+  for item, label in labels {
+    invariant every other, center in centers.groups {
+      center.size == range_list(0, item).count(earlier => labels[earlier] == other)
+    }
+
+    centers.add(label, item, points)
+  }
+
   centers
 }
 
 pub fn Centers.size(self, label: Size) -> Size { @groups[label].size }
+
+pub spec fn Centers.has_sizes_of(self, labels: [Size]) -> Bool {
+  every label, center in @groups { center.size == group_size(labels, label) }
+}
 
 pub fn Centers.add(edit self, label: Size, item: Size, points: Points) {
   if @groups[label].size == 0 { @groups[label].anchor = item }

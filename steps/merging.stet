@@ -6,6 +6,7 @@ import ../regions { Item, Options }
 import ./centers { Centers }
 import ./partition { Partition }
 import ./points { Points }
+import ./settling { are_settled, group_size, group_weight, is_alone }
 import ./touching { Neighbors }
 import ./wholeness
 
@@ -20,36 +21,82 @@ spec fn Groups.is_consistent(self) -> Bool {
     }
 }
 
+// Whether the sizes and weights of the groups that are left are the true ones.
+spec fn Groups.is_tallied(self, items: [Item]) -> Bool {
+  @weights.size == @members.size and every label, members in @members {
+    members.size == group_size(@labels, label)
+      and (members.size == 0 or @weights[label] == group_weight(@labels, items, label))
+  }
+}
+
 // A group that didn't qualify when it had this size.
 type Waiting { size: Size, label: Size }
+
+// Whether the group needs no more turns, or has one coming.
+spec fn is_looked_after(
+  label: Int,
+  labels: [Size],
+  queue: [Waiting],
+  items: [Item],
+  neighbors: Neighbors,
+  options: Options,
+) -> Bool {
+  settling.is_enough(labels, items, options, label)
+    or is_alone(labels, neighbors, label)
+    or any waiting in queue {
+      waiting.label == label and waiting.size == group_size(labels, label)
+    }
+}
 
 pub fn merge(items: [Item], points: Points, neighbors: Neighbors, options: Options) -> Partition {
   proved require neighbors.size == items.size
   claim wholeness.are_whole(result.labels, neighbors)
+  claim are_settled(result.labels, items, neighbors, options)
 
   var groups = Groups.one_each(items, points)
   var queue = Heap.of(List.filled_by(items.size, label => Waiting { size: 1, label }), goes_first)
   while queue.pop(goes_first) is some(Waiting { size, label }) {
     // Every group is connected after every merge.
     invariant wholeness.are_whole(groups.labels, neighbors)
+    invariant groups.is_consistent() and groups.is_tallied(items)
+    invariant every group in 0..items.size {
+      is_looked_after(group, groups.labels, queue.items(), items, neighbors, options)
+    }
 
     is_stale = groups.members[label].size != size
     if is_stale or options.qualifies(groups.weights[label], size) { continue }
 
     // With no partner, it's an island.
     partner = groups.best_partner(label, points, neighbors) else continue
+    prove groups.members[partner].size > 0 and groups.members[label].size > 0
     spec before = groups.labels
     groups.absorb(partner, label, points)
 
     // Two connected groups that touch make one connected group.
     proof wholeness.merge_keeps_whole(before, groups.labels, neighbors, label, partner)
+    proof settling.merge_adds_up(before, groups.labels, items, label, partner)
+    prove groups.is_tallied(items)
+    prove is_alone(groups.labels, neighbors, label)
+    prove every group in 0..items.size {
+      if group != partner and is_alone(before, neighbors, group) {
+        is_alone(groups.labels, neighbors, group)
+      }
+    }
+
+    prove every group in 0..items.size {
+      group == partner
+        or is_looked_after(group, groups.labels, queue.items(), items, neighbors, options)
+    }
+
     merged_size = groups.members[partner].size
     if not options.qualifies(groups.weights[partner], merged_size) {
       queue.push(Waiting { size: merged_size, label: partner }, goes_first)
     }
   }
 
-  Partition.of(groups.labels)
+  merged = Partition.of(groups.labels)
+  proof settling.renumbering_keeps_settled(groups.labels, merged.labels, items, neighbors, options)
+  merged
 }
 
 fn goes_first(a: Waiting, b: Waiting) -> Bool { (a.size, a.label) < (b.size, b.label) }
@@ -57,6 +104,7 @@ fn goes_first(a: Waiting, b: Waiting) -> Bool { (a.size, a.label) < (b.size, b.l
 fn Groups.one_each(items: [Item], points: Points) -> Groups {
   claim result.is_consistent() and result.labels.size == items.size
   claim every item, label in result.labels { label == item }
+  claim result.is_tallied(items)
 
   labels = List<Size>.filled_by(items.size, item => item)
   Groups {
@@ -75,9 +123,22 @@ fn Groups.best_partner(self, label: Size, points: Points, neighbors: Neighbors) 
     other != label and wholeness.are_adjacent(@labels, neighbors, label, other)
   }
 
+  claim if result is none { is_alone(@labels, neighbors, label) }
+
   var best: Size? = none, best_rank = (0.0, 0)
-  for item in @members[label] {
-    for neighbor in neighbors[item] {
+  for at, item in @members[label] {
+    invariant best is not none or every a in @members[label][..at] {
+      every b in neighbors[a] { b < @labels.size and @labels[b] == label }
+    }
+
+    for done, neighbor in neighbors[item] {
+      invariant best is not none or every a in @members[label][..at] {
+        every b in neighbors[a] { b < @labels.size and @labels[b] == label }
+      }
+
+      invariant best is not none
+        or every b in neighbors[item][..done] { b < @labels.size and @labels[b] == label }
+
       other = @labels[neighbor]
       if other == label or other == best { continue }
       rank = (@centers.cost_of_joining(label, other, points), @centers.size(other))
@@ -96,6 +157,18 @@ fn Groups.absorb(edit self, into: Size, from: Size, points: Points) {
   claim @is_consistent() and @labels.size == old @labels.size
   claim every item, label in old @labels {
     @labels[item] == if label == from { into } else { label }
+  }
+
+  claim @weights == (old @weights).with_item_at(into, (old @weights)[into] + (old @weights)[from])
+  claim every label, members in old @members {
+    @members[label].size
+      == if label == from {
+        0
+      } else if label == into {
+        members.size + (old @members)[from].size
+      } else {
+        members.size
+      }
   }
 
   moved = @members[from].take()

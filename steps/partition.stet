@@ -42,6 +42,9 @@ pub fn Partition.of(labels: [Size]) -> Partition {
 pub fn Partition.members(self) -> List<List<Size>> {
   claim result.size == @count and every label, list in result { are_all_at(list, @labels, label) }
   claim every list in result { list.size > 0 }
+  claim every label, list in result {
+    list == range_list(0, @labels.size).filter(item => @labels[item] == label)
+  }
 
   var members = List.filled(@count, List<Size>())
   for item, label in @labels { members[label].push(item) }

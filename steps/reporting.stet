@@ -3,6 +3,7 @@ import ../regions { Border, Grouping, Island, Item, Options, Place, Region }
 import ./centers { Centers }
 import ./partition { Partition }
 import ./points { Points, summarize }
+import ./settling { are_settled, group_size, group_weight }
 import ./touching { Neighbors }
 import ./wholeness { are_same_groups }
 
@@ -13,6 +14,9 @@ pub fn report(
   partition: Partition,
   options: Options,
 ) -> Grouping {
+  proved require neighbors.size == items.size and partition.labels.size == items.size
+  proved require wholeness.is_mutual(neighbors)
+    and are_settled(partition.labels, items, neighbors, options)
   claim are_same_groups(partition.labels, result.places)
   claim result.lists_each_item_once() and result.follows_minimums(items, options)
   claim result.has_no_empty_group()
@@ -30,8 +34,13 @@ pub fn report(
   for label, members in groups {
     invariant group_places.size == label
       and holds_each_group(group_places, regions, islands, groups)
+    invariant every earlier, place in group_places {
+      place is :region(_) or not settling.is_enough(partition.labels, items, options, earlier)
+    }
 
     weight = members.sum(item => items[item].weight)
+    prove members.size == group_size(partition.labels, label)
+      and weight == group_weight(partition.labels, items, label)
     if options.qualifies(weight, members.size) {
       group_places.push(:region(regions.size))
       profile = List.filled_by(points.width, feature => {
@@ -49,8 +58,9 @@ pub fn report(
   Grouping { regions, islands, places, borders: find_borders(points, neighbors, places) }
 }
 
+// The `proved require` makes merging and trading show that the panic below can't happen.
 fn find_borders(points: Points, neighbors: Neighbors, places: [Place]) -> List<Border> {
-  claim are_islands_alone(places, neighbors)
+  proved require are_islands_alone(places, neighbors)
   claim every border in result { is_real(border.first, border.second, places, neighbors) }
   claim has_all_borders(result, places, neighbors)
 
@@ -65,7 +75,6 @@ fn find_borders(points: Points, neighbors: Neighbors, places: [Place]) -> List<B
     for at, neighbor in neighbors[item] {
       invariant every a in 0..item { has_keys(borders, places, a, neighbors[a]) }
       invariant has_keys(borders, places, item, neighbors[item][..at])
-      invariant is_alone_if_island(places, item, neighbors[item][..at])
 
       if places[neighbor] == place { continue }
       (:region(first), :region(second)) =

@@ -8,10 +8,20 @@ import ./detours { Detours }
 import ./necks { find_necks }
 import ./partition { Partition }
 import ./points { Points }
+import ./settling { are_settled, group_weight }
 import ./touching { Neighbors }
 import ./wholeness { are_whole, is_mutual }
 
 type Trader { labels: List<Size>, weights: List<Int>, centers: Centers, detours: Detours }
+
+// Whether the sizes and weights are the true ones, and every region meets the minimums.
+spec fn Trader.is_sound(self, items: [Item], neighbors: Neighbors, options: Options) -> Bool {
+  @labels.size == items.size
+    and (every item in items { item.weight >= 0 })
+    and @centers.has_sizes_of(@labels)
+    and (every label, weight in @weights { weight == group_weight(@labels, items, label) })
+    and are_settled(@labels, items, neighbors, options)
+}
 
 pub fn trade(
   items: [Item],
@@ -21,13 +31,16 @@ pub fn trade(
   options: Options,
 ) -> Partition {
   proved require is_mutual(neighbors) and are_whole(partition.labels, neighbors)
+  proved require partition.labels.size == items.size and every item in items { item.weight >= 0 }
+  proved require are_settled(partition.labels, items, neighbors, options)
   claim are_whole(result.labels, neighbors)
+    and are_settled(result.labels, items, neighbors, options)
   claim if options.max_passes is some(limit) { Trader.make_pass.calls.size <= limit }
   claim Trader.make_pass.calls.size == options.max_passes or last Trader.make_pass returned false
 
   var trader = Trader.new(items, points, partition), passes = 0
   while passes != options.max_passes {
-    invariant are_whole(trader.labels, neighbors)
+    invariant are_whole(trader.labels, neighbors) and trader.is_sound(items, neighbors, options)
     invariant Trader.make_pass.calls.size == passes
     invariant if options.max_passes is some(limit) { passes <= limit }
 
@@ -38,10 +51,17 @@ pub fn trade(
     trader.centers = Centers.of(points, trader.labels, partition.count)
   }
 
-  Partition.of(trader.labels)
+  traded = Partition.of(trader.labels)
+  proof settling.renumbering_keeps_settled(trader.labels, traded.labels, items, neighbors, options)
+  traded
 }
 
 fn Trader.new(items: [Item], points: Points, partition: Partition) -> Trader {
+  claim result.labels == partition.labels and result.centers.has_sizes_of(result.labels)
+  claim every label, weight in result.weights {
+    weight == group_weight(result.labels, items, label)
+  }
+
   var weights = List.filled(partition.count, 0)
   for item, label in partition.labels { weights[label] += items[item].weight }
 
@@ -62,7 +82,8 @@ fn Trader.make_pass(
   options: Options,
 ) -> Bool {
   proved require is_mutual(neighbors) and are_whole(@labels, neighbors)
-  claim are_whole(@labels, neighbors)
+  proved require @is_sound(items, neighbors, options)
+  claim are_whole(@labels, neighbors) and @is_sound(items, neighbors, options)
   claim result or @labels == old @labels
 
   // Leaving necks alone only saves time, since a search takes longest to refuse one. If a move
@@ -86,7 +107,8 @@ fn Trader.try_moving(
   options: Options,
 ) -> Bool {
   proved require is_mutual(neighbors) and are_whole(@labels, neighbors)
-  claim are_whole(@labels, neighbors)
+  proved require @is_sound(items, neighbors, options)
+  claim are_whole(@labels, neighbors) and @is_sound(items, neighbors, options)
 
   from = @labels[item]
   if neighbors[item].all(neighbor => @labels[neighbor] == from) { return false }
@@ -100,6 +122,7 @@ fn Trader.try_moving(
   spec before = @labels
   @labels[item] = to
   proof wholeness.move_keeps_whole(before, @labels, neighbors, item, to)
+  proof settling.move_adds_up(before, @labels, items, item, to)
   @weights[from] -= weight
   @weights[to] += weight
   @centers.remove(from, item, points)

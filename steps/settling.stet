@@ -1,0 +1,98 @@
+// Why no group is left too small while it has something to join. None of this is compiled.
+import ../regions { Item, Options }
+import ./touching { Neighbors }
+import ./wholeness { are_same_groups }
+
+pub spec fn group_size(labels: [Size], label: Int) -> Int {
+  range_list(0, labels.size).count(item => labels[item] == label)
+}
+
+pub spec fn group_weight(labels: [Size], items: [Item], label: Int) -> Int {
+  range_list(0, labels.size)
+    .sum(item => if labels[item] == label and item < items.size { items[item].weight } else { 0 })
+}
+
+pub spec fn is_enough(labels: [Size], items: [Item], options: Options, label: Int) -> Bool {
+  group_weight(labels, items, label) >= options.min_weight
+    and group_size(labels, label) >= options.min_size
+}
+
+// Whether nothing in the group touches anything outside it.
+pub spec fn is_alone(labels: [Size], neighbors: Neighbors, label: Int) -> Bool {
+  every a, list in neighbors {
+    every b in list {
+      if a < labels.size and b < labels.size and labels[a] == label { labels[b] == label }
+    }
+  }
+}
+
+// Whether each group meets the minimums, or else touches no other.
+pub spec fn are_settled(
+  labels: [Size],
+  items: [Item],
+  neighbors: Neighbors,
+  options: Options,
+) -> Bool {
+  opaque
+  every label in labels {
+    is_enough(labels, items, options, label) or is_alone(labels, neighbors, label)
+  }
+}
+
+pub proof fn renumbering_keeps_settled(
+  before: List<Size>,
+  after: List<Size>,
+  items: [Item],
+  neighbors: Neighbors,
+  options: Options,
+) {
+  require are_same_groups(before, after), are_settled(before, items, neighbors, options)
+  claim are_settled(after, items, neighbors, options)
+
+  prove every item in 0..before.size {
+    group_size(after, after[item]) == group_size(before, before[item])
+      and group_weight(after, items, after[item]) == group_weight(before, items, before[item])
+  }
+}
+
+// What a merge does to each group's size and weight.
+pub proof fn merge_adds_up(
+  before: List<Size>,
+  after: List<Size>,
+  items: [Item],
+  from: Size,
+  into: Size,
+) {
+  require after.size == before.size, from != into
+  require every item, label in before {
+    after[item] == if label == from { into } else { label }
+  }
+
+  claim group_size(after, into) == group_size(before, into) + group_size(before, from)
+  claim group_weight(after, items, into)
+    == group_weight(before, items, into) + group_weight(before, items, from)
+  claim group_size(after, from) == 0
+  claim every label: Int {
+    if label != from and label != into {
+      group_size(after, label) == group_size(before, label)
+        and group_weight(after, items, label) == group_weight(before, items, label)
+    }
+  }
+}
+
+// What a move does to each group's size and weight.
+pub proof fn move_adds_up(
+  before: List<Size>,
+  after: List<Size>,
+  items: [Item],
+  item: Size,
+  into: Size,
+) {
+  require item < before.size, before.size == items.size, after == before.with_item_at(item, into)
+  claim every label: Int {
+    change = (if label == into { 1 } else { 0 }) - (if label == before[item] { 1 } else { 0 })
+    group_size(after, label) == group_size(before, label) + change
+      and group_weight(after, items, label)
+        == group_weight(before, items, label) + change * items[item].weight
+  }
+}
