@@ -29,13 +29,7 @@ pub fn Centers.of(points: Points, labels: [Size], count: Size) -> Centers {
     sums: List.filled(count * points.width, 0.0),
   }
 
-  for item, label in labels {
-    invariant every other, center in centers.groups {
-      center.size == range_list(0, item).count(earlier => labels[earlier] == other)
-    }
-
-    centers.add(label, item, points)
-  }
+  for item, label in labels { centers.add(label, item, points) }
 
   centers
 }

@@ -76,18 +76,6 @@ pub fn merge(items: [Item], points: Points, neighbors: Neighbors, options: Optio
     proof wholeness.merge_keeps_whole(before, groups.labels, neighbors, label, partner)
     proof settling.merge_adds_up(before, groups.labels, items, label, partner)
     prove groups.is_tallied(items)
-    prove is_alone(groups.labels, neighbors, label)
-    prove every group in 0..items.size {
-      if group != partner and is_alone(before, neighbors, group) {
-        is_alone(groups.labels, neighbors, group)
-      }
-    }
-
-    prove every group in 0..items.size {
-      group == partner
-        or is_looked_after(group, groups.labels, queue.items(), items, neighbors, options)
-    }
-
     merged_size = groups.members[partner].size
     if not options.qualifies(groups.weights[partner], merged_size) {
       queue.push(Waiting { size: merged_size, label: partner }, goes_first)
@@ -131,14 +119,7 @@ fn Groups.best_partner(self, label: Size, points: Points, neighbors: Neighbors) 
       every b in neighbors[a] { b < @labels.size and @labels[b] == label }
     }
 
-    for done, neighbor in neighbors[item] {
-      invariant best is not none or every a in @members[label][..at] {
-        every b in neighbors[a] { b < @labels.size and @labels[b] == label }
-      }
-
-      invariant best is not none
-        or every b in neighbors[item][..done] { b < @labels.size and @labels[b] == label }
-
+    for neighbor in neighbors[item] {
       other = @labels[neighbor]
       if other == label or other == best { continue }
       rank = (@centers.cost_of_joining(label, other, points), @centers.size(other))

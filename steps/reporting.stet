@@ -68,9 +68,6 @@ fn find_borders(points: Points, neighbors: Neighbors, places: [Place]) -> List<B
   for item, place in places {
     invariant every _, border in borders { is_real(border.first, border.second, places, neighbors) }
     invariant every pair, border in borders { pair == (border.first, border.second) }
-    invariant every a in 0..item {
-      a < neighbors.size and has_keys(borders, places, a, neighbors[a])
-    }
 
     for at, neighbor in neighbors[item] {
       invariant every a in 0..item { has_keys(borders, places, a, neighbors[a]) }

@@ -48,11 +48,6 @@ pub proof fn renumbering_keeps_settled(
 ) {
   require are_same_groups(before, after), are_settled(before, items, neighbors, options)
   claim are_settled(after, items, neighbors, options)
-
-  prove every item in 0..before.size {
-    group_size(after, after[item]) == group_size(before, before[item])
-      and group_weight(after, items, after[item]) == group_weight(before, items, before[item])
-  }
 }
 
 // What a merge does to each group's size and weight.

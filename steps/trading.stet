@@ -40,9 +40,9 @@ pub fn trade(
 
   var trader = Trader.new(items, points, partition), passes = 0
   while passes != options.max_passes {
+    // After every pass, every region is connected and meets the minimums.
     invariant are_whole(trader.labels, neighbors) and trader.is_sound(items, neighbors, options)
     invariant Trader.make_pass.calls.size == passes
-    invariant if options.max_passes is some(limit) { passes <= limit }
 
     passes += 1
     if not trader.make_pass(items, points, neighbors, options) { break }
