@@ -59,6 +59,13 @@ test "equal values have no variation, even if they can't be added exactly" {
   expect grouping.regions[0].profile[0].mean == 0.1 and grouping.variation() == 0.0
 }
 
+test "rounding never puts a mean outside its values" {
+  values = List.filled(each(1..20), 0.1) + [(0.1).nextafter(each(0.0, 1.0))]
+  grouping = group(row(values), grid_links(values.size, 1), Options { min_size: values.size })
+  Summary { mean, low, high, .. } = grouping.regions[0].profile[0]
+  expect low <= mean <= high
+}
+
 test "contrast is measured along the border, and not across a barrier" {
   items = row([0.0, 1.0, 2.0, 20.0, 24.0, 22.0])
   links = grid_links(3, 2) + [(3, 0)]
@@ -144,4 +151,9 @@ test "standardizing works wherever the features are, and however small" {
 
   // The mean squared distance from the mean is one deviation, by definition.
   expect grouping.variation().is_near(3.0, 1e-12)
+}
+
+test "standardizing ignores a feature whose deviation is too small to divide by" {
+  grouping = group(row([0.0, 1e-310]), [(0, 1)], Options { min_size: 2, standardize: true })
+  expect grouping.variation() == 0.0
 }

@@ -59,6 +59,12 @@ test "an item that suits two regions equally stays where it is" {
   expect traded([0.1, 0.2, 0.3], grid_links(3, 1), [0, 1, 1], 1) == [0, 1, 1]
 }
 
+test "a move has to gain a billionth of what the item adds" {
+  // The 1 adds 1/2 where it is, and would add (1 - lead)^2 / 2 on the right.
+  (lead, labels) = each((0.4e-9, split_at(2, 3)), (0.6e-9, split_at(1, 3)))
+  expect traded([0.0, 1.0, 2.0 - lead], grid_links(3, 1), [0, 0, 1], 1) == labels
+}
+
 test "a huge variation in one region doesn't stop the others from trading" {
   values = [0.0, 0.0, 9.0, 9.0, 9.0, 9.0, 9.0, 1e50, -1e50]
   expect traded(values, grid_links(7, 1) + [(7, 8)], [0, 0, 0, 0, 0, 1, 1, 2, 2], 2)
