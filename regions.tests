@@ -2,6 +2,20 @@ expect grid_links(3, 2) == [(0, 1), (0, 3), (1, 2), (1, 4), (2, 5), (3, 4), (4, 
 expect grid_links(1, 3) == [(0, 1), (1, 2)]
 expect grid_links(1, 1).is_empty() and grid_links(0, 5).is_empty()
 
+test "a grid links each two cells that share a side, once, and no others" {
+  (width, height) = (each(0, 1, 2, 7, 23), each(0, 1, 2, 7, 23))
+  var expected = List<Link>()
+  for a in 0..width * height {
+    for b in a..width * height {
+      if (a % width - b % width).abs() + (a / width - b / width).abs() == 1 {
+        expected.push((a, b))
+      }
+    }
+  }
+
+  expect grid_links(width, height) == expected
+}
+
 // A row of items that have one feature each.
 fn row(values: [F64]) -> List<Item> { values.map(value => Item { features: [value] }) }
 

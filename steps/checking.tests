@@ -51,3 +51,15 @@ test "an item can't be on both sides of a barrier" {
   expect verdict(weighing([1, 1, 1]), [], with_barrier([0, 1], [2, 1]))
     == "item 1 is on both sides of barrier 0"
 }
+
+test "a problem says which item or barrier has it, when that's not the first" {
+  items = [0.0, 0.0, F64.nan()].map(value => Item { features: [value] })
+  expect verdict(items) == "feature 0 of item 2 isn't a number from -1e+100 to 1e+100"
+
+  (other_side, message) = each(
+    (5, "barrier 1 names item 5, which doesn't exist"),
+    (0, "item 0 is on both sides of barrier 1"),
+  )
+  barriers = [1, other_side].map(item => Barrier { one_side: [0], other_side: [item] })
+  expect verdict(weighing([1, 1]), [], Options { barriers }) == message
+}
