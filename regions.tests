@@ -74,7 +74,8 @@ test "equal values have no variation, even if they can't be added exactly" {
 }
 
 test "rounding never puts a mean outside its values" {
-  values = List.filled(each(1..20), 0.1) + [(0.1).nextafter(each(0.0, 1.0))]
+  value = each(0.1, 0.9, 3.7)
+  values = List.filled(each(1..20), value) + [value.nextafter(each(0.0, 10.0))]
   grouping = group(row(values), grid_links(values.size, 1), Options { min_size: values.size })
   Summary { mean, low, high, .. } = grouping.regions[0].profile[0]
   expect low <= mean <= high
