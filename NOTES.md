@@ -8,7 +8,7 @@
 
 ## Rules that must always hold
 1. Every region is in one piece, after every merge and every trade.
-2. Every item is in exactly one region or one reported island.
+2. Every item is in exactly one region or one reported island, and none of those is empty.
 3. Every region meets the minimum weight and the minimum size.
 4. Items on opposite sides of a barrier never count as touching, for a region or for a border.
 5. An item is only left on an island if it and all that it can reach are too small to be a region.
@@ -18,10 +18,11 @@
 ## Other rules
 - Merging stops as soon as a group qualifies, and trading never changes the number of regions. The number isn't always the most that the minimum allows.
 - A trade moves one item. Two regions that are both right at a minimum don't swap a pair of items.
+- A pass of trading takes the items in order, and moves each to the touching region that it adds the least to. An item that held its region together when the pass began waits for the next one.
 - A trade has to gain more than a billionth of what the item adds to its region's variation, and more than rounding could explain. Trading ends after a pass that moves nothing.
-- When two merges cost the same, the one with the smaller group wins. Other ties depend on the order of the items, but never on the order of the links.
+- When two merges cost the same after rounding, the one with the smaller group wins. Other ties depend on the order of the items, but never on the order of the links.
 - `standardize` takes each deviation over all the items, including those on islands. A feature whose deviation is 0, or under about 1e-308, has no effect.
-- Without `standardize`, differences under about 1e-160 count as none in variation and contrast, since their squares round to 0.
+- Differences under about 1e-160 count as none in variation and contrast, since their squares round to 0. With `standardize`, that's 1e-160 deviations.
 - Items may have no features, and a weight may be 0. A negative weight or minimum is refused, and so is a total weight that doesn't fit in an Int.
 - A feature has to be a number from -1e100 to 1e100.
 - An item that's on both sides of one barrier is refused. A barrier may name items that aren't linked.

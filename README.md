@@ -43,18 +43,29 @@ An item is known by its position in the list. `grouping.places[item]` says which
 1. **Merging.** The smallest group that's under a minimum joins the touching group that adds the least variation, until none is left that can.
 2. **Trading.** A border item moves to a touching region if that lowers the variation, and the region that it leaves stays connected and meets the minimums.
 
-No single move improves the result, but it may not be the best one possible. Regions are typically one to three times the minimum, so a large uniform area becomes several regions, with low contrast between them. Nothing keeps their shapes compact, but adding an item's coordinates to its features helps.
+Unless `max_passes` cuts trading short, no single move improves the result by more than a rounding error, but it may not be the best one possible. Regions are typically one to three times the minimum, so a large uniform area becomes several regions, with low contrast between them. Nothing keeps their shapes compact, but adding an item's coordinates to its features helps.
 
-On a grid of a million items with three features, regions of at least 50 took 1 to 7 seconds on one core. Regions of at least 50,000 took up to 52 seconds, since borders have further to travel, and `max_passes: 10` brought a 29-second case down to 2, for 7% more variation. bench/main.stet has those maps.
+On a grid of a million items with three features, regions of at least 50 took up to 3 seconds on one core. Regions of at least 50,000 took up to 30 seconds, since borders have further to travel, and `max_passes: 10` brought a 20-second case down to 1, for 5% more variation. bench/main.stet has those maps.
 
 ## What's proved
 These hold for every input, whenever `group` returns.
 - Every region is connected, after each merge and each trade and in the result, and so is every island.
 - Every item is in exactly one region or one island, and `places` says which. No region or island is empty.
 - Every region meets both minimums, and its weight is the sum of its members' weights. No island meets both.
-- An island touches nothing outside itself. Merging leaves no group too small while it has something to join, and no trade takes a region below a minimum.
+- An island touches nothing outside itself. After merging and after each trade, every group that touches another meets both minimums.
 - Two items touch just when they're linked and aren't on opposite sides of a barrier. Only such pairs hold a region together, and two regions have a border just when they have such a pair.
 - The answer is the same, to the last bit, if links are reordered, reversed or repeated.
+- Trading makes no more than `max_passes` passes, and only stops sooner after one that moved nothing.
 - `group` fails just when the input is invalid.
 
-The rest is only tested, mostly against slow, plain versions on random maps: that `group` finishes without a panic, that it merges the most similar neighbors, that trading lowers the variation and leaves no helpful move, which `Problem` is reported, `grid_links`, and the numbers in profiles, variations, lengths and contrasts.
+No proof says anything about a floating-point figure, or that `group` finishes without a panic.
+
+## What's only tested
+These are tested on random maps of up to 49 items, with and without `standardize`. Their features are near 0, in mixed units, as far from 0 as 1e16, tiny, or mixed with outliers up to 1e100.
+- **Which groups merge.** Each choice of partner is checked against all the others. All of merging is also compared with a slow, plain version, except on maps where two choices tie.
+- **Which items are traded, and where to.** Each pass is compared with a slow, plain version, except on maps with such ties, or with tiny features or outliers.
+- **That each trade lowers the variation,** going by exact sums, and that no helpful move is left at the end. Trading relies on the first of those to finish. A gain can be too small to show in the total, whose last digits may then go up.
+- **The numbers** in profiles, variations, lengths and contrasts, to nine digits.
+- That regions, islands and borders come in order, and that trading keeps the number of regions.
+
+Examples test which `Problem` is reported and `grid_links`. A script checks that maps of 160,000 items finish in time.
