@@ -1,5 +1,5 @@
 #!/bin/sh
-# Builds the README's example as a program of its own, and compares its output with the README's.
+# Releases the README's example as a program of its own, and compares its output with the README's.
 set -e
 package=$PWD
 app=$(mktemp -d)
@@ -11,6 +11,6 @@ mkdir src
 grep '^stet ' "$package/package.stet" > package.stet
 block stet > src/main.stet
 stet add "$package" local/regions
-stet build -o example
-./example > output.txt
+stet release
+out/main > output.txt
 block text | diff - output.txt
