@@ -5,13 +5,8 @@
 
 pub module
 
-import ./steps/checking { check_input }
-import ./steps/merging { merge }
-import ./steps/points { Points }
-import ./steps/reporting { report }
+import ./steps/running { run_steps }
 import ./steps/touching { find_neighbors }
-import ./steps/trading { trade }
-import ./steps/wholeness
 
 // The largest feature, above or below 0. Squared differences have to add up without overflowing.
 pub const max_feature = 1e100
@@ -135,14 +130,7 @@ pub fn group(items: [Item], links: [Link], options: Options) -> Grouping fails P
   claim if succeeds { result.has_real_borders(links, options.barriers) }
   claim if succeeds { result.has_every_border(links, options.barriers) }
 
-  check_input(items, links, options)
-  neighbors = find_neighbors(items.size, links, options.barriers)
-  points = if options.standardize { Points.standardized(items) } else { Points.of(items) }
-  merged = merge(items, points, neighbors, options)
-  traded = trade(items, points, neighbors, merged, options)
-  grouping = report(items, points, neighbors, traded, options)
-  proof wholeness.whole_is_connected(grouping, traded.labels, neighbors, links, options.barriers)
-  grouping
+  run_steps(items, links, options)
 }
 
 // Reordering, reversing or repeating links doesn't change the answer, and nor does adding one from

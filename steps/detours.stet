@@ -30,7 +30,7 @@ pub fn Detours.new(item_count: Size) -> Detours {
 }
 
 // Whether the rest of the item's group would be in one piece without it, if it is with it.
-pub fn Detours.can_leave(edit self, item: Size, labels: [Size], neighbors: Neighbors) -> Bool {
+internal fn Detours.can_leave(edit self, item: Size, labels: [Size], neighbors: Neighbors) -> Bool {
   proved require neighbors.size == labels.size and is_mutual(neighbors)
   claim if result { has_detours(labels, neighbors, item) }
 

@@ -48,7 +48,12 @@ spec fn is_looked_after(
     }
 }
 
-pub fn merge(items: [Item], points: Points, neighbors: Neighbors, options: Options) -> Partition {
+internal fn merge(
+  items: [Item],
+  points: Points,
+  neighbors: Neighbors,
+  options: Options,
+) -> Partition {
   proved require neighbors.size == items.size
   claim wholeness.are_whole(result.labels, neighbors)
   claim are_settled(result.labels, items, neighbors, options)

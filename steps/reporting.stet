@@ -7,7 +7,7 @@ import ./settling { are_settled, group_size, group_weight }
 import ./touching { Neighbors }
 import ./wholeness { are_same_groups }
 
-pub fn report(
+internal fn report(
   items: [Item],
   points: Points,
   neighbors: Neighbors,

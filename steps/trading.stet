@@ -23,7 +23,7 @@ spec fn Trader.is_sound(self, items: [Item], neighbors: Neighbors, options: Opti
     and are_settled(@labels, items, neighbors, options)
 }
 
-pub fn trade(
+internal fn trade(
   items: [Item],
   points: Points,
   neighbors: Neighbors,

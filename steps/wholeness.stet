@@ -145,6 +145,10 @@ pub proof fn move_keeps_whole(
 proof fn solid_without(colors: List<Bool>, labels: List<Size>, neighbors: Neighbors, item: Size) {
   require is_mutual(neighbors), are_whole(labels, neighbors), has_detours(labels, neighbors, item)
   require is_painting(colors, labels, neighbors, item)
+
+  // A lemma's lists can be of any size, but `every colors` only covers those that fit in a machine.
+  // An importer's proof fails without this, though ours doesn't.
+  require colors.size <= Size.max_items()
   claim every a in 0..labels.size {
     every b in 0..labels.size {
       if a != item and b != item and labels[a] == labels[b] { colors[a] == colors[b] }

@@ -1,7 +1,7 @@
 #!/bin/sh
 # A proof that passes here can still fail in a program that imports the package, where the prover
-# searches differently. So a program that relies on no claim mustn't have to prove any, and one that
-# relies on them all has to be able to.
+# takes less for granted. So a program that relies on no claim mustn't have to prove any, and one
+# that relies on them all has to be able to.
 set -e
 package=$PWD
 app=$(mktemp -d)

@@ -1,0 +1,24 @@
+// Runs the steps in order.
+//
+// A program that imports this package has to prove each `proved require` of a `pub` function again,
+// along with all that it rests on, before it can be released. So a function that has one is
+// `internal`, and this is how regions.stet reaches them.
+import ../regions { Grouping, Item, Link, Options, Problem }
+import ./checking { check_input }
+import ./merging { merge }
+import ./points { Points }
+import ./reporting { report }
+import ./touching { find_neighbors }
+import ./trading { trade }
+import ./wholeness
+
+pub fn run_steps(items: [Item], links: [Link], options: Options) -> Grouping fails Problem {
+  check_input(items, links, options)
+  neighbors = find_neighbors(items.size, links, options.barriers)
+  points = if options.standardize { Points.standardized(items) } else { Points.of(items) }
+  merged = merge(items, points, neighbors, options)
+  traded = trade(items, points, neighbors, merged, options)
+  grouping = report(items, points, neighbors, traded, options)
+  proof wholeness.whole_is_connected(grouping, traded.labels, neighbors, links, options.barriers)
+  grouping
+}
