@@ -172,3 +172,10 @@ test "standardizing ignores a feature whose deviation is too small to divide by"
   grouping = group(row([0.0, 1e-310]), [(0, 1)], Options { min_size: 2, standardize: true })
   expect grouping.variation() == 0.0
 }
+
+test "a long road whose values rise smoothly is divided in good time" {
+  count = 200_000
+  items = row(List.filled_by(count, item => (F64(item) / F64(count)).powi(2)))
+  grouping = group(items, grid_links(count, 1), Options { min_size: count / 8 })
+  expect grouping.regions.size > 1 and grouping.islands.is_empty()
+}
