@@ -19,6 +19,7 @@
 - Merging stops as soon as a group qualifies, and trading never changes the number of regions. The number isn't always the most that the minimum allows.
 - A trade moves one item. Two regions that are both right at a minimum don't swap a pair of items.
 - A pass of trading takes the items in order, and moves each to the touching region that it adds the least to. An item that held its region together when the pass began waits for the next one.
+- If fewer than one item in 100 moves, the pass goes on with a follow-up, which gives more turns to the items around each change. It does a few passes' worth of work at most, and counts as part of the pass for `max_passes`. So the size of the whole map can affect the order of trades, and with it the regions, in any part of it.
 - A trade has to gain more than a billionth of what the item adds to its region's variation, and more than rounding could explain. Trading ends after a pass that moves nothing.
 - When two merges cost the same after rounding, the one with the smaller group wins. Other ties depend on the order of the items, but never on the order of the links.
 - `standardize` takes each deviation over all the items, including those on islands. A feature whose deviation is 0, or under about 1e-308, has no effect.

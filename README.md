@@ -41,11 +41,11 @@ An item is known by its position in the list. `grouping.places[item]` says which
 ## How it works
 *Variation* is the sum of the squared distances from items' features to their region's mean.
 1. **Merging.** The smallest group that's under a minimum joins the touching group that adds the least variation, until none is left that can.
-2. **Trading.** A border item moves to a touching region if that lowers the variation, and the region that it leaves stays connected and meets the minimums.
+2. **Trading.** A border item moves to a touching region if that lowers the variation, and the region that it leaves stays connected and meets the minimums. A *pass* goes over all the items. If few of them move, it carries on for a while just where something changed.
 
 Unless `max_passes` cuts trading short, no single move improves the result by more than a rounding error, but it may not be the best one possible. Regions are typically one to three times the minimum, so a large uniform area becomes several regions, with low contrast between them. Nothing keeps their shapes compact, but adding an item's coordinates to its features helps.
 
-On a grid of a million items with three features, regions of at least 50 took up to 3 seconds on one core. Regions of at least 50,000 took up to 30 seconds, since borders have further to travel, and `max_passes: 10` brought a 20-second case down to 1, for 5% more variation. bench/main.stet has those maps.
+With a million items, the maps in bench/main.stet take 1 to 10 seconds on one core. Smooth values can take longer, since borders have further to travel. The slowest map that we found, a strip 10 items wide with regions of at least 50, took about a minute. `max_passes: 10` brought that down to 8 seconds, for 3% more variation, but on another map it more than doubled the variation.
 
 ## What's proved
 These hold for every input, whenever `group` returns.
@@ -63,9 +63,9 @@ No proof says anything about a floating-point figure, or that `group` finishes w
 ## What's only tested
 These are tested on random maps of up to 49 items, with and without `standardize`. Their features are near 0, in mixed units, as far from 0 as 1e16, tiny, or mixed with outliers up to 1e100.
 - **Which groups merge.** Each choice of partner is checked against all the others. All of merging is also compared with a slow, plain version, except on maps where two choices tie.
-- **Which items are traded, and where to.** Each pass is compared with a slow, plain version, except on maps with such ties, or with tiny features or outliers.
+- **Which items are traded, and where to.** Each pass is compared with a slow, plain version, except on maps with such ties, or with tiny features or outliers. Maps this small never make a pass carry on, so that's tested by itself, for missing no helpful move.
 - **That each trade lowers the variation,** going by exact sums, and that no helpful move is left at the end. Trading relies on the first of those to finish. A gain can be too small to show in the total, whose last digits may then go up.
 - **The numbers** in profiles, variations, lengths and contrasts, to nine digits.
 - That regions, islands and borders come in order, and that trading keeps the number of regions.
 
-Examples test which `Problem` is reported and `grid_links`. A script checks that maps of 160,000 items finish in time.
+Examples test which `Problem` is reported and `grid_links`. Trading is tested to finish within 50 passes on long, thin maps of 3,000 items. Scripts check that maps of 160,000 items finish in time, and that a program which imports the package can be released.

@@ -33,8 +33,8 @@ pub data Options {
   // the features have different units, or the one with the largest numbers decides everything.
   // Variation and contrast are then measured that way too, but profiles keep your units.
   standardize: Bool = false,
-  // The most times that trading may go over the items, where 0 only merges. With none, it goes on
-  // until no move helps.
+  // The most passes that trading may make, where 0 only merges. Each takes time roughly in
+  // proportion to the map. With none, it goes on until no move helps.
   max_passes: Size? = none,
 }
 

@@ -37,6 +37,10 @@ fn main() -> u8 {
     Item { features: [(x * 9.0).sin() * (y * 7.0).cos() + rng.normal() * 0.1, x, y] }
   })
 
+  // One feature that changes ever faster from the first item to the last.
+  curve =
+    List.filled_by(count, item => Item { features: [(F64(item) / F64(count)).powi(2) * 100.0] })
+
   grid = grid_links(side, side)
   for min_size in [50, count / 20] {
     time_case("noise, at least {min_size}", noise, grid, Options { min_size })
@@ -50,6 +54,8 @@ fn main() -> u8 {
   star = List.filled_by(count, item => (0, item))
   time_case("slope, 10 passes", slope, grid, Options { ..options, max_passes: 10 })
   time_case("chain", noise, chain, options)
+  time_case("smooth chain", curve, chain, options)
+  time_case("smooth strip", curve[..count / 10 * 10], grid_links(10, count / 10), options)
   time_case("ladder", noise, grid_links(2, count / 2) + [(0, count - 1)], options)
   time_case("star", noise, star, options)
   time_case("wheel", noise, chain + star, options)

@@ -29,8 +29,15 @@ pub fn Detours.new(item_count: Size) -> Detours {
   Detours { marks, round: 0, queue: [], searches: [] }
 }
 
-// Whether the rest of the item's group would be in one piece without it, if it is with it.
-internal fn Detours.can_leave(edit self, item: Size, labels: [Size], neighbors: Neighbors) -> Bool {
+// Whether the rest of the item's group would be in one piece without it, if it is with it. The
+// answer is also no if it would take more than `max_turns` to find out.
+internal fn Detours.can_leave(
+  edit self,
+  item: Size,
+  labels: [Size],
+  neighbors: Neighbors,
+  max_turns: Size? = none,
+) -> Bool {
   proved require neighbors.size == labels.size and is_mutual(neighbors)
   claim if result { has_detours(labels, neighbors, item) }
 
@@ -42,6 +49,7 @@ internal fn Detours.can_leave(edit self, item: Size, labels: [Size], neighbors: 
     invariant left == leader_count(@searches)
     invariant are_marks_true(@marks, @round, @queue, first, scope)
 
+    if next == max_turns { return false }
     Turn { from, done } = @queue[next]
     next += 1
     end = min(done + links_per_turn, neighbors[from].size)

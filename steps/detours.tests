@@ -28,6 +28,14 @@ test "a cell of a ring can leave, however far it is around" {
   expect not middle_can_leave(["##.##", "#...#", "#####", ".....", "....."])
 }
 
+test "a search gives up when it's out of turns" {
+  // In a ring of 20, the two searches meet on the 18th turn.
+  neighbors = find_neighbors(20, grid_links(20, 1) + [(0, 19)], [])
+  var detours = Detours.new(20)
+  max_turns = each(0..25)
+  expect detours.can_leave(0, List.filled(20, 0), neighbors, max_turns) == (max_turns >= 18)
+}
+
 test "all of a hub's links are followed, over several turns" {
   // Items 1 and 2 are hubs that both touch 0. The last of 1's spokes may lead to 2.
   spokes: List<Link> = List.filled_by(60, spoke => (1 + spoke % 2, 3 + spoke))

@@ -3,6 +3,7 @@
 // An item only moves if the gain is more than rounding could explain. So every move really lowers
 // the variation, no arrangement can come back, and trading ends.
 import ../regions { Item, Options }
+import ./agenda { Agenda }
 import ./centers { Centers }
 import ./detours { Detours }
 import ./necks { find_necks }
@@ -11,6 +12,17 @@ import ./points { Points }
 import ./settling { are_settled, group_weight }
 import ./touching { Neighbors }
 import ./wholeness { are_whole, is_mutual }
+
+// A pass is followed up if fewer than one item in this many moved.
+const sparse_pass = 100
+
+// A follow-up may look at each item and link about this many times, so that it takes about as long
+// as a few passes would.
+const follow_up_sweeps = 8
+
+// The most turns that a search for a detour gets in a follow-up. Necks aren't known then, and a
+// search takes longest to refuse one.
+const short_search = 64
 
 type Trader { labels: List<Size>, weights: List<Int>, centers: Centers, detours: Detours }
 
@@ -73,7 +85,7 @@ fn Trader.new(items: [Item], points: Points, partition: Partition) -> Trader {
   }
 }
 
-// Gives each item a turn to move, and says whether any did.
+// Gives each item a turn to move, follows that up if only a few did, and says whether any did.
 fn Trader.make_pass(
   edit self,
   items: [Item],
@@ -88,16 +100,45 @@ fn Trader.make_pass(
 
   // Leaving necks alone only saves time, since a search takes longest to refuse one. If a move
   // frees one of them, there's another pass.
-  var has_moved = false
+  var moves = 0
   for item, is_neck in find_necks(@labels, neighbors) {
-    if not is_neck and @try_moving(item, items, points, neighbors, options) { has_moved = true }
+    if not is_neck and @try_moving(item, items, points, neighbors, options) { moves += 1 }
   }
 
-  has_moved
+  if 0 < moves < items.size / sparse_pass { @follow_up(items, points, neighbors, options) }
+  moves > 0
+}
+
+// A border may only advance by one item in a pass, and have to cross much of the map. So this goes
+// on trading just where something has changed. Whatever it misses is left for the next pass.
+fn Trader.follow_up(
+  edit self,
+  items: [Item],
+  points: Points,
+  neighbors: Neighbors,
+  options: Options,
+  sweeps: Size = follow_up_sweeps,
+) {
+  proved require is_mutual(neighbors) and are_whole(@labels, neighbors)
+  proved require @is_sound(items, neighbors, options)
+  claim are_whole(@labels, neighbors) and @is_sound(items, neighbors, options)
+
+  var agenda = Agenda.new(items.size, @weights.size)
+  var work_left = sweeps * neighbors.sum(list => 1 + list.size)
+  while work_left > 0 and agenda.next() is some(item) {
+    decreases work_left
+
+    work_left -= 1 + neighbors[item].size
+    if @try_moving(item, items, points, neighbors, options, max_turns: short_search) {
+      agenda.note_move(item, @labels, neighbors)
+    }
+
+    agenda.watch(item, @labels, neighbors)
+  }
 }
 
 // Moves the item to a region that suits it better, if its own can do without it, and says whether
-// it did.
+// it did. `max_turns` limits the search for a way around it.
 fn Trader.try_moving(
   edit self,
   item: Size,
@@ -105,6 +146,7 @@ fn Trader.try_moving(
   points: Points,
   neighbors: Neighbors,
   options: Options,
+  max_turns: Size? = none,
 ) -> Bool {
   proved require is_mutual(neighbors) and are_whole(@labels, neighbors)
   proved require @is_sound(items, neighbors, options)
@@ -117,7 +159,7 @@ fn Trader.try_moving(
   if size_left == 0 or not options.qualifies(@weights[from] - weight, size_left) { return false }
 
   to = @better_region(item, points, neighbors[item]) else return false
-  if not @detours.can_leave(item, @labels, neighbors) { return false }
+  if not @detours.can_leave(item, @labels, neighbors, max_turns) { return false }
 
   spec before = @labels
   @labels[item] = to

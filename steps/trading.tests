@@ -34,6 +34,19 @@ test "max_passes is the number of passes" {
     == split_at(max(30 - max_passes, 2), 32)
 }
 
+test "a follow-up takes a border a long way, but its work is limited" {
+  // This border needs about 3 turns for each item, which is more than one sweep allows.
+  values = List.filled(2, 0.0) + List.filled(998, 9.0)
+  expect traded(values, grid_links(1000, 1), split_at(990, 1000), 1, max_passes: 1)
+    == split_at(2, 1000)
+
+  items = values.map(value => Item { features: [value] })
+  (points, neighbors) = (Points.of(items), find_neighbors(1000, grid_links(1000, 1), []))
+  var trader = Trader.new(items, points, Partition.of(split_at(990, 1000)))
+  trader.follow_up(items, points, neighbors, Options {}, sweeps: 1)
+  expect 980 < trader.labels.count(label => label == 0) < 990
+}
+
 test "an item goes to the region that suits it best, and not just to one that's better" {
   // Item 1 is far from its partner, and touches three regions that would all suit it better.
   others = each([6.0, 7.0, 9.0], [6.0, 9.0, 7.0], [9.0, 7.0, 6.0])
@@ -111,4 +124,27 @@ test "an item doesn't move for a gain that's only rounding" {
 test "a move that's too small to show in the total is still a real gain" {
   check_each_move(World.random(81604378628, :mixed_units))
   check_each_move(World.random(-1877597915222137, :with_outliers, standardize: true))
+}
+
+test "a follow-up that has time misses no move, and keeps the rules" (seed: Int) {
+  world = World.of_each_kind(seed)
+  World { items, links, options, .. } = world
+  points = if options.standardize { Points.standardized(items) } else { Points.of(items) }
+  neighbors = find_neighbors(items.size, links, options.barriers)
+  merged = merge(items, points, neighbors, options)
+  var trader = Trader.new(items, points, merged)
+  trader.follow_up(items, points, neighbors, options, sweeps: 1000)
+
+  var before = 0.0, after = 0.0
+  for label, was in merged.members() {
+    now = members_of(trader.labels, label)
+    expect world.is_connected(now) and (world.is_enough(now) or now == was)
+    before += world.variation(was)
+    after += world.variation(now)
+  }
+
+  expect after <= before or world.may_hide_gain(before, after)
+  for item in 0..items.size {
+    expect not trader.try_moving(item, items, points, neighbors, options, max_turns: short_search)
+  }
 }

@@ -5,4 +5,4 @@ set -e
 stet build bench/main.stet -o tmp/bench
 timeout 180 tmp/bench 400 > tmp/large.txt
 cat tmp/large.txt
-test "$(grep -c ' region' tmp/large.txt)" -eq 15
+test "$(grep -c ' region' tmp/large.txt)" -eq 17
