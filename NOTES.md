@@ -2,8 +2,10 @@
 
 ## Open questions about the spec
 - **What makes two neighbors "compatible"?** Here any two that touch, with no barrier between them, are compatible, and a region picks the one that's most like it. There's no cutoff for being too different, since the spec's only reason for an island is that it's too small. So an outlier joins a region.
+- **Should a region be kept from growing far past the minimum?** Here it isn't. Where values alternate, as on a checkerboard or in crop rows, each item is closer to the region beside it than to its own neighbors, so one region takes them all. A checkerboard of 160,000 cells with a minimum of 50 comes back as one region. That suits a texture in an image, but not territories. The alternative is a maximum, or a pass that splits large regions.
 - **May a region go around the end of a barrier?** Here it may. The spec says that the two sides don't touch, and not that they can't share a region.
 - **Should a heavy item count for more in a profile?** Here it doesn't. Weight only counts toward the minimum, and every item counts once in means, variation and contrast.
+- **What should `standardize` leave out?** Here it goes by every item, and by any difference. So one no-data value such as -9999, even on an island, all but switches its feature off. And a feature that only varies by rounding, such as 0.3 beside 0.1 + 0.2, counts as much as any other. The alternative is to leave out islands, and features that vary only in their last digits.
 - **May a weight be a fraction?** Here weights are whole numbers, so that rounding never decides whether a region meets the minimum. Callers use a smaller unit, such as cents.
 
 ## Rules that must always hold
@@ -22,7 +24,7 @@
 - If fewer than one item in 100 moves, the pass goes on with a follow-up, which gives more turns to the items around each change. It does a few passes' worth of work at most, and counts as part of the pass for `max_passes`. So the size of the whole map can affect the order of trades, and with it the regions, in any part of it.
 - A trade has to gain more than a billionth of what the item adds to its region's variation, and more than rounding could explain. Trading ends after a pass that moves nothing.
 - When two merges cost the same after rounding, the one with the smaller group wins. Other ties depend on the order of the items, but never on the order of the links.
-- `standardize` takes each deviation over all the items, including those on islands. A feature whose deviation is 0, or under about 1e-308, has no effect.
+- With `standardize`, a feature whose deviation is 0, or under about 1e-308, has no effect.
 - Differences under about 1e-160 count as none in variation and contrast, since their squares round to 0. With `standardize`, that's 1e-160 deviations.
 - Items may have no features, and a weight may be 0. A negative weight or minimum is refused, and so is a total weight that doesn't fit in an Int.
 - A feature has to be a number from -1e100 to 1e100.

@@ -35,7 +35,7 @@ An item is known by its position in the list. `grouping.places[item]` says which
 |-|-|
 | `min_weight`, `min_size` | The least total weight, and the fewest items, that a region may have. It has to meet both. |
 | `barriers` | No item on one side of a barrier touches any item on its other side, whatever the links say. |
-| `standardize` | Measures each feature in standard deviations. Set it if your features have different units. |
+| `standardize` | Measures each feature in standard deviations. Set it if your features have different units. Take out no-data values such as -9999 first, since one of them can drown the rest of its feature. |
 | `max_passes` | Limits trading, to save time. By default it goes on until no move helps. |
 
 ## How it works
@@ -43,7 +43,7 @@ An item is known by its position in the list. `grouping.places[item]` says which
 1. **Merging.** The smallest group that's under a minimum joins the touching group that adds the least variation, until none is left that can.
 2. **Trading.** A border item moves to a touching region if that lowers the variation, and the region that it leaves stays connected and meets the minimums. A *pass* goes over all the items. If few of them move, it carries on for a while just where something changed.
 
-Unless `max_passes` cuts trading short, no single move improves the result by more than a rounding error, but it may not be the best one possible. Regions are typically one to three times the minimum, so a large uniform area becomes several regions, with low contrast between them. Nothing keeps their shapes compact, but adding an item's coordinates to its features helps.
+Unless `max_passes` cuts trading short, no single move improves the result by more than a rounding error, but it may not be the best one possible. Regions are typically one to three times the minimum, so a large uniform area becomes several regions, with low contrast between them. But there's no maximum, and an area whose values alternate, like a checkerboard, can become a single region. Nothing keeps their shapes compact, but adding an item's coordinates to its features helps.
 
 With a million items, the maps in bench/main.stet take 1 to 10 seconds on one core. Smooth values can take longer, since borders have further to travel. The slowest map that we found, a strip 10 items wide with regions of at least 50, took about a minute. `max_passes: 10` brought that down to 8 seconds, for 3% more variation, but on another map it more than doubled the variation.
 
