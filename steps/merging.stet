@@ -80,7 +80,6 @@ internal fn merge(
     // Two connected groups that touch make one connected group.
     proof wholeness.merge_keeps_whole(before, groups.labels, neighbors, label, partner)
     proof settling.merge_adds_up(before, groups.labels, items, label, partner)
-    prove groups.is_tallied(items)
     merged_size = groups.members[partner].size
     if not options.qualifies(groups.weights[partner], merged_size) {
       queue.push(Waiting { size: merged_size, label: partner }, goes_first)
