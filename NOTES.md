@@ -5,7 +5,7 @@
 - **Should a region be kept from growing far past the minimum?** Here it isn't. Where values alternate, as on a checkerboard or in crop rows, each item is closer to the region beside it than to its own neighbors, so one region takes them all. A checkerboard of 160,000 cells with a minimum of 50 comes back as one region. That suits a texture in an image, but not territories. The alternative is a maximum, or a pass that splits large regions.
 - **May a region go around the end of a barrier?** Here it may. The spec says that the two sides don't touch, and not that they can't share a region.
 - **Should a heavy item count for more in a profile?** Here it doesn't. Weight only counts toward the minimum, and every item counts once in means, variation and contrast.
-- **What should `standardize` leave out?** Here it goes by every item, and by any difference. So one no-data value such as -9999, even on an island, all but switches its feature off. And a feature that only varies by rounding, such as 0.3 beside 0.1 + 0.2, counts as much as any other. The alternative is to leave out islands, and features that vary only in their last digits.
+- **What should `standardize` leave out?** Here it goes by every item, and by any difference. So one no-data value such as -9999, even on an island, can all but switch its feature off. And a feature that only varies by rounding, such as 0.3 beside 0.1 + 0.2, counts as much as any other. The alternative is to leave out islands, and features that vary only in their last digits.
 - **May a weight be a fraction?** Here weights are whole numbers, so that rounding never decides whether a region meets the minimum. Callers use a smaller unit, such as cents.
 
 ## Rules that must always hold
