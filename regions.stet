@@ -12,7 +12,7 @@ import ./steps/touching { find_neighbors }
 pub const max_feature = 1e100
 
 // Every item has the same number of features. The weight, such as a population or sales in cents,
-// only counts toward a region's minimum.
+// only counts toward a region's minimum and maximum.
 pub data Item { features: List<F64>, weight: Int = 1 }
 
 // Says that two items touch. Their order doesn't matter, and nor does a repeat or a link from an
@@ -36,11 +36,19 @@ pub data Options {
   // The most passes that trading may make, where 0 only merges. Each takes time roughly in
   // proportion to the map. With none, it goes on until no move helps.
   max_passes: Size? = none,
+  // The most that a region should weigh. The minimums come first, so a region may still be above
+  // it, and is then listed in `overweight`.
+  max_weight: Int? = none,
 }
 
 // Whether a group of items is heavy and large enough to be a region.
 pub fn Options.qualifies(self, weight: Int, size: Int) -> Bool {
   weight >= @min_weight and size >= @min_size
+}
+
+// Whether a region of this weight is above the maximum.
+pub fn Options.is_overweight(self, weight: Int) -> Bool {
+  @max_weight is some(maximum) and weight > maximum
 }
 
 // One feature's values in one region. `deviation` is the population standard deviation.
@@ -82,6 +90,8 @@ pub data Grouping {
   places: List<Place>,
   // In order of `first`, and then of `second`.
   borders: List<Border>,
+  // The positions in `regions` of those that are above `max_weight`, in ascending order.
+  overweight: List<Size> = [],
 }
 
 // The total variation inside the regions. Lower is better.
@@ -97,6 +107,7 @@ pub type Problem =
   | unknown_item_in_link(link: Int, item: Int)
   | unknown_item_in_barrier(barrier: Int, item: Int)
   | item_on_both_sides(barrier: Int, item: Int)
+  | max_weight_under_min_weight
 
 Problem is Shown {
   fn text(self) -> Text {
@@ -112,6 +123,7 @@ Problem is Shown {
       :unknown_item_in_barrier(barrier, item) =>
         "barrier {barrier} names item {item}, which doesn't exist"
       :item_on_both_sides(barrier, item) => "item {item} is on both sides of barrier {barrier}"
+      :max_weight_under_min_weight => "max_weight can't be less than min_weight"
     }
   }
 }
@@ -129,6 +141,7 @@ pub fn group(items: [Item], links: [Link], options: Options) -> Grouping fails P
   claim if succeeds { result.has_isolated_islands(links, options.barriers) }
   claim if succeeds { result.has_real_borders(links, options.barriers) }
   claim if succeeds { result.has_every_border(links, options.barriers) }
+  claim if succeeds { result.lists_overweight(options) }
 
   run_steps(items, links, options)
 }
@@ -183,6 +196,7 @@ pub spec fn separates(barriers: [Barrier], a: Int, b: Int) -> Bool {
 pub spec fn is_valid_input(items: [Item], links: [Link], options: Options) -> Bool {
   options.min_weight >= 0
     and options.min_size >= 0
+    and (options.max_weight else options.min_weight) >= options.min_weight
     and has_valid_features(items)
     and has_valid_weights(items)
     and (every link in links { 0 <= link.0 < items.size and 0 <= link.1 < items.size })
@@ -242,6 +256,15 @@ pub spec fn Grouping.follows_minimums(self, items: [Item], options: Options) -> 
       island.weight == weight_of(island.members, items)
         and (island.weight < options.min_weight or island.members.size < options.min_size)
     }
+}
+
+// Just the regions that are above the maximum are listed, in ascending order and with no repeats.
+pub spec fn Grouping.lists_overweight(self, options: Options) -> Bool {
+  (every number in @overweight { number < @regions.size })
+    and (every number, region in @regions {
+      @overweight.has(number) == (options.max_weight is some(maximum) and region.weight > maximum)
+    })
+    and every i in 1..@overweight.size { @overweight[i - 1] < @overweight[i] }
 }
 
 pub spec fn weight_of(members: [Size], items: [Item]) -> Int {

@@ -63,3 +63,15 @@ test "a problem says which item or barrier has it, when that's not the first" {
   barriers = [1, other_side].map(item => Barrier { one_side: [0], other_side: [item] })
   expect verdict(weighing([1, 1]), [], Options { barriers }) == message
 }
+
+test "a maximum can't be under the minimum weight" {
+  min_weight = each(0, 10)
+  expect verdict([], [], Options { min_weight, max_weight: min_weight }) == "ok"
+  expect verdict([], [], Options { min_weight, max_weight: min_weight - 1 })
+    == "max_weight can't be less than min_weight"
+}
+
+test "a problem with the map is reported before one with the limits" {
+  options = Options { ..with_barrier([0], [0]), max_weight: -1 }
+  expect verdict(weighing([1]), [], options) == "item 0 is on both sides of barrier 0"
+}

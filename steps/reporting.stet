@@ -19,7 +19,7 @@ internal fn report(
     and are_settled(partition.labels, items, neighbors, options)
   claim are_same_groups(partition.labels, result.places)
   claim result.lists_each_item_once() and result.follows_minimums(items, options)
-  claim result.has_no_empty_group()
+  claim result.has_no_empty_group() and result.lists_overweight(options)
   claim are_islands_alone(result.places, neighbors)
   claim every border in result.borders {
     is_real(border.first, border.second, result.places, neighbors)
@@ -55,7 +55,17 @@ internal fn report(
   }
 
   places = partition.labels.map(label => group_places[label])
-  Grouping { regions, islands, places, borders: find_borders(points, neighbors, places) }
+  borders = find_borders(points, neighbors, places)
+  Grouping { regions, islands, places, borders, overweight: find_overweight(regions, options) }
+}
+
+fn find_overweight(regions: [Region], options: Options) -> List<Size> {
+  var overweight = List<Size>()
+  for number, region in regions {
+    if options.is_overweight(region.weight) { overweight.push(number) }
+  }
+
+  overweight
 }
 
 // The `proved require` makes merging and trading show that the panic below can't happen.

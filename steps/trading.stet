@@ -1,7 +1,9 @@
-// Moves border items between regions, one at a time, for as long as that lowers the variation.
+// Moves border items between regions, one at a time, for as long as that lightens an overweight
+// region or lowers the variation.
 //
-// An item only moves if the gain is more than rounding could explain. So every move really lowers
-// the variation, no arrangement can come back, and trading ends.
+// No move adds to the weight that's above the maximum. One that doesn't take from it has to lower
+// the variation by more than rounding could explain. So no arrangement can come back, and trading
+// ends.
 import ../regions { Item, Options }
 import ./agenda { Agenda }
 import ./centers { Centers }
@@ -158,7 +160,7 @@ fn Trader.try_moving(
   size_left = @centers.size(from) - 1
   if size_left == 0 or not options.qualifies(@weights[from] - weight, size_left) { return false }
 
-  to = @better_region(item, points, neighbors[item]) else return false
+  to = @better_region(item, weight, points, neighbors[item], options) else return false
   if not @detours.can_leave(item, @labels, neighbors, max_turns) { return false }
 
   spec before = @labels
@@ -172,20 +174,30 @@ fn Trader.try_moving(
   true
 }
 
-// The neighbor's region in which the item would add the least variation, if that beats its own.
-fn Trader.better_region(self, item: Size, points: Points, neighbors: [Size]) -> Size? {
+// Of the neighbors' regions that have room for the item, the one in which it would add the least
+// variation, if that beats its own or lightens it.
+fn Trader.better_region(
+  self,
+  item: Size,
+  weight: Int,
+  points: Points,
+  neighbors: [Size],
+  options: Options,
+) -> Size? {
   claim if result is some(other) {
     other != @labels[item] and any n in neighbors { @labels.get(n) == other }
   }
 
   own = @labels[item]
   keeping = @centers.cost_of_keeping(own, item, points)
-  var best: Size? = none, best_cost = keeping
+  is_burden = weight > 0 and options.is_overweight(@weights[own])
+  var best: Size? = none, best_cost = if is_burden { F64.infinity() } else { keeping }
   for neighbor in neighbors {
     other = @labels[neighbor]
     if other == own { continue }
     cost = @centers.cost_of_adding(other, item, points)
-    if cost < best_cost and @centers.is_sure_gain(own, keeping, other, cost) {
+    if cost < best_cost and (is_burden or @centers.is_sure_gain(own, keeping, other, cost)) {
+      if weight > 0 and options.is_overweight(@weights[other] + weight) { continue }
       best = other
       best_cost = cost
     }

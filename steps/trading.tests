@@ -88,7 +88,8 @@ fn members_of(labels: [Size], label: Size) -> List<Size> {
   List<Size>.filled_by(labels.size, item => item).filter(item => labels[item] == label)
 }
 
-// Checks that each move lowers the variation, and leaves both regions whole and large enough.
+// Checks that each move lightens an overweight region or lowers the variation, overloads no region,
+// and leaves both whole and large enough.
 fn check_each_move(world: World) {
   World { items, links, options, .. } = world
   points = if options.standardize { Points.standardized(items) } else { Points.of(items) }
@@ -104,6 +105,11 @@ fn check_each_move(world: World) {
     changed = [before[item], trader.labels[item]]
     now = changed.map(label => members_of(trader.labels, label))
     expect now.all(members => world.is_connected(members) and world.is_enough(members))
+    if items[item].weight > 0 {
+      expect not world.is_too_heavy(now[1])
+      if world.is_too_heavy(members_of(before, changed[0])) { continue }
+    }
+
     expect world.precise_cost(item, members_of(before, changed[1]))
       < world.precise_cost(item, now[0])
 
@@ -115,6 +121,12 @@ fn check_each_move(world: World) {
 
 test "each move lowers the variation, and leaves both regions whole and large enough" (seed: Int) {
   check_each_move(World.of_each_kind(seed))
+}
+
+test "only a move that lightens a region may raise the variation, and none overloads one" (
+  seed: Int,
+) {
+  check_each_move(World.of_each_kind(seed).with_maximum(seed))
 }
 
 test "an item doesn't move for a gain that's only rounding" {

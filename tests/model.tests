@@ -67,6 +67,14 @@ pub fn World.random(seed: Int, values: Values = :near_zero, standardize: Bool = 
   World { items, links, options, kind: values, units }
 }
 
+// The maximum is often too low to meet, and now and then an item is heavier than it.
+pub fn World.with_maximum(take self, seed: Int) -> World {
+  var rng = random.stream(seed, 1)
+  @options.max_weight = @options.min_weight + rng.below(1 + rng.below(40))
+  if rng.chance(0.2) { @items[rng.below(@items.size)].weight = rng.below(100) }
+  self
+}
+
 // Turns one feature's values, which are near 0, into values of the given kind.
 fn disguised(column: [F64], values: Values, edit rng: random.Rng) -> List<F64> {
   match values {
@@ -122,6 +130,10 @@ pub fn World.weight(self, members: [Size]) -> Int { members.sum(item => @items[i
 
 pub fn World.is_enough(self, members: [Size]) -> Bool {
   @weight(members) >= @options.min_weight and members.size >= @options.min_size
+}
+
+pub fn World.is_too_heavy(self, members: [Size]) -> Bool {
+  @weight(members) > (@options.max_weight else Int.max_value())
 }
 
 pub fn World.values(self, members: [Size], feature: Int) -> List<F64> {

@@ -1,0 +1,70 @@
+// What's promised of a count and a maximum, on random maps.
+import random
+import regions { Grouping, Options, group }
+import ./model { World, is_close, least_precise }
+
+// A test that calls this runs once for each kind of values and of limits.
+fn limited_world(seed: Int) -> World { World.of_each_kind(seed).with_maximum(seed) }
+
+fn grouped(world: World, max_passes: Size? = none) -> Grouping {
+  group(world.items, world.links, Options { ..world.options, max_passes })
+}
+
+fn without_limits(world: World) -> Grouping {
+  group(world.items, world.links, Options { ..world.options, max_weight: none })
+}
+
+test "limits break no region, lose no item and change no island" (seed: Int) {
+  world = limited_world(seed)
+  Grouping { regions: found, islands, .. } = grouped(world, each(0, none))
+  expect found.all(region => world.is_connected(region.members) and world.is_enough(region.members))
+  expect islands == without_limits(world).islands
+  listed = found.flat_map(region => region.members) + islands.flat_map(island => island.members)
+  expect listed.sorted() == List.filled_by(world.items.size, item => item)
+}
+
+test "just the regions above the maximum are listed as overweight" (seed: Int) {
+  world = limited_world(seed)
+  grouping = grouped(world)
+  numbers = List<Size>.filled_by(grouping.regions.size, number => number)
+  expect grouping.overweight
+    == numbers.filter(at => world.is_too_heavy(grouping.regions[at].members))
+  expect without_limits(world).overweight.is_empty()
+}
+
+test "no allowed move is left that would lighten a heavy region or lower the variation" (
+  seed: Int,
+) {
+  world = limited_world(seed)
+  grouping = grouped(world)
+  for from in grouping.regions {
+    for item in from.members {
+      rest = from.members.filter(other => other != item)
+      if not world.is_enough(rest) or not world.is_connected(rest) { continue }
+      for to in grouping.regions {
+        if to == from or not world.are_adjacent([item], to.members) { continue }
+        if world.items[item].weight > 0 {
+          if world.is_too_heavy(to.members + [item]) { continue }
+          expect not world.is_too_heavy(from.members)
+        }
+
+        before = world.variation(from.members) + world.variation(to.members)
+        after = world.variation(rest) + world.variation(to.members + [item])
+        expect after > before or is_close(after, before, least_precise)
+      }
+    }
+  }
+}
+
+test "with limits, the order of the links still doesn't matter" (seed: Int) {
+  world = limited_world(seed)
+  var rng = random.new(seed), others = world.links.map(((a, b)) => (b, a))
+  rng.shuffle(edit others)
+  expect group(world.items, others, world.options) == grouped(world)
+}
+
+test "a maximum that no region could pass changes nothing" (seed: Int) {
+  World { items, links, options, .. } = limited_world(seed)
+  expect group(items, links, Options { ..options, max_weight: Int.max_value() })
+    == group(items, links, Options { ..options, max_weight: none })
+}
