@@ -29,6 +29,14 @@ spec fn Groups.is_tallied(self, items: [Item]) -> Bool {
   }
 }
 
+spec fn Groups.is_sound(self, items: [Item], neighbors: Neighbors) -> Bool {
+  @labels.size == items.size
+    and wholeness.is_mutual(neighbors)
+    and wholeness.are_whole(@labels, neighbors)
+    and @is_consistent()
+    and @is_tallied(items)
+}
+
 // A group that didn't qualify when it had this size.
 type Waiting { size: Size, label: Size }
 
@@ -48,18 +56,23 @@ spec fn is_looked_after(
     }
 }
 
+// A plan has a label for each item, and items that touch and share one are merged first. So a good
+// plan's groups come back as they are, and even a bad one can't break a rule.
 internal fn merge(
   items: [Item],
   points: Points,
   neighbors: Neighbors,
   options: Options,
+  plan: [Size]? = none,
 ) -> Partition {
-  proved require neighbors.size == items.size
+  proved require neighbors.size == items.size and wholeness.is_mutual(neighbors)
   claim wholeness.are_whole(result.labels, neighbors)
   claim are_settled(result.labels, items, neighbors, options)
 
   var groups = Groups.one_each(items, points)
-  var queue = Heap.of(List.filled_by(items.size, label => Waiting { size: 1, label }), goes_first)
+  if plan is some(labels) { groups.follow(labels, items, points, neighbors) }
+  waiting = List.filled_by(items.size, label => Waiting { size: groups.members[label].size, label })
+  var queue = Heap.of(waiting, goes_first)
   while queue.pop(goes_first) is some(Waiting { size, label }) {
     // Every group is connected after every merge.
     invariant wholeness.are_whole(groups.labels, neighbors)
@@ -105,6 +118,43 @@ fn Groups.one_each(items: [Item], points: Points) -> Groups {
     weights: items.map(item => item.weight),
     centers: Centers.of(points, labels, items.size),
   }
+}
+
+fn Groups.follow(edit self, plan: [Size], items: [Item], points: Points, neighbors: Neighbors) {
+  proved require @is_sound(items, neighbors)
+  claim @is_sound(items, neighbors)
+
+  for item, label in plan {
+    invariant @is_sound(items, neighbors)
+
+    for neighbor in neighbors[item] {
+      invariant @is_sound(items, neighbors)
+
+      if plan[neighbor] == label and @labels[neighbor] != @labels[item] {
+        @unite(@labels[item], @labels[neighbor], items, points, neighbors)
+      }
+    }
+  }
+}
+
+// Moves the smaller of two touching groups into the larger.
+fn Groups.unite(
+  edit self,
+  one: Size,
+  other: Size,
+  items: [Item],
+  points: Points,
+  neighbors: Neighbors,
+) {
+  proved require @is_sound(items, neighbors)
+  proved require one != other and wholeness.are_adjacent(@labels, neighbors, one, other)
+  claim @is_sound(items, neighbors)
+
+  (into, from) = if @members[one].size < @members[other].size { (other, one) } else { (one, other) }
+  spec before = @labels
+  @absorb(into, from, points)
+  proof wholeness.merge_keeps_whole(before, @labels, neighbors, from, into)
+  proof settling.merge_adds_up(before, @labels, items, from, into)
 }
 
 // The touching group that adds the least variation. A tie goes to the smaller one, or else one

@@ -88,3 +88,12 @@ test "no group would add less than the partner, or as little and be smaller" (se
     groups.absorb(partner, label, points)
   }
 }
+
+test "a good plan is followed, and a bad one is mended" {
+  (plan, labels) =
+    each(([7, 7, 7, 3, 3, 3], [0, 0, 0, 1, 1, 1]), ([7, 7, 3, 3, 7, 9], [0, 0, 1, 1, 2, 2]))
+  items = List.filled(6, Item { features: [] })
+  (neighbors, options) = (find_neighbors(6, grid_links(6, 1), []), Options { min_size: 2 })
+  expect merge(items, Points.of(items), neighbors, options, plan.map(it => Size(it))).labels
+    == labels
+}

@@ -8,6 +8,7 @@ import ./checking { check_input }
 import ./merging { merge }
 import ./points { Points }
 import ./reporting { report }
+import ./shaping { shape }
 import ./touching { find_neighbors }
 import ./trading { trade }
 import ./wholeness
@@ -17,7 +18,8 @@ pub fn run_steps(items: [Item], links: [Link], options: Options) -> Grouping fai
   neighbors = find_neighbors(items.size, links, options.barriers)
   points = if options.standardize { Points.standardized(items) } else { Points.of(items) }
   merged = merge(items, points, neighbors, options)
-  traded = trade(items, points, neighbors, merged, options)
+  shaped = shape(items, points, neighbors, merged, options)
+  traded = trade(items, points, neighbors, shaped, options)
   grouping = report(items, points, neighbors, traded, options)
   proof wholeness.whole_is_connected(grouping, traded.labels, neighbors, links, options.barriers)
   grouping

@@ -8,10 +8,13 @@ import ../regions { Item, Options }
 import ./agenda { Agenda }
 import ./centers { Centers }
 import ./detours { Detours }
+import ./drafting { Draft }
+import ./merging { merge }
 import ./necks { find_necks }
 import ./partition { Partition }
 import ./points { Points }
 import ./settling { are_settled, group_weight }
+import ./terrain { Terrain }
 import ./touching { Neighbors }
 import ./wholeness { are_whole, is_mutual }
 
@@ -62,7 +65,17 @@ internal fn trade(
     if not trader.make_pass(items, points, neighbors, options) { break }
 
     // Starting afresh keeps rounding errors from building up, and from holding up a move for long.
-    trader.centers = Centers.of(points, trader.labels, partition.count)
+    trader.centers = Centers.of(points, trader.labels, trader.weights.size)
+
+    // The pass may have left an overweight region in a shape that can be split.
+    if options.max_weight is some(maximum) and trader.weights.any(weight => weight > maximum) {
+      terrain = Terrain { items, points, neighbors, options }
+      var draft = Draft.of(Partition.of(trader.labels), terrain)
+      draft.pack_overweight(terrain)
+      if draft.has_changed {
+        trader = Trader.new(items, points, merge(items, points, neighbors, options, draft.labels))
+      }
+    }
   }
 
   traded = Partition.of(trader.labels)

@@ -160,3 +160,14 @@ test "a follow-up that has time misses no move, and keeps the rules" (seed: Int)
     expect not trader.try_moving(item, items, points, neighbors, options, max_turns: short_search)
   }
 }
+
+test "an overweight region is split as soon as a trade allows it" {
+  // Item 3 weighs nothing, so it can join the first region, which then has enough items for two.
+  items = [(0.0, 5), (0.0, 5), (0.0, 9), (0.0, 0), (9.0, 5), (9.0, 5)].map(
+    ((value, weight)) => Item { features: [value], weight }
+  )
+  neighbors = find_neighbors(6, grid_links(6, 1), [])
+  options = Options { min_size: 2, max_weight: 10, max_passes: each(1, none) }
+  expect trade(items, Points.of(items), neighbors, Partition.of(split_at(3, 6)), options).labels
+    == [0, 0, 1, 1, 2, 2]
+}

@@ -68,3 +68,19 @@ test "a maximum that no region could pass changes nothing" (seed: Int) {
   expect group(items, links, Options { ..options, max_weight: Int.max_value() })
     == group(items, links, Options { ..options, max_weight: none })
 }
+
+fn check_single_cuts(world: World, max_passes: Size?) {
+  grouping = grouped(world, max_passes)
+  for members in grouping.overweight.map(number => grouping.regions[number].members) {
+    for (a, b) in world.links.filter(((a, b)) => members.has(a) and members.has(b)) {
+      cut = World { ..world, links: world.links.filter(link => link != (a, b) and link != (b, a)) }
+      near = cut.reachable(a, members)
+      far = members.filter(item => not near.has(item))
+      expect far.is_empty() or not world.is_enough(near) or not world.is_enough(far)
+    }
+  }
+}
+
+test "with no count, no overweight region could be split at one link" (seed: Int) {
+  check_single_cuts(World.random(seed).with_maximum(seed), each(0, 1, none))
+}

@@ -114,7 +114,12 @@ pub fn World.are_adjacent(self, these: [Size], those: [Size]) -> Bool {
 }
 
 pub fn World.is_connected(self, members: [Size]) -> Bool {
-  var reached: List<Size> = [members.first() else return false], next = 0
+  @reachable(members.first() else return false, members).size == members.size
+}
+
+// The members that can be reached from one of them, without going through any other item.
+pub fn World.reachable(self, start: Size, members: [Size]) -> List<Size> {
+  var reached: List<Size> = [start], next = 0
   while next < reached.size {
     for item in members {
       if not reached.has(item) and @touch(reached[next], item) { reached.push(item) }
@@ -123,7 +128,7 @@ pub fn World.is_connected(self, members: [Size]) -> Bool {
     next += 1
   }
 
-  reached.size == members.size
+  reached
 }
 
 pub fn World.weight(self, members: [Size]) -> Int { members.sum(item => @items[item].weight) }

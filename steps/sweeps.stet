@@ -1,0 +1,61 @@
+// Finds many ways to cut a connected area in two, all at once.
+//
+// A sweep spreads over the area from one item. What it has yet to reach falls into connected
+// pockets, and an item's *branch* is the pocket that it was in just before it was reached. Branches
+// nest, so they form a tree. Each is connected, and so is the rest of the area, since every other
+// pocket touches what had been reached.
+import ./terrain { Terrain }
+
+// `items` are in the order that they were reached. `parents` has, for each position but the first,
+// the earlier one whose branch is the next larger.
+pub type Sweep { pub readonly items: List<Size>, pub readonly parents: List<Size> }
+
+// Scratch space, which is kept between calls so that a small area takes a short time.
+pub type Sweeper { positions: List<Int> }
+
+const outside = -2
+const unreached = -1
+
+pub fn Sweeper.new(item_count: Size) -> Sweeper {
+  Sweeper { positions: List.filled(item_count, outside) }
+}
+
+// Follows one path for as long as it can. In this kind of sweep, each item touches its parent.
+pub fn Sweeper.deep(edit self, area: [Size], start: Size, terrain: Terrain) -> Sweep {
+  for item in area { @positions[item] = unreached }
+  var reached = List<Size>(), stack: List<Size> = [start]
+  while stack.pop() is some(item) {
+    if not @reach(item, edit reached) { continue }
+    for _, neighbor in reverse terrain.neighbors[item] {
+      if @positions[neighbor] == unreached { stack.push(neighbor) }
+    }
+  }
+
+  @finish(reached, terrain)
+}
+
+// Says whether the item was still to be reached.
+fn Sweeper.reach(edit self, item: Size, edit reached: List<Size>) -> Bool {
+  if @positions[item] != unreached { return false }
+  @positions[item] = reached.size
+  reached.push(item)
+  true
+}
+
+// Plays the sweep backward, so that each item unites the pockets that it touches.
+fn Sweeper.finish(edit self, take items: List<Size>, terrain: Terrain) -> Sweep {
+  var parents = List<Size>.filled(items.size, 0), heads = List<Size>.filled_by(items.size, at => at)
+  for at, item in reverse items {
+    for neighbor in terrain.neighbors[item] {
+      var head = @positions[neighbor]
+      while head > at {
+        next = replace(edit heads[head], at)
+        if next == head { parents[head] = at }
+        head = next
+      }
+    }
+  }
+
+  for item in items { @positions[item] = outside }
+  Sweep { items, parents }
+}

@@ -1,0 +1,28 @@
+import ../regions { group }
+import ../tests/model { World }
+import ./points { Points }
+import ./touching { find_neighbors }
+
+test "every branch is connected, and so is the rest of its area" (seed: Int) {
+  world = World.random(seed)
+  World { items, links, options, .. } = world
+  (points, neighbors) = (Points.of(items), find_neighbors(items.size, links, options.barriers))
+  terrain = Terrain { items, points, neighbors, options }
+  var sweeper = Sweeper.new(items.size)
+  for region in group(items, links, options).regions {
+    area = region.members
+    start = area[seed.floor_mod(area.size)]
+    sweep = sweeper.deep(area, start, terrain)
+    expect sweep.items.sorted() == area
+
+    var branches: List<List<Size>> = sweep.items.map(item => [item])
+    for at in reverse 1..area.size {
+      branch = branches[at].take()
+      expect world.is_connected(branch)
+        and world.is_connected(area.filter(it => not branch.has(it)))
+      branches[sweep.parents[at]].extend(branch)
+    }
+
+    expect branches[0].sorted() == area
+  }
+}
