@@ -23,7 +23,7 @@ pub type Link = (Int, Int)
 // whatever the links say. A region can still go around a barrier, through items on neither side.
 pub data Barrier { one_side: List<Int>, other_side: List<Int> }
 
-// A region has to meet both minimums. If neither is set, each item is a region of its own.
+// A region has to meet both minimums. With no minimum or count, each item is a region of its own.
 pub data Options {
   min_weight: Int = 0,
   // The fewest items that a region may have.
@@ -36,8 +36,11 @@ pub data Options {
   // The most passes that trading may make, where 0 only merges. Each takes time roughly in
   // proportion to the map. With none, it goes on until no move helps.
   max_passes: Size? = none,
-  // The most that a region should weigh. The minimums come first, so a region may still be above
-  // it, and is then listed in `overweight`.
+  // How many regions to make, not counting islands. There may be fewer if the minimums are in the
+  // way, and there are more only if the map has more separate parts than this.
+  region_count: Int? = none,
+  // The most that a region should weigh. The minimums and the count come first, so a region may
+  // still be above it, and is then listed in `overweight`.
   max_weight: Int? = none,
 }
 
@@ -107,6 +110,7 @@ pub type Problem =
   | unknown_item_in_link(link: Int, item: Int)
   | unknown_item_in_barrier(barrier: Int, item: Int)
   | item_on_both_sides(barrier: Int, item: Int)
+  | region_count_under_one
   | max_weight_under_min_weight
 
 Problem is Shown {
@@ -123,6 +127,7 @@ Problem is Shown {
       :unknown_item_in_barrier(barrier, item) =>
         "barrier {barrier} names item {item}, which doesn't exist"
       :item_on_both_sides(barrier, item) => "item {item} is on both sides of barrier {barrier}"
+      :region_count_under_one => "region_count can't be less than 1"
       :max_weight_under_min_weight => "max_weight can't be less than min_weight"
     }
   }
@@ -196,6 +201,7 @@ pub spec fn separates(barriers: [Barrier], a: Int, b: Int) -> Bool {
 pub spec fn is_valid_input(items: [Item], links: [Link], options: Options) -> Bool {
   options.min_weight >= 0
     and options.min_size >= 0
+    and (options.region_count else 1) >= 1
     and (options.max_weight else options.min_weight) >= options.min_weight
     and has_valid_features(items)
     and has_valid_weights(items)

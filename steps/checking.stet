@@ -9,6 +9,7 @@ pub fn check_input(items: [Item], links: [Link], options: Options) fails Problem
   check_weights(items)
   check_links(links, items.size)
   check_barriers(options.barriers, items.size)
+  if options.region_count is some(count) and count < 1 { fail :region_count_under_one }
   if options.is_overweight(options.min_weight) { fail :max_weight_under_min_weight }
 }
 

@@ -72,6 +72,12 @@ test "a maximum can't be under the minimum weight" {
 }
 
 test "a problem with the map is reported before one with the limits" {
-  options = Options { ..with_barrier([0], [0]), max_weight: -1 }
+  options = Options { ..with_barrier([0], [0]), region_count: 0, max_weight: -1 }
   expect verdict(weighing([1]), [], options) == "item 0 is on both sides of barrier 0"
+}
+
+test "a count can't be under 1" {
+  expect verdict([], [], Options { region_count: each(1, Int.max_value()) }) == "ok"
+  options = Options { region_count: each(0, Int.min_value()), max_weight: each(none, -1) }
+  expect verdict([], [], options) == "region_count can't be less than 1"
 }

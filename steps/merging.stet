@@ -11,7 +11,12 @@ import ./touching { Neighbors }
 import ./wholeness
 
 // A group's label is one of its items. A group that has been absorbed has no members.
-type Groups { labels: List<Size>, members: List<List<Size>>, weights: List<Int>, centers: Centers }
+internal type Groups {
+  pub readonly labels: List<Size>,
+  members: List<List<Size>>,
+  pub readonly weights: List<Int>,
+  pub readonly centers: Centers,
+}
 
 spec fn Groups.is_consistent(self) -> Bool {
   @members.size == @labels.size
@@ -29,7 +34,7 @@ spec fn Groups.is_tallied(self, items: [Item]) -> Bool {
   }
 }
 
-spec fn Groups.is_sound(self, items: [Item], neighbors: Neighbors) -> Bool {
+internal spec fn Groups.is_sound(self, items: [Item], neighbors: Neighbors) -> Bool {
   @labels.size == items.size
     and wholeness.is_mutual(neighbors)
     and wholeness.are_whole(@labels, neighbors)
@@ -69,6 +74,22 @@ internal fn merge(
   claim wholeness.are_whole(result.labels, neighbors)
   claim are_settled(result.labels, items, neighbors, options)
 
+  groups = Groups.merged(items, points, neighbors, options, plan)
+  merged = Partition.of(groups.labels)
+  proof settling.renumbering_keeps_settled(groups.labels, merged.labels, items, neighbors, options)
+  merged
+}
+
+internal fn Groups.merged(
+  items: [Item],
+  points: Points,
+  neighbors: Neighbors,
+  options: Options,
+  plan: [Size]?,
+) -> Groups {
+  proved require neighbors.size == items.size and wholeness.is_mutual(neighbors)
+  claim result.is_sound(items, neighbors) and are_settled(result.labels, items, neighbors, options)
+
   var groups = Groups.one_each(items, points)
   if plan is some(labels) { groups.follow(labels, items, points, neighbors) }
   waiting = List.filled_by(items.size, label => Waiting { size: groups.members[label].size, label })
@@ -99,9 +120,7 @@ internal fn merge(
     }
   }
 
-  merged = Partition.of(groups.labels)
-  proof settling.renumbering_keeps_settled(groups.labels, merged.labels, items, neighbors, options)
-  merged
+  groups
 }
 
 fn goes_first(a: Waiting, b: Waiting) -> Bool { (a.size, a.label) < (b.size, b.label) }
@@ -131,21 +150,22 @@ fn Groups.follow(edit self, plan: [Size], items: [Item], points: Points, neighbo
       invariant @is_sound(items, neighbors)
 
       if plan[neighbor] == label and @labels[neighbor] != @labels[item] {
-        @unite(@labels[item], @labels[neighbor], items, points, neighbors)
+        _ = @unite(@labels[item], @labels[neighbor], items, points, neighbors)
       }
     }
   }
 }
 
-// Moves the smaller of two touching groups into the larger.
-fn Groups.unite(
+// Moves the smaller of two touching groups into the larger, and returns the larger's label and
+// then the smaller's.
+internal fn Groups.unite(
   edit self,
   one: Size,
   other: Size,
   items: [Item],
   points: Points,
   neighbors: Neighbors,
-) {
+) -> (Size, Size) {
   proved require @is_sound(items, neighbors)
   proved require one != other and wholeness.are_adjacent(@labels, neighbors, one, other)
   claim @is_sound(items, neighbors)
@@ -155,6 +175,7 @@ fn Groups.unite(
   @absorb(into, from, points)
   proof wholeness.merge_keeps_whole(before, @labels, neighbors, from, into)
   proof settling.merge_adds_up(before, @labels, items, from, into)
+  (into, from)
 }
 
 // The touching group that adds the least variation. A tie goes to the smaller one, or else one

@@ -1,6 +1,7 @@
-// Reshapes the merged regions to meet the maximum, as far as it can.
+// Reshapes the merged regions to meet the count and the maximum, as far as it can.
 import ../regions { Item, Options }
 import ./drafting { Draft }
+import ./joining { join }
 import ./merging { merge }
 import ./partition { Partition }
 import ./points { Points }
@@ -14,9 +15,17 @@ internal fn shape(
   take merged: Partition,
   options: Options,
 ) -> Partition {
-  if options.max_weight is none { return merged }
-  terrain = Terrain { items, points, neighbors, options }
-  var draft = Draft.of(merged, terrain)
-  draft.pack_overweight(terrain)
-  if draft.has_changed { merge(items, points, neighbors, options, draft.labels) } else { merged }
+  var partition = merged
+  if options.max_weight is some(maximum) {
+    terrain = Terrain { items, points, neighbors, options }
+    var draft = Draft.of(partition, terrain)
+    draft.pack_overweight(terrain)
+    if draft.has_changed {
+      partition = merge(items, points, neighbors, options, draft.labels)
+    }
+
+    partition = join(items, points, neighbors, partition, options, maximum)
+  }
+
+  join(items, points, neighbors, partition, options)
 }

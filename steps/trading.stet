@@ -68,7 +68,9 @@ internal fn trade(
     trader.centers = Centers.of(points, trader.labels, trader.weights.size)
 
     // The pass may have left an overweight region in a shape that can be split.
-    if options.max_weight is some(maximum) and trader.weights.any(weight => weight > maximum) {
+    if options.region_count is none
+        and options.max_weight is some(maximum)
+        and trader.weights.any(weight => weight > maximum) {
       terrain = Terrain { items, points, neighbors, options }
       var draft = Draft.of(Partition.of(trader.labels), terrain)
       draft.pack_overweight(terrain)

@@ -4,14 +4,17 @@ import regions { Grouping, Options, group }
 import ./model { World, is_close, least_precise }
 
 // A test that calls this runs once for each kind of values and of limits.
-fn limited_world(seed: Int) -> World { World.of_each_kind(seed).with_maximum(seed) }
+fn limited_world(seed: Int) -> World {
+  world = World.of_each_kind(seed)
+  each(world.with_count(seed), world.with_maximum(seed), world.with_count(seed).with_maximum(seed))
+}
 
 fn grouped(world: World, max_passes: Size? = none) -> Grouping {
   group(world.items, world.links, Options { ..world.options, max_passes })
 }
 
 fn without_limits(world: World) -> Grouping {
-  group(world.items, world.links, Options { ..world.options, max_weight: none })
+  group(world.items, world.links, Options { ..world.options, region_count: none, max_weight: none })
 }
 
 test "limits break no region, lose no item and change no island" (seed: Int) {
@@ -83,4 +86,15 @@ fn check_single_cuts(world: World, max_passes: Size?) {
 
 test "with no count, no overweight region could be split at one link" (seed: Int) {
   check_single_cuts(World.random(seed).with_maximum(seed), each(0, 1, none))
+}
+
+test "there are never too many regions unless none touch, or fewer than without limits" (
+  seed: Int,
+) {
+  world = limited_world(seed)
+  wanted = world.options.region_count else Int.max_value()
+  found = grouped(world, each(0, none)).regions.map(region => region.members)
+  expect found.size <= wanted
+    or found.all(a => found.all(b => a == b or not world.are_adjacent(a, b)))
+  expect found.size >= min(wanted, without_limits(world).regions.size)
 }

@@ -75,6 +75,12 @@ pub fn World.with_maximum(take self, seed: Int) -> World {
   self
 }
 
+pub fn World.with_count(take self, seed: Int) -> World {
+  var rng = random.stream(seed, 2)
+  @options.region_count = 1 + rng.below(1 + rng.below(@items.size))
+  self
+}
+
 // Turns one feature's values, which are near 0, into values of the given kind.
 fn disguised(column: [F64], values: Values, edit rng: random.Rng) -> List<F64> {
   match values {

@@ -1,6 +1,6 @@
-// Slow, plain versions of merging and trading, written from README.md and NOTES.md. They work out
-// everything afresh at each step. They return none if a choice is too close to call, since rounding
-// or the order of the items may then decide it.
+// Slow, plain versions of merging, joining and trading, written from README.md and NOTES.md. They
+// work out everything afresh at each step. They return none if a choice is too close to call, since
+// rounding or the order of the items may then decide it.
 import regions { Options, group }
 import ./model { Values, World, least_precise }
 
@@ -56,6 +56,30 @@ fn merged(world: World) -> Groups? {
   in_order(groups)
 }
 
+// The groups that merging left, and then those after each join, as far as the first close call.
+fn joined(world: World) -> List<Groups> {
+  var history: List<Groups> = [grouped(world, 0)]
+  loop {
+    var groups = copy history[history.size - 1], pairs = List<(F64, Size, Size)>()
+    for a, members in groups {
+      for b in touching(world, groups, members) {
+        if a < b { pairs.push((world.joining_cost(members, groups[b]), a, b)) }
+      }
+    }
+
+    (least, into, from) = pairs.min_by(pair => pair.0) else return history
+    ties = pairs.count(((cost, a, b)) => {
+      scale = world.variation(groups[a] + groups[b]) + world.variation(groups[into] + groups[from])
+      cost - least <= 1e-12 * max(scale, least_precise)
+    })
+
+    if ties > 1 { return history }
+    members = groups[from].take()
+    groups[into].extend(members)
+    history.push(in_order(groups))
+  }
+}
+
 fn after_pass(world: World, start: Groups) -> Groups? {
   var groups = copy start
   for item in 0..world.items.size {
@@ -99,6 +123,19 @@ test "merging gives the same groups as the plain version" (seed: Int) {
   if merged(world) is some(expected) { expect grouped(world, 0) == expected }
 }
 
+test "each count gives the same groups as the plain version of joining" (seed: Int) {
+  var world = World.of_each_kind(seed)
+  for expected in joined(world) {
+    world.options.region_count = max(1, expected.count(members => world.is_enough(members)))
+    expect grouped(world, 0) == expected
+  }
+}
+
+test "trading follows joining, as in the plain version" (seed: Int) {
+  world = World.random(seed, each(tame_values), each(false, true)).with_count(seed)
+  if traded(world) is some(history) { expect grouped(world, none) == history.last() }
+}
+
 // In a wilder world, a move may wait for the next pass to clear away an outlier's rounding error.
 test "each pass of trading gives the same groups as the plain version" (seed: Int) {
   world = World.random(seed, each(tame_values), each(false, true))
@@ -111,5 +148,6 @@ test "the plain versions can call most tame worlds" {
   (values, standardize) = (each(tame_values), each(false, true))
   worlds = List.filled_by(20, seed => World.random(seed, values, standardize))
   expect worlds.count(world => merged(world) is not none) >= 10
+  expect worlds.count(world => joined(world).size > 1) >= 8
   expect worlds.count(world => traded(world) is not none) >= 10
 }
