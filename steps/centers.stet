@@ -98,7 +98,24 @@ pub fn Centers.cost_of_joining(self, one: Size, other: Size, points: Points) -> 
     total += gap * gap
   }
 
-  total * (F64(a.size) * F64(b.size) / F64(a.size + b.size))
+  total * joining_factor(a.size, b.size)
+}
+
+// What joining groups of these sizes costs, for each unit of squared distance between their means.
+pub inline fn joining_factor(one: Size, other: Size) -> F64 {
+  F64(one) * F64(other) / F64(one + other)
+}
+
+// Where the group's mean is, in a form that's only good for `drift`.
+pub fn Centers.position(self, label: Size) -> List<F64> {
+  List.filled_by(@width, feature => @offset(label, feature))
+}
+
+// How far the group's mean is from a position that it had earlier.
+pub fn Centers.drift(self, label: Size, position: [F64]) -> F64 {
+  var total = 0.0
+  for feature, offset in position { total += (@offset(label, feature) - offset).powi(2) }
+  total.sqrt()
 }
 
 // How much the group's variation would rise if it took in the item.

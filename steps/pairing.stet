@@ -3,8 +3,9 @@
 // Each pair is looked after by the group that changed last, and each group has one offer in a heap,
 // for the cheapest pair that it looks after. Until that group changes it can only lose pairs, so an
 // offer that's out of date is never dearer than the one that will replace it.
-import ./centers { Centers }
+import ./centers { Centers, joining_factor }
 import ./points { Points }
+import ./shelves { Entry, Shelf }
 
 // Pairs of items that touch. Each is listed both ways round, and is known by its position.
 pub type Crossing = (Size, Size)
@@ -19,11 +20,34 @@ pub data Scene {
   max_weight: Int,
 }
 
-// `time` counts the joins, and `visit` counts the searches for an offer.
-pub type Pairing { groups: List<Group>, offers: Heap<Offer>, time: Size = 0, visit: Size = 0 }
+// A group shelves its exits once it has looked at each of them about this many times.
+const usual_patience = 16
 
-// `exits` has a crossing to each group that this one could join, and perhaps others.
-type Group { exits: List<Size> = [], changed: Size = 0, visited: Size = 0 }
+// `time` counts the joins, and `visit` counts the searches for an offer. `is_watched` says for each
+// crossing whether it's in some group's `watchers`.
+pub type Pairing {
+  groups: List<Group>,
+  offers: Heap<Offer>,
+  is_watched: List<Bool>,
+  patience: Size,
+  time: Size = 0,
+  visit: Size = 0,
+}
+
+type Group {
+  // With those in `store`, a crossing to each group that this one could join, and perhaps others.
+  exits: List<Size> = [],
+  store: Box<Store>? = none,
+  // Shelved crossings that lead here. They become exits again when this group changes.
+  watchers: List<Size> = [],
+  changed: Size = 0,
+  visited: Size = 0,
+  // How many exits it has looked at since it last shelved them.
+  work: Size = 0,
+}
+
+// A shelf, with the number of entries and the group's position when it was filled.
+type Store { shelf: Shelf, count: Size, position: List<F64> }
 
 // `size` is what the two groups have together.
 type Offer { cost: F64, size: Size, crossing: Size, time: Size }
@@ -33,8 +57,14 @@ fn is_better(a: Offer, b: Offer) -> Bool {
   (a.cost, a.size, a.crossing) < (b.cost, b.size, b.crossing)
 }
 
-pub fn Pairing.new(scene: Scene) -> Pairing {
-  var pairing = Pairing { groups: List.filled(scene.weights.size, Group {}), offers: Heap() }
+pub fn Pairing.new(scene: Scene, patience: Size = usual_patience) -> Pairing {
+  var pairing = Pairing {
+    groups: List.filled(scene.weights.size, Group {}),
+    offers: Heap(),
+    is_watched: List.filled(scene.crossings.size, false),
+    patience,
+  }
+
   for crossing, (item, _) in scene.crossings {
     pairing.groups[scene.labels[item]].exits.push(crossing)
   }
@@ -57,7 +87,14 @@ pub fn Pairing.next(edit self, scene: Scene) -> Size? {
 pub fn Pairing.note_join(edit self, into: Size, from: Size, scene: Scene) {
   @time += 1
   @groups[into].changed = @time
-  exits = @groups[from].exits.take()
+  for label in [into, from] {
+    for crossing in @groups[label].watchers.take() {
+      @is_watched[crossing] = false
+      @groups[scene.ends(crossing).0].exits.push(crossing)
+    }
+  }
+
+  exits = @groups[from].take_exits()
   @groups[into].exits.append(exits)
   @make_offer(into, scene)
 }
@@ -66,16 +103,58 @@ fn Pairing.make_offer(edit self, label: Size, scene: Scene) {
   @visit += 1
   var exits = @groups[label].exits.take(), best: Offer? = none
   exits.retain(crossing => @consider(crossing, edit best, scene))
-  @groups[label].exits = exits
+
+  var stored = @groups[label].store.take()
+  if edit stored is some(store) {
+    (size, drift) = (scene.centers.size(label), scene.centers.drift(label, store.position))
+    while store.shelf.take_rival(best?.cost else F64.infinity(), size, drift) is some(crossing) {
+      if @consider(crossing, edit best, scene) { exits.push(crossing) }
+    }
+  }
+
   if best is some(offer) { @offers.push(offer, is_better) }
+  edit group = @groups[label]
+  group.work += exits.size
+  is_overworked = group.work > @patience * (@patience + exits.size + (stored?.count else 0))
+  group.exits = exits
+  group.store = stored
+  if is_overworked { @shelve(label, scene) }
+}
+
+fn Pairing.shelve(edit self, label: Size, scene: Scene) {
+  @visit += 1
+  var entries = List<Entry>()
+  for crossing in @groups[label].take_exits() {
+    other = @new_partner(crossing, scene) else continue
+    size = scene.centers.size(other)
+    cost = scene.centers.cost_of_joining(label, other, scene.points)
+    distance = (cost / joining_factor(scene.centers.size(label), size)).sqrt()
+    entries.push(Entry { size, distance, crossing })
+    if not replace(edit @is_watched[crossing], true) { @groups[other].watchers.push(crossing) }
+  }
+
+  (count, position) = (entries.size, scene.centers.position(label))
+  @groups[label].store = Box.of(Store { shelf: Shelf.of(entries), count, position })
+  @groups[label].work = 0
+}
+
+fn Group.take_exits(edit self) -> List<Size> {
+  if @store.take() is some(store) { @exits.append(store.shelf.crossings()) }
+  @exits.take()
+}
+
+// The group that the crossing leads to, if it can be joined and hasn't come up yet on this visit.
+fn Pairing.new_partner(edit self, crossing: Size, scene: Scene) -> Size? {
+  (own, other) = scene.ends(crossing)
+  if own == other or scene.weights[own] + scene.weights[other] > scene.max_weight { return none }
+  if replace(edit @groups[other].visited, @visit) == @visit { none } else { other }
 }
 
 // Makes the crossing's offer the best if it's better, and says whether the crossing is worth
 // keeping.
 fn Pairing.consider(edit self, crossing: Size, edit best: Offer?, scene: Scene) -> Bool {
-  (own, other) = scene.ends(crossing)
-  if own == other or scene.weights[own] + scene.weights[other] > scene.max_weight { return false }
-  if replace(edit @groups[other].visited, @visit) == @visit { return false }
+  own = scene.ends(crossing).0
+  other = @new_partner(crossing, scene) else return false
   if (@groups[other].changed, other) < (@groups[own].changed, own) {
     cost = scene.centers.cost_of_joining(own, other, scene.points)
     size = scene.centers.size(own) + scene.centers.size(other)
