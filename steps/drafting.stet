@@ -1,41 +1,76 @@
 // A plan for new regions, which is made by replacing a few at a time with others on the same items.
-import ./packing { pack }
 import ./partition { Partition }
-import ./sweeps { Sweeper }
-import ./terrain { Terrain }
+import ./terrain { Tally, Terrain }
 
-// `members` is empty for an island, and for a label that's no longer used.
+// `members` is empty for an island, and for a label that's no longer used. `count` and `excess` are
+// totals over the regions.
 pub type Draft {
-  pub readonly labels: List<Size>,
-  pub readonly has_changed: Bool = false,
-  members: List<List<Size>>,
-  sweeper: Sweeper,
+  labels: List<Size>,
+  pub readonly members: List<List<Size>> = [],
+  pub readonly tallies: List<Tally> = [],
+  pub readonly count: Int = 0,
+  pub readonly excess: Int = 0,
+  pub readonly changes: Int = 0,
 }
 
 pub fn Draft.of(partition: Partition, terrain: Terrain) -> Draft {
-  var members = partition.members()
-  for edit group in members {
-    if not terrain.options.qualifies(terrain.weight(group), group.size) { group.clear() }
+  var draft = Draft { labels: partition.labels }
+  for group in partition.members() {
+    if terrain.options.qualifies(terrain.weight(group), group.size) {
+      draft.add(group, terrain)
+    } else {
+      draft.members.push([])
+      draft.tallies.push(Tally {})
+    }
   }
 
-  Draft { labels: partition.labels, members, sweeper: Sweeper.new(partition.labels.size) }
+  draft
 }
 
-// Leaves no overweight region that one cut link would part into two that qualify.
-pub fn Draft.pack_overweight(edit self, terrain: Terrain) {
-  for label in 0..@members.size {
-    area = @members[label]
-    if not terrain.options.is_overweight(terrain.weight(area)) { continue }
-    pieces = pack(area, area[0], edit @sweeper, terrain)
-    if pieces.size > 1 { @replace([label], pieces) }
-  }
+// A label for each item, if anything has changed.
+pub fn Draft.plan(self) -> List<Size>? {
+  if @changes > 0 { @labels } else { none }
 }
 
-fn Draft.replace(edit self, pool: [Size], take pieces: List<List<Size>>) {
-  @has_changed = true
-  for label in pool { @members[label] = [] }
-  for piece in take pieces {
-    for item in piece { @labels[item] = @members.size }
-    @members.push(piece)
+// The labels of the regions.
+pub fn Draft.regions(self) -> List<Size> {
+  List<Size>
+    .filled_by(@members.size, label => label)
+    .filter(label => not @members[label].is_empty())
+}
+
+// The items of these regions.
+pub fn Draft.area(self, pool: [Size]) -> List<Size> { pool.flat_map(label => @members[label]) }
+
+// The other regions that this one touches.
+pub fn Draft.touching(self, label: Size, terrain: Terrain) -> List<Size> {
+  var found = Set<Size>()
+  for item in @members[label] {
+    for neighbor in terrain.neighbors[item] {
+      if @labels[neighbor] != label { _ = found.add(@labels[neighbor]) }
+    }
   }
+
+  found.keys()
+}
+
+// The pieces get new labels.
+pub fn Draft.replace(edit self, pool: [Size], take pieces: List<List<Size>>, terrain: Terrain) {
+  @changes += 1
+  for label in pool {
+    @members[label] = []
+    @count -= 1
+    @excess -= terrain.excess(@tallies[label])
+  }
+
+  for piece in take pieces { @add(piece, terrain) }
+}
+
+fn Draft.add(edit self, take region: List<Size>, terrain: Terrain) {
+  tally = terrain.tally(region)
+  for item in region { @labels[item] = @members.size }
+  @members.push(region)
+  @tallies.push(tally)
+  @count += 1
+  @excess += terrain.excess(tally)
 }

@@ -10,11 +10,24 @@ import ./terrain { Terrain }
 // the earlier one whose branch is the next larger.
 pub type Sweep { pub readonly items: List<Size>, pub readonly parents: List<Size> }
 
-// Scratch space, which is kept between calls so that a small area takes a short time.
-pub type Sweeper { positions: List<Int> }
+// The items in the branch at this position, and the rest.
+pub fn Sweep.sides(self, head: Size) -> (List<Size>, List<Size>) {
+  var is_inside = List.filled(@items.size, false), branch = List<Size>(), rest = List<Size>()
+  for at, item in @items {
+    is_inside[at] = at == head or is_inside[@parents[at]]
+    if is_inside[at] { branch.push(item) } else { rest.push(item) }
+  }
+
+  (branch, rest)
+}
+
+// Scratch space, which is kept between calls so that a small area takes a short time. `swept` is
+// the total size of its sweeps.
+pub type Sweeper { positions: List<Int>, pub readonly swept: Int = 0 }
 
 const outside = -2
 const unreached = -1
+const queued = -3
 
 pub fn Sweeper.new(item_count: Size) -> Sweeper {
   Sweeper { positions: List.filled(item_count, outside) }
@@ -28,6 +41,51 @@ pub fn Sweeper.deep(edit self, area: [Size], start: Size, terrain: Terrain) -> S
     if not @reach(item, edit reached) { continue }
     for _, neighbor in reverse terrain.neighbors[item] {
       if @positions[neighbor] == unreached { stack.push(neighbor) }
+    }
+  }
+
+  @finish(reached, terrain)
+}
+
+// Spreads evenly in all directions.
+pub fn Sweeper.wide(edit self, area: [Size], start: Size, terrain: Terrain) -> Sweep {
+  @finish(@spread(area, start, terrain), terrain)
+}
+
+// An item that's as many links from the start as any.
+pub fn Sweeper.farthest(edit self, area: [Size], start: Size, terrain: Terrain) -> Size {
+  reached = @spread(area, start, terrain)
+  for item in area { @positions[item] = outside }
+  reached[area.size - 1]
+}
+
+fn Sweeper.spread(edit self, area: [Size], start: Size, terrain: Terrain) -> List<Size> {
+  for item in area { @positions[item] = unreached }
+  var reached = List<Size>()
+  _ = @reach(start, edit reached)
+  for next in 0..area.size {
+    item = reached[next]
+    for neighbor in terrain.neighbors[item] { _ = @reach(neighbor, edit reached) }
+  }
+
+  reached
+}
+
+// Always takes the touching item whose features are most like the start's.
+pub fn Sweeper.alike(edit self, area: [Size], start: Size, terrain: Terrain) -> Sweep {
+  for item in area { @positions[item] = unreached }
+  var reached = List<Size>(), queue = Heap<(F64, Size, Size)>()
+  queue.push((0.0, 0, start), (a, b) => a < b)
+  while queue.pop((a, b) => a < b) is some((_, _, item)) {
+    @positions[item] = reached.size
+    reached.push(item)
+    for neighbor in terrain.neighbors[item] {
+      if @positions[neighbor] != unreached { continue }
+      @positions[neighbor] = queued
+      queue.push(
+        (terrain.points.distance(start, neighbor), reached.size, neighbor),
+        (a, b) => a < b,
+      )
     }
   }
 
@@ -57,5 +115,6 @@ fn Sweeper.finish(edit self, take items: List<Size>, terrain: Terrain) -> Sweep 
   }
 
   for item in items { @positions[item] = outside }
+  @swept += items.size
   Sweep { items, parents }
 }

@@ -3,8 +3,10 @@ import ../tests/model { World }
 import ./points { Points }
 import ./touching { find_neighbors }
 
+type Kind = deep | wide | alike
+
 test "every branch is connected, and so is the rest of its area" (seed: Int) {
-  world = World.random(seed)
+  (world, kind) = (World.random(seed), each(Kind.all))
   World { items, links, options, .. } = world
   (points, neighbors) = (Points.of(items), find_neighbors(items.size, links, options.barriers))
   terrain = Terrain { items, points, neighbors, options }
@@ -12,7 +14,12 @@ test "every branch is connected, and so is the rest of its area" (seed: Int) {
   for region in group(items, links, options).regions {
     area = region.members
     start = area[seed.floor_mod(area.size)]
-    sweep = sweeper.deep(area, start, terrain)
+    sweep = match kind {
+      :deep => sweeper.deep(area, start, terrain)
+      :wide => sweeper.wide(area, sweeper.farthest(area, start, terrain), terrain)
+      :alike => sweeper.alike(area, start, terrain)
+    }
+
     expect sweep.items.sorted() == area
 
     var branches: List<List<Size>> = sweep.items.map(item => [item])
@@ -20,6 +27,7 @@ test "every branch is connected, and so is the rest of its area" (seed: Int) {
       branch = branches[at].take()
       expect world.is_connected(branch)
         and world.is_connected(area.filter(it => not branch.has(it)))
+      expect sweep.sides(at).0.sorted() == branch.sorted()
       branches[sweep.parents[at]].extend(branch)
     }
 

@@ -8,11 +8,11 @@ import ../regions { Item, Options }
 import ./agenda { Agenda }
 import ./centers { Centers }
 import ./detours { Detours }
-import ./drafting { Draft }
 import ./merging { merge }
 import ./necks { find_necks }
 import ./partition { Partition }
 import ./points { Points }
+import ./redrawing { split_quickly }
 import ./settling { are_settled, group_weight }
 import ./terrain { Terrain }
 import ./touching { Neighbors }
@@ -72,10 +72,8 @@ internal fn trade(
         and options.max_weight is some(maximum)
         and trader.weights.any(weight => weight > maximum) {
       terrain = Terrain { items, points, neighbors, options }
-      var draft = Draft.of(Partition.of(trader.labels), terrain)
-      draft.pack_overweight(terrain)
-      if draft.has_changed {
-        trader = Trader.new(items, points, merge(items, points, neighbors, options, draft.labels))
+      if split_quickly(Partition.of(trader.labels), terrain) is some(plan) {
+        trader = Trader.new(items, points, merge(items, points, neighbors, options, plan))
       }
     }
   }

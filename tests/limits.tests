@@ -1,6 +1,6 @@
 // What's promised of a count and a maximum, on random maps.
 import random
-import regions { Grouping, Options, group }
+import regions { Grouping, Item, Options, group }
 import ./model { World, is_close, least_precise }
 
 // A test that calls this runs once for each kind of values and of limits.
@@ -97,4 +97,65 @@ test "there are never too many regions unless none touch, or fewer than without 
   expect found.size <= wanted
     or found.all(a => found.all(b => a == b or not world.are_adjacent(a, b)))
   expect found.size >= min(wanted, without_limits(world).regions.size)
+}
+
+// The most regions that any choice of cut links gives, where each link joins an item to an earlier
+// one, and they're in order of the later item.
+fn most_regions(world: World) -> Int {
+  var most = 0
+  for cuts in 0..1 << world.links.size {
+    var roots = List.filled_by(world.items.size, item => item)
+    var is_parted = List.filled(roots.size, false)
+    for at, (earlier, item) in world.links {
+      if ((cuts >> at) & 1) == 0 {
+        roots[item] = roots[earlier]
+      } else {
+        is_parted[item] = true
+        is_parted[roots[earlier]] = true
+      }
+    }
+
+    var pieces = List.filled(roots.size, List<Size>())
+    for item, root in roots { pieces[root].push(item) }
+    if roots.all(root => not is_parted[root] or world.is_enough(pieces[root])) {
+      most = max(most, pieces.count(piece => not piece.is_empty() and world.is_enough(piece)))
+    }
+  }
+
+  most
+}
+
+test "on branching roads, no division comes closer to a count that's too high" (seed: Int) {
+  var rng = random.new(seed)
+  items =
+    List.filled_by(rng.between(2, 11), _ => Item { features: [rng.normal()], weight: rng.below(8) })
+  links = List
+    .filled_by(items.size - 1, item => (item - rng.below(min(item + 1, 3)), item + 1))
+    .filter(_ => rng.chance(0.9))
+  options = Options { min_weight: rng.below(12), min_size: rng.below(4) }
+  var world = World { items, links, options, kind: :near_zero, units: [1.0] }
+  most = most_regions(world)
+  for wanted in max(without_limits(world).regions.size, 1)..most + 2 {
+    world.options.region_count = wanted
+    world.options.max_weight = if rng.chance(0.5) {
+      none
+    } else {
+      options.min_weight + rng.below(10)
+    }
+
+    expect grouped(world).regions.size == min(wanted, most)
+  }
+}
+
+test "a hub's many roads are cut off, though no cut is balanced" {
+  // Each road has two unlike items, and merging gathers them all around the hub.
+  items = List.filled_by(401, item => Item { features: [if item > 200 { 9.0 } else { 0.0 }] })
+  links = List.filled_by(400, at => (max(at - 199, 0), at + 1))
+  expect group(items, links, Options { min_size: 2 }).regions.size == 1
+  grouping = group(
+    items,
+    links,
+    each(Options { min_size: 2, region_count: 200 }, Options { min_size: 2, max_weight: 3 }),
+  )
+  expect grouping.regions.size == 200 and grouping.overweight.is_empty()
 }

@@ -1,4 +1,5 @@
 // Examples of dividing a map among a team.
+import random
 import regions { Barrier, Grouping, Item, Options, grid_links, group }
 
 // Each item touches the next, and weighs 1 if no weights are given.
@@ -82,4 +83,77 @@ test "a picture of three things gives three regions" {
   found = outcome(grouping).0
   expect found.map(members => members.size) == [11_287, 1513, 1600]
   expect found.all(members => members.all(cell => shades[cell] == shades[members[0]]))
+}
+
+test "a maximum comes before like values" {
+  options = Options { region_count: 2, max_weight: 3, max_passes: each(0, none) }
+  expect outcome(road([1.0, 2.0, 10.0, 11.0, 30.0, 31.0], options)) == ([[0, 1, 2], [3, 4, 5]], [])
+}
+
+test "a count finds more regions than merging did" {
+  options = Options {
+    min_weight: 10,
+    region_count: each(2, 3, Int.max_value()),
+    max_passes: each(0, none),
+  }
+
+  expect outcome(road([0.0, 1.0, 2.0, 9.0], options, [6, 4, 4, 6])) == ([[0, 1], [2, 3]], [])
+}
+
+test "a maximum divides a checkerboard" {
+  set_time_limit(120s)
+  items = List.filled_by(400 * 400, cell => Item { features: [F64((cell % 400 + cell / 400) % 2)] })
+  grouping = group(items, grid_links(400, 400), Options { min_size: 50, max_weight: 150 })
+  expect grouping.regions.all(region => 50 <= region.members.size <= 150)
+  expect grouping.overweight.is_empty() and grouping.islands.is_empty()
+}
+
+type Town { x: Int, y: Int, radius: Int }
+
+fn county(width: Size, height: Size, towns: [Town]) -> List<Item> {
+  List.filled_by(width * height, cell => {
+    (x, y) = (cell % width, cell / width)
+    var t = 0
+    for town in towns {
+      t = max(t, town.radius - (x - town.x).abs() - (y - town.y).abs())
+    }
+
+    Item {
+      features: [F64(40 + 5 * t + (7 * x + 13 * y) % 11)],
+      weight: 100 + 100 * t + 10 * (x * y % 7),
+    }
+  })
+}
+
+test "the county is divided fairly among each team" {
+  items = county(40, 40, [Town { x: 10, y: 12, radius: 12 }, Town { x: 30, y: 27, radius: 9 }])
+  expect items.sum(item => item.weight) == 364_810
+  (region_count, min_weight, max_weight, variation) =
+    each((8, 36_481, 54_721, 50_000.0), (20, 14_592, 21_888, 35_000.0), (50, 5836, 8755, 25_000.0))
+  options = Options { region_count, min_weight, max_weight, max_passes: each(0, none) }
+  grouping = group(items, grid_links(40, 40), options)
+  expect grouping.regions.size == region_count and grouping.overweight.is_empty()
+  expect grouping.regions.all(region => min_weight <= region.weight <= max_weight)
+  if options.max_passes is none { expect grouping.variation() < variation }
+}
+
+// The seeds are fixed, since an attempt may miss now and then.
+test "so are other counties like it, with or without a minimum" {
+  var rng = random.new(each(0..10))
+  (width, height) = (rng.between(30, 50), rng.between(30, 50))
+  towns = List.filled_by(rng.between(1, 4), _ => {
+    Town { x: rng.below(width), y: rng.below(height), radius: rng.between(6, 14) }
+  })
+
+  items = county(width, height, towns)
+  region_count = each(8, 20, 50)
+  share = items.sum(item => item.weight) / region_count
+  options = Options {
+    region_count,
+    min_weight: each(0, share * 8 / 10),
+    max_weight: share * 12 / 10,
+  }
+
+  grouping = group(items, grid_links(width, height), options)
+  expect grouping.regions.size == region_count and grouping.overweight.is_empty()
 }

@@ -1,0 +1,171 @@
+// Divides an area into a given number of regions, by cutting it in two again and again.
+//
+// Both sides of a cut are always connected and meet the minimums. The number and the maximum are
+// only aimed for.
+import random { Rng }
+import ./sweeps { Sweep, Sweeper }
+import ./terrain { Tally, Terrain }
+
+// Cuts that follow the values leave less variation, but a compact side is easier to cut again.
+pub type Style = by_value | compact
+
+// The branch at one position of a sweep is to become `inside` regions, and the rest `outside`.
+type Cut { at: Size, inside: Int, outside: Int, flaws: Flaws }
+
+// In order of importance.
+type Flaws {
+  // By how many regions a side gets less than a quarter of them. Such cuts make slow progress.
+  imbalance: Int,
+  // How many of the regions neither side has room for.
+  shortfall: Int,
+  strain: F64,
+  variation_change: F64,
+}
+
+fn Flaws.beat(self, other: Flaws) -> Bool {
+  (@imbalance, @shortfall, @strain, @variation_change)
+    < (other.imbalance, other.shortfall, other.strain, other.variation_change)
+}
+
+// The area has to be connected, and meet the minimums. There may be fewer than `count` pieces.
+pub fn divide(
+  area: [Size],
+  count: Int,
+  style: Style,
+  edit sweeper: Sweeper,
+  edit rng: Rng,
+  terrain: Terrain,
+) -> List<List<Size>> {
+  // Balanced cuts never go this deep. Around a hub there are none, and each takes off only a
+  // little.
+  max_depth = 8 + 3 * F64(count).log2().to_int_clamped(0, 64)
+  var pieces = List<List<Size>>(), waiting: List<(List<Size>, Int, Int)> = [(copy area, count, 0)]
+  while waiting.pop() is some((piece, share, depth)) {
+    if share > 1
+        and depth < max_depth
+        and cut_in_two(piece, share, style, edit sweeper, edit rng, terrain) is some((sweep, cut)) {
+      (branch, rest) = sweep.sides(cut.at)
+      waiting.push((branch, cut.inside, depth + 1))
+      waiting.push((rest, cut.outside, depth + 1))
+    } else {
+      pieces.push(piece)
+    }
+  }
+
+  pieces
+}
+
+fn cut_in_two(
+  area: [Size],
+  count: Int,
+  style: Style,
+  edit sweeper: Sweeper,
+  edit rng: Rng,
+  terrain: Terrain,
+) -> (Sweep, Cut)? {
+  somewhere = area[rng.below(area.size)]
+  var sweeps: List<Sweep> = [
+    sweeper.wide(area, sweeper.farthest(area, somewhere, terrain), terrain),
+  ]
+  if style is :by_value {
+    extreme = area.max_by(item => terrain.points.distance(item, somewhere)) else somewhere
+    sweeps.push(sweeper.alike(area, extreme, terrain))
+  }
+
+  var best: (Sweep, Cut)? = none
+  for sweep in take sweeps {
+    cut = best_cut(sweep, count, terrain) else continue
+    if not (best is some((_, rival)) and rival.flaws.beat(cut.flaws)) { best = (sweep, cut) }
+  }
+
+  best
+}
+
+fn best_cut(sweep: Sweep, count: Int, terrain: Terrain) -> Cut? {
+  var tallies = sweep.items.map(item => terrain.tally([item]))
+  for at in reverse 1..tallies.size {
+    tallies[sweep.parents[at]] = tallies[sweep.parents[at]].plus(tallies[at])
+  }
+
+  gains = variation_gains(sweep, tallies, terrain)
+  whole = Pressure.of(tallies[0], count, terrain)
+  var best: Cut? = none
+  for at in 1..tallies.size {
+    (branch, rest) = (tallies[at], tallies[0].minus(tallies[at]))
+    (inside, outside) = share_out(count, branch, rest, whole, terrain) else continue
+    flaws = Flaws {
+      imbalance: max(count / 4 - min(inside, outside), 0),
+      shortfall: count - inside - outside,
+      strain: strain(branch, inside, whole, terrain) + strain(rest, outside, whole, terrain),
+      variation_change: -gains[at],
+    }
+
+    if not (best is some(rival) and rival.flaws.beat(flaws)) {
+      best = Cut { at, inside, outside, flaws }
+    }
+  }
+
+  best
+}
+
+// For each position, how much the variation falls if its branch is parted from the rest.
+fn variation_gains(sweep: Sweep, tallies: [Tally], terrain: Terrain) -> List<F64> {
+  var gains = List.filled(tallies.size, 0.0)
+  for feature in 0..terrain.points.width {
+    var sums = sweep.items.map(item => terrain.points.gap(item, sweep.items[0], feature))
+    for at in reverse 1..sums.size { sums[sweep.parents[at]] += sums[at] }
+
+    for at in 1..sums.size {
+      (branch, rest) = (F64(tallies[at].size), F64(sums.size - tallies[at].size))
+      gap = sums[at] / branch - (sums[0] - sums[at]) / rest
+      gains[at] += gap * gap * branch * rest / (branch + rest)
+    }
+  }
+
+  gains
+}
+
+// How close an area's average region would be to the maximum, and to the minimums. At 1 it's right
+// at that limit.
+type Pressure { fullness: F64, thinness: F64 }
+
+fn Pressure.of(tally: Tally, count: Int, terrain: Terrain) -> Pressure {
+  Pressure {
+    fullness: terrain.need(tally) / F64(count),
+    thinness: F64(count) / terrain.room(tally),
+  }
+}
+
+// How many regions each side should become, if both meet the minimums.
+fn share_out(
+  count: Int,
+  one: Tally,
+  other: Tally,
+  whole: Pressure,
+  terrain: Terrain,
+) -> (Int, Int)? {
+  (most_one, most_other) = (terrain.most_regions(one), terrain.most_regions(other))
+  if most_one == 0 or most_other == 0 { return none }
+
+  // The shares go by whichever limit is tighter.
+  fraction = if whole.fullness > whole.thinness {
+    F64(one.load) / F64(one.load + other.load)
+  } else {
+    terrain.room(one) / (terrain.room(one) + terrain.room(other))
+  }
+
+  fair = (fraction * F64(count)).round().to_int_clamped(1, count - 1)
+  share = min(max(fair, count - most_other), most_one)
+  (share, min(count - share, most_other))
+}
+
+// How far a side is past what's comfortable. One that has to be cut again may use up only half of
+// the slack that the whole area had, since later cuts need some too.
+fn strain(side: Tally, count: Int, whole: Pressure, terrain: Terrain) -> F64 {
+  Pressure { fullness, thinness } = Pressure.of(side, count, terrain)
+  if count == 1 { return max(fullness - 1.0, 0.0) }
+  F64(count) * max(
+    max(fullness - (1.0 + whole.fullness) / 2.0, thinness - (1.0 + whole.thinness) / 2.0),
+    0.0,
+  )
+}

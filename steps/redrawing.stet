@@ -1,0 +1,197 @@
+// Works toward a count or a maximum by pooling regions that touch, and dividing the pool afresh.
+//
+// Pools start small, so that most of the map keeps the regions that it had, and grow until the goal
+// is met or they hold a whole part of the map. A new division is only kept if it's closer to the
+// goal.
+import random { Rng }
+import ./dividing { Style, divide }
+import ./drafting { Draft }
+import ./packing { pack }
+import ./partition { Partition }
+import ./sweeps { Sweeper }
+import ./terrain { Tally, Terrain }
+
+// Both `split` and `balance` lighten overweight regions, but only `split` may add to their number.
+pub type Goal = split | balance | more | fewer
+
+// A search gives up after trying every size of pool this many times in a row in vain.
+const max_failures = 6
+
+// It also gives up once it has looked at each item about this many times. A small map is allowed as
+// much work as one of `small_map` items.
+const work_per_item = 50
+const small_map = 100_000
+
+// How many pools of one size an item may be in, so that they take time in proportion to the map.
+const max_turns = 3
+
+type Search { goal: Goal, draft: Draft, sweeper: Sweeper, rng: Rng, pooled: Int = 0 }
+
+// Returns a label for each item, unless nothing could be improved.
+pub fn redraw(partition: Partition, goal: Goal, terrain: Terrain) -> List<Size>? {
+  var search = Search.new(partition, goal, terrain)
+  var failures = 0
+  while failures < max_failures and not search.is_over(terrain) {
+    before = search.draft.changes
+    var size = 1
+    while size < 2 * search.draft.count and not search.is_over(terrain) {
+      search.try_pools(size, terrain)
+      size = if size < 4 { size + 1 } else { size * 2 }
+    }
+
+    failures = if search.draft.changes == before { failures + 1 } else { 0 }
+  }
+
+  // What's promised mustn't depend on the search's luck.
+  if goal is :split { search.pack_overweight(terrain) }
+  if goal is :more { search.pack_parts(terrain) }
+  search.draft.plan()
+}
+
+// The same as `redraw` with `split`, but without a search.
+pub fn split_quickly(partition: Partition, terrain: Terrain) -> List<Size>? {
+  var search = Search.new(partition, :split, terrain)
+  search.pack_overweight(terrain)
+  search.draft.plan()
+}
+
+// The seed is fixed, so that the same input always gives the same answer.
+fn Search.new(partition: Partition, goal: Goal, terrain: Terrain) -> Search {
+  Search {
+    goal,
+    draft: Draft.of(partition, terrain),
+    sweeper: Sweeper.new(terrain.items.size),
+    rng: random.new(1),
+  }
+}
+
+// How many more regions there are than were asked for.
+fn Search.surplus(self, terrain: Terrain) -> Int {
+  @draft.count - (terrain.options.region_count else @draft.count)
+}
+
+fn Search.is_over(self, terrain: Terrain) -> Bool {
+  is_met = match @goal {
+    :split | :balance => @draft.excess == 0
+    :more => @surplus(terrain) >= 0
+    :fewer => @surplus(terrain) <= 0
+  }
+
+  is_met or @pooled + @sweeper.swept > work_per_item * max(terrain.items.size, small_map)
+}
+
+// Regions that are lower in this are likelier to help.
+fn Search.rank(self, label: Size, terrain: Terrain) -> F64 {
+  tally = @draft.tallies[label]
+  if @goal is :more { -terrain.room(tally) } else { terrain.need(tally) }
+}
+
+// Tries a pool of up to `size` regions around each region that needs one.
+fn Search.try_pools(edit self, size: Size, terrain: Terrain) {
+  seeds = @draft.regions()
+    .filter(label => @goal is :more | :fewer or terrain.excess(@draft.tallies[label]) > 0)
+  var turns = List.filled(@draft.members.size, 0)
+  for seed in seeds.sorted_by(label => @rank(label, terrain)) {
+    // Every region that can be split alone is, so that joining can choose which splits to keep.
+    if size > 1 and @is_over(terrain) { return }
+    if @draft.members[seed].is_empty() or turns[seed] >= max_turns { continue }
+    pool = @gather(seed, size, turns, terrain)
+    for label in pool { turns[label] += 1 }
+    @try_pool(pool, terrain)
+    turns.grow_to(@draft.members.size, pool.map(label => turns[label]).max() else 0)
+  }
+}
+
+// The seed and the regions nearest to it, leaving out those that have had all their turns.
+fn Search.gather(edit self, seed: Size, size: Size, turns: [Int], terrain: Terrain) -> List<Size> {
+  var pool: List<Size> = [seed], seen = Set.of(pool), next = 0
+  while next < pool.size < size {
+    var around = @draft.touching(pool[next], terrain)
+    next += 1
+
+    // Always taking the likeliest would make the same pools each time.
+    @rng.shuffle(edit around)
+    if @rng.chance(0.75) { around.sort_by(label => @rank(label, terrain)) }
+    for label in around {
+      if pool.size < size and turns[label] < max_turns and seen.add(label) { pool.push(label) }
+    }
+  }
+
+  pool
+}
+
+fn Search.try_pool(edit self, pool: [Size], terrain: Terrain) {
+  area = @draft.area(pool)
+  @pooled += area.size / 8 + pool.size
+  count = @aim(pool.size, terrain.tally(area), terrain) else return
+  before = Outcome.of(pool.map(label => @draft.tallies[label]), terrain)
+
+  var best: (List<List<Size>>, Outcome)? = none
+  for style in Style.all {
+    pieces = divide(area, count, style, edit @sweeper, edit @rng, terrain)
+    after = Outcome.of(pieces.map(piece => terrain.tally(piece)), terrain)
+    is_progress = match @goal {
+      :split => after.count >= before.count and after.excess < before.excess
+      :balance => after.count == count and after.excess < before.excess
+      :more => after.count > before.count
+      :fewer => after.count == count and after.excess <= before.excess
+    }
+
+    if is_progress and not (best is some((_, rival)) and rival.excess <= after.excess) {
+      best = (pieces, after)
+    }
+
+    if after == Outcome { count, excess: 0 } { break }
+  }
+
+  if take best is some((pieces, _)) { @draft.replace(pool, pieces, terrain) }
+}
+
+// How many regions a pool has, and their total excess.
+type Outcome { count: Int, excess: Int }
+
+fn Outcome.of(tallies: [Tally], terrain: Terrain) -> Outcome {
+  Outcome { count: tallies.size, excess: tallies.sum(tally => terrain.excess(tally)) }
+}
+
+// How many regions a pool should become, if it's worth trying. A number right at a limit is the
+// hardest to reach, so this stays away from them where it can.
+fn Search.aim(self, now: Int, tally: Tally, terrain: Terrain) -> Int? {
+  (fewest, most) = (terrain.fewest_regions(tally), terrain.most_regions(tally))
+  match @goal {
+    :split if fewest <= most => max(now, min(fewest + (most - fewest) / 2, 2 * fewest))
+    :split if now < most => most
+    :balance if fewest <= now => now
+    :more if now < most => now + min((most - now).ceil_div(2), max(-@surplus(terrain), 1))
+    :fewer if fewest < now => now - min((now - fewest).ceil_div(2), @surplus(terrain))
+    else => none
+  }
+}
+
+// Leaves no overweight region that one cut link would part into two that qualify.
+fn Search.pack_overweight(edit self, terrain: Terrain) {
+  for label in @draft.regions() {
+    if terrain.options.is_overweight(terrain.weight(@draft.members[label])) {
+      @try_packing([label], terrain)
+    }
+  }
+}
+
+// Unless that's more than enough, leaves each part that has no loops with all the regions it can
+// have.
+fn Search.pack_parts(edit self, terrain: Terrain) {
+  var turns = List.filled(@draft.members.size, 0)
+  for seed in @draft.regions() {
+    if @surplus(terrain) >= 0 { return }
+    if turns[seed] > 0 { continue }
+    pool = @gather(seed, turns.size, turns, terrain)
+    for label in pool { turns[label] += 1 }
+    @try_packing(pool, terrain)
+  }
+}
+
+fn Search.try_packing(edit self, pool: [Size], terrain: Terrain) {
+  area = @draft.area(pool)
+  pieces = pack(area, area.min() else panic("no region is empty"), edit @sweeper, terrain)
+  if pieces.size > pool.size { @draft.replace(pool, pieces, terrain) }
+}

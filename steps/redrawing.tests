@@ -1,0 +1,33 @@
+import ../tests/model { World }
+import ./merging { merge }
+import ./points { Points }
+import ./touching { find_neighbors }
+
+// Merging would mend a bad plan, so the tests of whole answers mightn't notice one.
+test "a plan's regions are connected, meet the minimums and are closer to the goal" (seed: Int) {
+  world = World.random(seed).with_count(seed).with_maximum(seed)
+  World { items, links, options, .. } = world
+  (points, neighbors) = (Points.of(items), find_neighbors(items.size, links, options.barriers))
+  merged = merge(items, points, neighbors, options)
+  goal = each(Goal.all)
+  plan = redraw(merged, goal, Terrain { items, points, neighbors, options }) else return
+
+  before = merged.members()
+  after = List<Size>.filled_by(items.size, item => item).group_by(item => plan[item]).values()
+  expect after.all(members => world.is_connected(members))
+  expect after.all(members => world.is_enough(members) or before.has(members))
+
+  (some(wanted), some(maximum)) =
+    (options.region_count, options.max_weight) else panic("both are set")
+  excess =
+    [before, after].map(groups => groups.sum(members => max(world.weight(members) - maximum, 0)))
+  match goal {
+    :split => expect after.size >= before.size and excess[1] <= excess[0]
+    :balance => expect after.size == before.size and excess[1] < excess[0]
+    :more => expect after.size > before.size
+    :fewer => {
+      expect after.size < before.size and excess[1] <= excess[0]
+      expect after.count(members => world.is_enough(members)) >= wanted
+    }
+  }
+}
