@@ -7,7 +7,8 @@ import ./sweeps { Sweep, Sweeper }
 import ./terrain { Tally, Terrain }
 
 // Cuts that follow the values leave less variation, but a compact side is easier to cut again.
-pub type Style = by_value | compact
+// Where few cuts are possible, both tend to make the same ones each time, and `by_chance` doesn't.
+pub type Style = by_value | compact | by_chance
 
 // The branch at one position of a sweep is to become `inside` regions, and the rest `outside`.
 type Cut { at: Size, inside: Int, outside: Int, flaws: Flaws }
@@ -74,21 +75,26 @@ fn cut_in_two(
 
   var best: (Sweep, Cut)? = none
   for sweep in take sweeps {
-    cut = best_cut(sweep, count, terrain) else continue
+    cut = best_cut(sweep, count, style, edit rng, terrain) else continue
     if not (best is some((_, rival)) and rival.flaws.beat(cut.flaws)) { best = (sweep, cut) }
   }
 
   best
 }
 
-fn best_cut(sweep: Sweep, count: Int, terrain: Terrain) -> Cut? {
+fn best_cut(sweep: Sweep, count: Int, style: Style, edit rng: Rng, terrain: Terrain) -> Cut? {
   var tallies = sweep.items.map(item => terrain.tally([item]))
   for at in reverse 1..tallies.size {
     tallies[sweep.parents[at]] = tallies[sweep.parents[at]].plus(tallies[at])
   }
 
-  gains = variation_gains(sweep, tallies, terrain)
   whole = Pressure.of(tallies[0], count, terrain)
+  (comfort, gains) = if style is :by_chance {
+    (Pressure { fullness: 1.0, thinness: 1.0 }, tallies.map(_ => rng.float()))
+  } else {
+    (whole.halfway_to_limits(), variation_gains(sweep, tallies, terrain))
+  }
+
   var best: Cut? = none
   for at in 1..tallies.size {
     (branch, rest) = (tallies[at], tallies[0].minus(tallies[at]))
@@ -96,7 +102,7 @@ fn best_cut(sweep: Sweep, count: Int, terrain: Terrain) -> Cut? {
     flaws = Flaws {
       imbalance: max(count / 4 - min(inside, outside), 0),
       shortfall: count - inside - outside,
-      strain: strain(branch, inside, whole, terrain) + strain(rest, outside, whole, terrain),
+      strain: strain(branch, inside, comfort, terrain) + strain(rest, outside, comfort, terrain),
       variation_change: -gains[at],
     }
 
@@ -136,6 +142,12 @@ fn Pressure.of(tally: Tally, count: Int, terrain: Terrain) -> Pressure {
   }
 }
 
+// A side that has to be cut again should use only half of the slack, since later cuts need some
+// too.
+fn Pressure.halfway_to_limits(self) -> Pressure {
+  Pressure { fullness: (1.0 + @fullness) / 2.0, thinness: (1.0 + @thinness) / 2.0 }
+}
+
 // How many regions each side should become, if both meet the minimums.
 fn share_out(
   count: Int,
@@ -159,13 +171,9 @@ fn share_out(
   (share, min(count - share, most_other))
 }
 
-// How far a side is past what's comfortable. One that has to be cut again may use up only half of
-// the slack that the whole area had, since later cuts need some too.
-fn strain(side: Tally, count: Int, whole: Pressure, terrain: Terrain) -> F64 {
+// How far a side is above the maximum, or past what's comfortable if it has to be cut again.
+fn strain(side: Tally, count: Int, comfort: Pressure, terrain: Terrain) -> F64 {
   Pressure { fullness, thinness } = Pressure.of(side, count, terrain)
   if count == 1 { return max(fullness - 1.0, 0.0) }
-  F64(count) * max(
-    max(fullness - (1.0 + whole.fullness) / 2.0, thinness - (1.0 + whole.thinness) / 2.0),
-    0.0,
-  )
+  F64(count) * max(max(fullness - comfort.fullness, thinness - comfort.thinness), 0.0)
 }

@@ -15,7 +15,7 @@ import ./terrain { Tally, Terrain }
 pub type Goal = split | balance | more | fewer
 
 // A search gives up after trying every size of pool this many times in a row in vain.
-const max_failures = 6
+const max_failures = 12
 
 // It also gives up once it has looked at each item about this many times. A small map is allowed as
 // much work as one of `small_map` items.
@@ -25,13 +25,20 @@ const small_map = 100_000
 // How many pools of one size an item may be in, so that they take time in proportion to the map.
 const max_turns = 3
 
-type Search { goal: Goal, draft: Draft, sweeper: Sweeper, rng: Rng, pooled: Int = 0 }
+// `pooled` is the work of making pools, which takes about an eighth as long as sweeping them.
+type Search {
+  goal: Goal,
+  draft: Draft,
+  sweeper: Sweeper,
+  rng: Rng,
+  pooled: Int = 0,
+  failures: Int = 0,
+}
 
 // Returns a label for each item, unless nothing could be improved.
 pub fn redraw(partition: Partition, goal: Goal, terrain: Terrain) -> List<Size>? {
   var search = Search.new(partition, goal, terrain)
-  var failures = 0
-  while failures < max_failures and not search.is_over(terrain) {
+  while search.failures < max_failures and not search.is_over(terrain) {
     before = search.draft.changes
     var size = 1
     while size < 2 * search.draft.count and not search.is_over(terrain) {
@@ -39,7 +46,7 @@ pub fn redraw(partition: Partition, goal: Goal, terrain: Terrain) -> List<Size>?
       size = if size < 4 { size + 1 } else { size * 2 }
     }
 
-    failures = if search.draft.changes == before { failures + 1 } else { 0 }
+    search.failures = if search.draft.changes == before { search.failures + 1 } else { 0 }
   }
 
   // What's promised mustn't depend on the search's luck.
@@ -128,6 +135,7 @@ fn Search.try_pool(edit self, pool: [Size], terrain: Terrain) {
 
   var best: (List<List<Size>>, Outcome)? = none
   for style in Style.all {
+    if style is :by_chance and @failures == 0 { break }
     pieces = divide(area, count, style, edit @sweeper, edit @rng, terrain)
     after = Outcome.of(pieces.map(piece => terrain.tally(piece)), terrain)
     is_progress = match @goal {
@@ -155,12 +163,15 @@ fn Outcome.of(tallies: [Tally], terrain: Terrain) -> Outcome {
 }
 
 // How many regions a pool should become, if it's worth trying. A number right at a limit is the
-// hardest to reach, so this stays away from them where it can.
-fn Search.aim(self, now: Int, tally: Tally, terrain: Terrain) -> Int? {
+// hardest to reach, so this stays away from them until the search is stuck.
+fn Search.aim(edit self, now: Int, tally: Tally, terrain: Terrain) -> Int? {
   (fewest, most) = (terrain.fewest_regions(tally), terrain.most_regions(tally))
   match @goal {
-    :split if fewest <= most => max(now, min(fewest + (most - fewest) / 2, 2 * fewest))
-    :split if now < most => most
+    :split if fewest <= most => {
+      leeway = min(most - fewest, 2 * fewest)
+      max(now, fewest + if @failures == 0 { leeway / 2 } else { @rng.below(leeway + 1) })
+    }
+    :split if now == 1 and most > 1 => most
     :balance if fewest <= now => now
     :more if now < most => now + min((most - now).ceil_div(2), max(-@surplus(terrain), 1))
     :fewer if fewest < now => now - min((now - fewest).ceil_div(2), @surplus(terrain))

@@ -157,3 +157,27 @@ test "so are other counties like it, with or without a minimum" {
   grouping = group(items, grid_links(width, height), options)
   expect grouping.regions.size == region_count and grouping.overweight.is_empty()
 }
+
+test "a road that's made of fair stretches is divided fairly, with or without a count" {
+  var rng = random.new(each(0..100)), weights = List<Int>()
+  stretches = rng.between(2, 5)
+  for _ in 0..stretches {
+    var left = rng.between(80, 120)
+    while left > 0 {
+      weight = min(left, rng.between(1, 30))
+      weights.push(weight)
+      left -= weight
+    }
+  }
+
+  options = Options { min_weight: 80, max_weight: 120, region_count: each(stretches, none) }
+  expect road(weights.map(_ => rng.normal()), options, weights).overweight.is_empty()
+}
+
+test "separate parts share the count by what their weights need" {
+  // Going by values alone, the varied part would get three regions and the heavy one only two.
+  barriers = [Barrier { one_side: [5], other_side: [6] }]
+  values = [0.0, 0.0, 50.0, 50.0, 99.0, 99.0] + List.filled(9, 1.0)
+  grouping = road(values, Options { barriers, region_count: 5, max_weight: 3 })
+  expect grouping.regions.map(region => region.weight) == [3, 3, 3, 3, 3]
+}
