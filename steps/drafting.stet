@@ -54,6 +54,26 @@ pub fn Draft.touching(self, label: Size, terrain: Terrain) -> List<Size> {
   found.keys()
 }
 
+// The labels of the regions in each separate part of the map.
+pub fn Draft.parts(self, terrain: Terrain) -> List<List<Size>> {
+  var parts = List<List<Size>>(), is_seen = List.filled(@members.size, false)
+  for first in @regions() {
+    if replace(edit is_seen[first], true) { continue }
+    var part: List<Size> = [first], next = 0
+    while next < part.size {
+      for label in @touching(part[next], terrain) {
+        if not replace(edit is_seen[label], true) { part.push(label) }
+      }
+
+      next += 1
+    }
+
+    parts.push(part)
+  }
+
+  parts
+}
+
 // The pieces get new labels.
 pub fn Draft.replace(edit self, pool: [Size], take pieces: List<List<Size>>, terrain: Terrain) {
   @changes += 1

@@ -17,10 +17,10 @@ pub type Goal = split | balance | more | fewer
 // A search gives up after trying every size of pool this many times in a row in vain.
 const max_failures = 12
 
-// It also gives up once it has looked at each item about this many times. A small map is allowed as
-// much work as one of `small_map` items.
-const work_per_item = 50
-const small_map = 100_000
+// It also stops once it has looked at each item about this many times, or made `least_work` looks
+// if that's more.
+const work_per_item = 16
+const least_work = 5_000_000
 
 // How many pools of one size an item may be in, so that they take time in proportion to the map.
 const max_turns = 3
@@ -31,13 +31,24 @@ type Search {
   draft: Draft,
   sweeper: Sweeper,
   rng: Rng,
+  max_work: Int,
   pooled: Int = 0,
   failures: Int = 0,
 }
 
 // Returns a label for each item, unless nothing could be improved.
-pub fn redraw(partition: Partition, goal: Goal, terrain: Terrain) -> List<Size>? {
-  var search = Search.new(partition, goal, terrain)
+pub fn redraw(
+  partition: Partition,
+  goal: Goal,
+  terrain: Terrain,
+  max_work: Int? = none,
+) -> List<Size>? {
+  var search = Search.new(
+    partition,
+    goal,
+    terrain,
+    max_work else max(work_per_item * terrain.items.size, least_work),
+  )
   while search.failures < max_failures and not search.is_over(terrain) {
     before = search.draft.changes
     var size = 1
@@ -49,26 +60,39 @@ pub fn redraw(partition: Partition, goal: Goal, terrain: Terrain) -> List<Size>?
     search.failures = if search.draft.changes == before { search.failures + 1 } else { 0 }
   }
 
-  // What's promised mustn't depend on the search's luck.
+  // Tangled regions can use up the work on small pools, when a fresh start would be easy.
+  if search.is_over(terrain) and not search.is_met(terrain) {
+    for part in search.draft.parts(terrain) {
+      if not search.is_met(terrain) { search.try_pool(part, terrain, is_last: true) }
+    }
+  }
+
+  // What's promised of single links, and of maps with no loops, mustn't depend on luck.
   if goal is :split { search.pack_overweight(terrain) }
-  if goal is :more { search.pack_parts(terrain) }
+  if goal is :more and not search.is_met(terrain) {
+    for part in search.draft.parts(terrain) {
+      if not search.is_met(terrain) { search.try_packing(part, terrain) }
+    }
+  }
+
   search.draft.plan()
 }
 
 // The same as `redraw` with `split`, but without a search.
 pub fn split_quickly(partition: Partition, terrain: Terrain) -> List<Size>? {
-  var search = Search.new(partition, :split, terrain)
+  var search = Search.new(partition, :split, terrain, 0)
   search.pack_overweight(terrain)
   search.draft.plan()
 }
 
 // The seed is fixed, so that the same input always gives the same answer.
-fn Search.new(partition: Partition, goal: Goal, terrain: Terrain) -> Search {
+fn Search.new(partition: Partition, goal: Goal, terrain: Terrain, max_work: Int) -> Search {
   Search {
     goal,
     draft: Draft.of(partition, terrain),
     sweeper: Sweeper.new(terrain.items.size),
     rng: random.new(1),
+    max_work,
   }
 }
 
@@ -77,14 +101,16 @@ fn Search.surplus(self, terrain: Terrain) -> Int {
   @draft.count - (terrain.options.region_count else @draft.count)
 }
 
-fn Search.is_over(self, terrain: Terrain) -> Bool {
-  is_met = match @goal {
+fn Search.is_met(self, terrain: Terrain) -> Bool {
+  match @goal {
     :split | :balance => @draft.excess == 0
     :more => @surplus(terrain) >= 0
     :fewer => @surplus(terrain) <= 0
   }
+}
 
-  is_met or @pooled + @sweeper.swept > work_per_item * max(terrain.items.size, small_map)
+fn Search.is_over(self, terrain: Terrain) -> Bool {
+  @is_met(terrain) or @pooled + @sweeper.swept >= @max_work
 }
 
 // Regions that are lower in this are likelier to help.
@@ -127,11 +153,12 @@ fn Search.gather(edit self, seed: Size, size: Size, turns: [Int], terrain: Terra
   pool
 }
 
-fn Search.try_pool(edit self, pool: [Size], terrain: Terrain) {
+fn Search.try_pool(edit self, pool: [Size], terrain: Terrain, is_last: Bool = false) {
   area = @draft.area(pool)
   @pooled += area.size / 8 + pool.size
-  count = @aim(pool.size, terrain.tally(area), terrain) else return
   before = Outcome.of(pool.map(label => @draft.tallies[label]), terrain)
+  if @goal is :split | :balance and before.excess == 0 { return }
+  count = @aim(pool.size, terrain.tally(area), is_last, terrain) else return
 
   var best: (List<List<Size>>, Outcome)? = none
   for style in Style.all {
@@ -164,8 +191,9 @@ fn Outcome.of(tallies: [Tally], terrain: Terrain) -> Outcome {
 
 // How many regions a pool should become, if it's worth trying. A number right at a limit is the
 // hardest to reach, so this stays away from them until the search is stuck.
-fn Search.aim(edit self, now: Int, tally: Tally, terrain: Terrain) -> Int? {
+fn Search.aim(edit self, now: Int, tally: Tally, is_last: Bool, terrain: Terrain) -> Int? {
   (fewest, most) = (terrain.fewest_regions(tally), terrain.most_regions(tally))
+  steps = if is_last { 1 } else { 2 }
   match @goal {
     :split if fewest <= most => {
       leeway = min(most - fewest, 2 * fewest)
@@ -173,8 +201,8 @@ fn Search.aim(edit self, now: Int, tally: Tally, terrain: Terrain) -> Int? {
     }
     :split if now == 1 and most > 1 => most
     :balance if fewest <= now => now
-    :more if now < most => now + min((most - now).ceil_div(2), max(-@surplus(terrain), 1))
-    :fewer if fewest < now => now - min((now - fewest).ceil_div(2), @surplus(terrain))
+    :more if now < most => now + min((most - now).ceil_div(steps), max(-@surplus(terrain), 1))
+    :fewer if fewest < now => now - min((now - fewest).ceil_div(steps), @surplus(terrain))
     else => none
   }
 }
@@ -185,19 +213,6 @@ fn Search.pack_overweight(edit self, terrain: Terrain) {
     if terrain.options.is_overweight(terrain.weight(@draft.members[label])) {
       @try_packing([label], terrain)
     }
-  }
-}
-
-// Unless that's more than enough, leaves each part that has no loops with all the regions it can
-// have.
-fn Search.pack_parts(edit self, terrain: Terrain) {
-  var turns = List.filled(@draft.members.size, 0)
-  for seed in @draft.regions() {
-    if @surplus(terrain) >= 0 { return }
-    if turns[seed] > 0 { continue }
-    pool = @gather(seed, turns.size, turns, terrain)
-    for label in pool { turns[label] += 1 }
-    @try_packing(pool, terrain)
   }
 }
 

@@ -1,3 +1,4 @@
+import ../regions { Item, Options, grid_links }
 import ../tests/model { World }
 import ./merging { merge }
 import ./points { Points }
@@ -30,4 +31,22 @@ test "a plan's regions are connected, meet the minimums and are closer to the go
       expect after.count(members => world.is_enough(members)) >= wanted
     }
   }
+}
+
+test "a search that runs out of work divides the whole map afresh" {
+  items = List.filled_by(400, cell => Item { features: [F64(cell * cell % 7)] })
+  (points, neighbors) = (Points.of(items), find_neighbors(400, grid_links(20, 20), []))
+  options = Options { min_weight: 40, max_weight: 60, region_count: 8 }
+
+  // Bands of two rows, of which the last takes all that's left.
+  (goal, bands) = each((Goal.split, 1), (Goal.more, 2), (Goal.balance, 8), (Goal.fewer, 10))
+  labels = List<Size>.filled_by(400, cell => min(cell / 40, bands - 1))
+  plan = try redraw(
+    Partition.of(labels),
+    goal,
+    Terrain { items, points, neighbors, options },
+    max_work: 0,
+  )
+  found = Partition.of(plan).members()
+  expect found.size == 8 and found.all(members => 40 <= members.size <= 60)
 }
