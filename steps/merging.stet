@@ -167,8 +167,12 @@ internal fn Groups.unite(
   neighbors: Neighbors,
 ) -> (Size, Size) {
   proved require @is_sound(items, neighbors)
-  proved require one != other and wholeness.are_adjacent(@labels, neighbors, one, other)
-  claim @is_sound(items, neighbors)
+  proved require wholeness.are_adjacent(@labels, neighbors, one, other)
+  require one != other
+  claim @is_sound(items, neighbors) and (result == (one, other) or result == (other, one))
+  claim every item, label in old @labels {
+    @labels[item] == if label == result.1 { result.0 } else { label }
+  }
 
   (into, from) = if @members[one].size < @members[other].size { (other, one) } else { (one, other) }
   spec before = @labels

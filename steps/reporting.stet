@@ -60,6 +60,13 @@ internal fn report(
 }
 
 fn find_overweight(regions: [Region], options: Options) -> List<Size> {
+  claim every number in result { number < regions.size }
+  claim every number, region in regions {
+    result.has(number) == options.is_overweight(region.weight)
+  }
+
+  claim every i in 1..result.size { result[i - 1] < result[i] }
+
   var overweight = List<Size>()
   for number, region in regions {
     if options.is_overweight(region.weight) { overweight.push(number) }

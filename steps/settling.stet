@@ -75,6 +75,32 @@ pub proof fn merge_adds_up(
   }
 }
 
+// Groups that touch meet the minimums, so the group that they make does too.
+pub proof fn join_keeps_settled(
+  before: List<Size>,
+  after: List<Size>,
+  items: [Item],
+  neighbors: Neighbors,
+  options: Options,
+  from: Size,
+  into: Size,
+) {
+  require after.size == before.size, from != into, every item in items { item.weight >= 0 }
+  require every item, label in before {
+    after[item] == if label == from { into } else { label }
+  }
+
+  require are_settled(before, items, neighbors, options), is_enough(before, items, options, into)
+  claim are_settled(after, items, neighbors, options)
+
+  merge_adds_up(before, after, items, from, into)
+  prove is_enough(after, items, options, into)
+  prove every label in after { label == into or (label != from and before.has(label)) }
+  prove every label in after {
+    if label != into and is_alone(before, neighbors, label) { is_alone(after, neighbors, label) }
+  }
+}
+
 // What a move does to each group's size and weight.
 pub proof fn move_adds_up(
   before: List<Size>,

@@ -5,17 +5,25 @@ import ./merging { merge }
 import ./partition { Partition }
 import ./points { Points }
 import ./redrawing { Goal, redraw }
+import ./settling { are_settled }
 import ./terrain { Terrain }
 import ./touching { Neighbors }
+import ./wholeness { are_whole, is_mutual }
 
 internal fn shape(
   items: [Item],
   points: Points,
   neighbors: Neighbors,
-  take merged: Partition,
+  take partition: Partition,
   options: Options,
 ) -> Partition {
-  var partition = merged
+  proved require is_mutual(neighbors) and partition.labels.size == items.size
+  proved require every item in items { item.weight >= 0 }
+  proved require are_whole(partition.labels, neighbors)
+    and are_settled(partition.labels, items, neighbors, options)
+  claim are_whole(result.labels, neighbors)
+    and are_settled(result.labels, items, neighbors, options)
+
   if options.max_weight is not none {
     partition = redrawn(items, points, neighbors, partition, options, :split)
   }
@@ -40,6 +48,13 @@ fn redrawn(
   options: Options,
   goal: Goal,
 ) -> Partition {
+  proved require is_mutual(neighbors) and partition.labels.size == items.size
+  proved require every item in items { item.weight >= 0 }
+  proved require are_whole(partition.labels, neighbors)
+    and are_settled(partition.labels, items, neighbors, options)
+  claim are_whole(result.labels, neighbors)
+    and are_settled(result.labels, items, neighbors, options)
+
   plan =
     redraw(partition, goal, Terrain { items, points, neighbors, options }) else return partition
   merge(items, points, neighbors, options, plan)

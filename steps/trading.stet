@@ -40,6 +40,14 @@ spec fn Trader.is_sound(self, items: [Item], neighbors: Neighbors, options: Opti
     and are_settled(@labels, items, neighbors, options)
 }
 
+// No group has gained weight and ended above the maximum.
+spec fn adds_no_overweight(before: [Size], after: [Size], items: [Item], options: Options) -> Bool {
+  every label: Int {
+    weight = group_weight(after, items, label)
+    weight <= group_weight(before, items, label) or weight <= (options.max_weight else weight)
+  }
+}
+
 internal fn trade(
   items: [Item],
   points: Points,
@@ -166,6 +174,7 @@ fn Trader.try_moving(
   proved require is_mutual(neighbors) and are_whole(@labels, neighbors)
   proved require @is_sound(items, neighbors, options)
   claim are_whole(@labels, neighbors) and @is_sound(items, neighbors, options)
+  claim adds_no_overweight(old @labels, @labels, items, options)
 
   from = @labels[item]
   if neighbors[item].all(neighbor => @labels[neighbor] == from) { return false }
