@@ -147,6 +147,7 @@ pub fn group(items: [Item], links: [Link], options: Options) -> Grouping fails P
   claim if succeeds { result.has_real_borders(links, options.barriers) }
   claim if succeeds { result.has_every_border(links, options.barriers) }
   claim if succeeds { result.lists_overweight(options) }
+  claim if succeeds { result.is_within_count(links, options) }
 
   run_steps(items, links, options)
 }
@@ -262,6 +263,15 @@ pub spec fn Grouping.follows_minimums(self, items: [Item], options: Options) -> 
       island.weight == weight_of(island.members, items)
         and (island.weight < options.min_weight or island.members.size < options.min_size)
     }
+}
+
+// There are no more regions than were asked for, unless no two of them touch.
+pub spec fn Grouping.is_within_count(self, links: [Link], options: Options) -> Bool {
+  @regions.size <= (options.region_count else @regions.size) or every a in 0..@places.size {
+    every b in 0..@places.size {
+      if touch(links, options.barriers, a, b) { @places[a] == @places[b] }
+    }
+  }
 }
 
 // Just the regions that are above the maximum are listed, in ascending order and with no repeats.

@@ -1,6 +1,7 @@
 // Joins touching regions until there are no more than the count, always the pair that adds the
 // least variation.
 import ../regions { Item, Options }
+import ./counting { are_apart, are_within_count, regions_under }
 import ./merging { Groups }
 import ./pairing { Crossing, Pairing, Scene }
 import ./partition { Partition }
@@ -24,42 +25,83 @@ internal fn join(
     and are_settled(partition.labels, items, neighbors, options)
   claim are_whole(result.labels, neighbors)
     and are_settled(result.labels, items, neighbors, options)
+  claim if max_weight == Int.max_value() {
+    are_within_count(result.labels, result.count, items, neighbors, options)
+  }
 
   wanted = options.region_count else return partition
-  surplus = count_regions(items, partition, options) - wanted
-  if surplus <= 0 { return partition }
+  if count_regions(items, partition.labels, partition.count, options) <= wanted { return partition }
 
   var groups = Groups.merged(items, points, neighbors, options, partition.labels)
   crossings = find_crossings(groups.labels, neighbors)
   var pairing = Pairing.new(scene_of(groups, crossings, points, max_weight))
-  for _ in 0..surplus {
+  var count = count_regions(items, groups.labels, items.size, options)
+  while count > wanted {
     // After every join, every region is connected and meets the minimums.
     invariant groups.is_sound(items, neighbors)
     invariant are_settled(groups.labels, items, neighbors, options)
+    invariant count == regions_under(groups.labels, items, options, items.size)
 
     crossing = pairing.next(scene_of(groups, crossings, points, max_weight)) else break
     (a, b) = crossings[crossing]
     spec before = groups.labels
     (into, from) = groups.unite(groups.labels[a], groups.labels[b], items, points, neighbors)
     proof settling.join_keeps_settled(before, groups.labels, items, neighbors, options, from, into)
+    proof counting.join_lowers_count(before, groups.labels, items, options, from, into)
+    count -= 1
     pairing.note_join(into, from, scene_of(groups, crossings, points, max_weight))
+  }
+
+  // Nothing is proved about the pairing, so the claim about the count rests on this.
+  if count > wanted and max_weight == Int.max_value() {
+    if not find_crossings(groups.labels, neighbors).is_empty() { panic("the pairing lost a pair") }
   }
 
   joined = Partition.of(groups.labels)
   proof settling.renumbering_keeps_settled(groups.labels, joined.labels, items, neighbors, options)
+  prove if max_weight == Int.max_value() {
+    are_within_count(joined.labels, joined.count, items, neighbors, options)
+  } by {
+    counting.renumbering_keeps_count(
+      groups.labels, items.size, joined.labels, joined.count, items, neighbors, options,
+    )
+  }
+
   joined
 }
 
-fn count_regions(items: [Item], partition: Partition, options: Options) -> Size {
-  partition.members().count(members => {
-    options.qualifies(members.sum(item => items[item].weight), members.size)
-  })
+// Every label has to be under `limit`.
+fn count_regions(items: [Item], labels: [Size], limit: Size, options: Options) -> Int {
+  claim result == regions_under(labels, items, options, limit)
+
+  var weights = List.filled(limit, 0), sizes = List.filled(limit, 0), count = 0
+  for item, label in labels {
+    weights[label] += items[item].weight
+    sizes[label] += 1
+  }
+
+  prove every label in 0..limit { sizes[label] == settling.group_size(labels, label) }
+  prove every label in 0..limit {
+    weights[label] == settling.group_weight(labels, items, label)
+  }
+
+  for label, size in sizes {
+    invariant count == regions_under(labels, items, options, label)
+
+    prove (size > 0 and options.qualifies(weights[label], size))
+      == counting.is_region(labels, items, options, label)
+    if size > 0 and options.qualifies(weights[label], size) { count += 1 }
+  }
+
+  count
 }
 
 fn find_crossings(labels: [Size], neighbors: Neighbors) -> List<Crossing> {
   claim every crossing in result {
     crossing.0 < neighbors.size and neighbors[crossing.0].has(crossing.1)
   }
+
+  claim if result.is_empty() { are_apart(labels, neighbors) }
 
   var crossings = List<Crossing>()
   for item, list in neighbors {

@@ -1,6 +1,7 @@
 // Turns the final groups into what the caller gets.
 import ../regions { Border, Grouping, Island, Item, Options, Place, Region }
 import ./centers { Centers }
+import ./counting { regions_under }
 import ./partition { Partition }
 import ./points { Points, summarize }
 import ./settling { are_settled, group_size, group_weight }
@@ -20,6 +21,7 @@ internal fn report(
   claim are_same_groups(partition.labels, result.places)
   claim result.lists_each_item_once() and result.follows_minimums(items, options)
   claim result.has_no_empty_group() and result.lists_overweight(options)
+  claim result.regions.size == regions_under(partition.labels, items, options, partition.count)
   claim are_islands_alone(result.places, neighbors)
   claim every border in result.borders {
     is_real(border.first, border.second, result.places, neighbors)
@@ -34,6 +36,7 @@ internal fn report(
   for label, members in groups {
     invariant group_places.size == label
       and holds_each_group(group_places, regions, islands, groups)
+    invariant regions.size == regions_under(partition.labels, items, options, label)
     invariant every earlier, place in group_places {
       place is :region(_) or not settling.is_enough(partition.labels, items, options, earlier)
     }
@@ -41,6 +44,8 @@ internal fn report(
     weight = members.sum(item => items[item].weight)
     prove members.size == group_size(partition.labels, label)
       and weight == group_weight(partition.labels, items, label)
+    prove options.qualifies(weight, members.size)
+      == counting.is_region(partition.labels, items, options, label)
     if options.qualifies(weight, members.size) {
       group_places.push(:region(regions.size))
       profile = List.filled_by(points.width, feature => {

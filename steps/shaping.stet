@@ -1,5 +1,6 @@
 // Reshapes the merged regions to meet the count and the maximum, as far as it can.
 import ../regions { Item, Options }
+import ./counting { are_within_count }
 import ./joining { join }
 import ./merging { merge }
 import ./partition { Partition }
@@ -23,6 +24,7 @@ internal fn shape(
     and are_settled(partition.labels, items, neighbors, options)
   claim are_whole(result.labels, neighbors)
     and are_settled(result.labels, items, neighbors, options)
+  claim are_within_count(result.labels, result.count, items, neighbors, options)
 
   if options.max_weight is not none {
     partition = redrawn(items, points, neighbors, partition, options, :split)
@@ -31,13 +33,17 @@ internal fn shape(
   if options.region_count is none { return partition }
 
   partition = redrawn(items, points, neighbors, partition, options, :more)
-  maximum = options.max_weight else return join(items, points, neighbors, partition, options)
-  partition = join(items, points, neighbors, partition, options, maximum)
-  partition = redrawn(items, points, neighbors, partition, options, :fewer)
+  if options.max_weight is some(maximum) {
+    partition = join(items, points, neighbors, partition, options, maximum)
+    partition = redrawn(items, points, neighbors, partition, options, :fewer)
 
-  // The count comes before the maximum.
-  partition = join(items, points, neighbors, partition, options)
-  redrawn(items, points, neighbors, partition, options, :balance)
+    // The count comes before the maximum.
+    partition = join(items, points, neighbors, partition, options)
+    partition = redrawn(items, points, neighbors, partition, options, :balance)
+  }
+
+  // Since this comes last, no plan can leave too many regions.
+  join(items, points, neighbors, partition, options)
 }
 
 fn redrawn(

@@ -7,6 +7,7 @@
 import ../regions { Item, Options }
 import ./agenda { Agenda }
 import ./centers { Centers }
+import ./counting { are_within_count }
 import ./detours { Detours }
 import ./merging { merge }
 import ./necks { find_necks }
@@ -31,13 +32,15 @@ const short_search = 64
 
 type Trader { labels: List<Size>, weights: List<Int>, centers: Centers, detours: Detours }
 
-// Whether the sizes and weights are the true ones, and every region meets the minimums.
+// Whether the sizes and weights are the true ones, every region meets the minimums, and there
+// aren't too many.
 spec fn Trader.is_sound(self, items: [Item], neighbors: Neighbors, options: Options) -> Bool {
   @labels.size == items.size
     and (every item in items { item.weight >= 0 })
     and @centers.has_sizes_of(@labels)
     and (every label, weight in @weights { weight == group_weight(@labels, items, label) })
     and are_settled(@labels, items, neighbors, options)
+    and are_within_count(@labels, @weights.size, items, neighbors, options)
 }
 
 // No group has gained weight and ended above the maximum.
@@ -58,6 +61,8 @@ internal fn trade(
   proved require is_mutual(neighbors) and are_whole(partition.labels, neighbors)
   proved require partition.labels.size == items.size and every item in items { item.weight >= 0 }
   proved require are_settled(partition.labels, items, neighbors, options)
+  proved require are_within_count(partition.labels, partition.count, items, neighbors, options)
+  claim are_within_count(result.labels, result.count, items, neighbors, options)
   claim are_whole(result.labels, neighbors)
     and are_settled(result.labels, items, neighbors, options)
   claim if options.max_passes is some(limit) { Trader.make_pass.calls.size <= limit }
@@ -88,11 +93,15 @@ internal fn trade(
 
   traded = Partition.of(trader.labels)
   proof settling.renumbering_keeps_settled(trader.labels, traded.labels, items, neighbors, options)
+  proof counting.renumbering_keeps_count(
+    trader.labels, trader.weights.size, traded.labels, traded.count, items, neighbors, options,
+  )
   traded
 }
 
 fn Trader.new(items: [Item], points: Points, partition: Partition) -> Trader {
   claim result.labels == partition.labels and result.centers.has_sizes_of(result.labels)
+  claim result.weights.size == partition.count
   claim every label, weight in result.weights {
     weight == group_weight(result.labels, items, label)
   }
@@ -189,6 +198,9 @@ fn Trader.try_moving(
   @labels[item] = to
   proof wholeness.move_keeps_whole(before, @labels, neighbors, item, to)
   proof settling.move_adds_up(before, @labels, items, item, to)
+  proof counting.move_keeps_count(
+    before, @labels, @weights.size, items, neighbors, options, item, to,
+  )
   @weights[from] -= weight
   @weights[to] += weight
   @centers.remove(from, item, points)
@@ -208,6 +220,10 @@ fn Trader.better_region(
 ) -> Size? {
   claim if result is some(other) {
     other != @labels[item] and any n in neighbors { @labels.get(n) == other }
+  }
+
+  claim if result is some(other) and options.max_weight is some(maximum) {
+    weight <= 0 or (other < @weights.size and @weights[other] + weight <= maximum)
   }
 
   own = @labels[item]

@@ -34,6 +34,7 @@ grep 'not proved here, because they all belong to packages' out/main.report
 write_program "  claim fails == not regions.is_valid_input(items, links, options)
   claim if succeeds { result.lists_each_item_once() and result.has_no_empty_group() }
   claim if succeeds { result.follows_minimums(items, options) }
+  claim if succeeds { result.is_within_count(links, options) and result.lists_overweight(options) }
   claim if succeeds { result.is_connected(links, options.barriers) }
   claim if succeeds { result.has_isolated_islands(links, options.barriers) }
   claim if succeeds { result.has_real_borders(links, options.barriers) }
