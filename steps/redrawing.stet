@@ -17,10 +17,10 @@ pub type Goal = split | balance | more | fewer
 // A search gives up after trying every size of pool this many times in a row in vain.
 const max_failures = 12
 
-// It also stops once it has looked at each item about this many times, or made `least_work` looks
-// if that's more.
-const work_per_item = 16
-const least_work = 5_000_000
+// It also stops once it has looked at each item and link about this many times, or made
+// `least_work` looks if that's more.
+const max_looks = 16
+const least_work = 25_000_000
 
 // How many pools of one size an item may be in, so that they take time in proportion to the map.
 const max_turns = 3
@@ -43,12 +43,8 @@ pub fn redraw(
   terrain: Terrain,
   max_work: Int? = none,
 ) -> List<Size>? {
-  var search = Search.new(
-    partition,
-    goal,
-    terrain,
-    max_work else max(work_per_item * terrain.items.size, least_work),
-  )
+  usual_work = max(max_looks * terrain.neighbors.sum(list => 1 + list.size), least_work)
+  var search = Search.new(partition, goal, terrain, max_work else usual_work)
   while search.failures < max_failures and not search.is_over(terrain) {
     before = search.draft.changes
     var size = 1
@@ -155,7 +151,7 @@ fn Search.gather(edit self, seed: Size, size: Size, turns: [Int], terrain: Terra
 
 fn Search.try_pool(edit self, pool: [Size], terrain: Terrain, is_last: Bool = false) {
   area = @draft.area(pool)
-  @pooled += area.size / 8 + pool.size
+  @pooled += terrain.work(area) / 8 + pool.size
   before = Outcome.of(pool.map(label => @draft.tallies[label]), terrain)
   if @goal is :split | :balance and before.excess == 0 { return }
   count = @aim(pool.size, terrain.tally(area), is_last, terrain) else return

@@ -22,7 +22,7 @@ pub fn Sweep.sides(self, head: Size) -> (List<Size>, List<Size>) {
 }
 
 // Scratch space, which is kept between calls so that a small area takes a short time. `swept` is
-// the total size of its sweeps.
+// the total work of its sweeps.
 pub type Sweeper { positions: List<Int>, pub readonly swept: Int = 0 }
 
 const outside = -2
@@ -115,6 +115,6 @@ fn Sweeper.finish(edit self, take items: List<Size>, terrain: Terrain) -> Sweep 
   }
 
   for item in items { @positions[item] = outside }
-  @swept += items.size
+  @swept += terrain.work(items)
   Sweep { items, parents }
 }

@@ -12,6 +12,9 @@ pub data Terrain {
 
 pub fn Terrain.weight(self, members: [Size]) -> Int { members.sum(item => @items[item].weight) }
 
+// How long it takes to look at these items and their links.
+pub fn Terrain.work(self, members: [Size]) -> Int { members.sum(item => 1 + @neighbors[item].size) }
+
 // What some items add up to. In `load` an item counts for no more than the maximum weight, and in
 // `credit` for no more than the minimum, since however heavy it is it only fills one region.
 pub data Tally { size: Int = 0, load: Int = 0, credit: Int = 0 }

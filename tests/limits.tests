@@ -159,3 +159,17 @@ test "a hub's many roads are cut off, though no cut is balanced" {
   )
   expect grouping.regions.size == 200 and grouping.overweight.is_empty()
 }
+
+test "with standardize, a feature's unit changes no choice that the limits call for" (seed: Int) {
+  plain = World.random(seed, standardize: true)
+  var world = each(
+    plain.with_count(seed),
+    plain.with_maximum(seed),
+    plain.with_count(seed).with_maximum(seed),
+  )
+  before = grouped(world).places
+
+  // A power of two changes no rounding.
+  for edit item in world.items { item.features[0] *= 1024.0 }
+  expect grouped(world).places == before
+}

@@ -181,3 +181,25 @@ test "separate parts share the count by what their weights need" {
   grouping = road(values, Options { barriers, region_count: 5, max_weight: 3 })
   expect grouping.regions.map(region => region.weight) == [3, 3, 3, 3, 3]
 }
+
+test "limits work with no items, no features, and the least and greatest weights" {
+  region_count = each(2, none)
+  expect outcome(group([], [], Options { region_count, max_weight: 0 })) == ([], [])
+
+  weight = each(0, Int.max_value() / 4)
+  items = List.filled(4, Item { features: [], weight })
+  options = Options {
+    min_size: 2,
+    min_weight: 2 * weight,
+    region_count,
+    max_weight: each(2 * weight, Int.max_value()),
+  }
+
+  expect outcome(group(items, [(0, 1), (0, 2), (1, 3)], options)).1.is_empty()
+  expect outcome(group(items, [(0, 1), (0, 2), (1, 3)], Options { ..options, region_count: 2 })).0
+    == [[0, 2], [1, 3]]
+}
+
+test "a maximum of 0 leaves just the regions that weigh anything overweight" {
+  expect outcome(road([1.0; 3], Options { max_weight: 0 }, [0, 1, 0])) == ([[0], [1], [2]], [1])
+}
