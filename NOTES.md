@@ -27,9 +27,12 @@
 - Merging stops as soon as a group qualifies, and a trade never changes the number of regions. With no count, the number isn't always the most that the minimum allows.
 - An item of weight 0 adds no weight and takes none away. So it may join an overweight region, and only leaves one to lower the variation.
 - An overweight region gives up what it can, even if it can never get within the maximum.
+- With no count, a maximum never gives fewer regions than there would be without it. A heavy region may be split into more pieces than the maximum needs, and is split again after any pass of trading that makes that possible.
+- When two joins cost the same, the smaller pair usually wins. Costs that agree to 13 digits may count as the same.
+- Redrawing makes some choices by chance, from a fixed seed, and gives up after an amount of work that goes by the size of the map. So the same input gives the same answer, but a small change to it may redraw every region.
 - A bad count is reported before a bad maximum.
 - A trade moves one item. Two regions that are both right at a minimum don't swap a pair of items.
-- A pass of trading takes the items in order, and moves each to the touching region that it adds the least to. An item that held its region together when the pass began waits for the next one.
+- A pass of trading takes the items in order, and moves each to the touching region that it adds the least to, of those that have room for it. An item that held its region together when the pass began waits for the next one.
 - If fewer than one item in 100 moves, the pass goes on with a follow-up, which gives more turns to the items around each change. It does a few passes' worth of work at most, and counts as part of the pass for `max_passes`. So the size of the whole map can affect the order of trades, and with it the regions, in any part of it.
 - A trade that lightens no overweight region has to gain more than a billionth of what the item adds to its region's variation, and more than rounding could explain. Trading ends after a pass that moves nothing.
 - When two merges cost the same after rounding, the one with the smaller group wins. Other ties depend on the order of the items, but never on the order of the links.

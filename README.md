@@ -1,5 +1,5 @@
 # regions
-Groups cells, districts or other linked items into connected regions of similar values, each of which meets a minimum weight and size. Use it for sales territories, image segments or survey zones. You get the regions, their profiles, the contrast along each border, and any islands that are too small to qualify.
+Groups cells, districts or other linked items into connected regions of similar values, each of which meets a minimum weight and size. You can also ask for a number of regions, and a maximum weight. Use it for sales territories, image segments or survey zones. You get the regions, their profiles, the contrast along each border, and any islands that are too small to qualify.
 
 Add it to a Stet program with `stet add PATH/TO/THIS/FOLDER local/regions`.
 
@@ -34,25 +34,95 @@ An item is known by its position in the list. `grouping.places[item]` says which
 | Option | What it does |
 |-|-|
 | `min_weight`, `min_size` | The least total weight, and the fewest items, that a region may have. It has to meet both. |
+| `region_count` | How many regions to make, not counting islands. It has to be at least 1. |
+| `max_weight` | The most that a region should weigh. It can't be under `min_weight`. Regions that end up above it are listed in `grouping.overweight`. |
 | `barriers` | No item on one side of a barrier touches any item on its other side, whatever the links say. |
 | `standardize` | Measures each feature in standard deviations. Set it if your features have different units. Take out no-data values such as -9999 first, since one of them can drown the rest of its feature. |
 | `max_passes` | Limits trading, to save time. By default it goes on until no move helps. |
 
+## Dividing a map among a team
+Ask for one region each, and allow some room on both sides of a fair share. A count by itself doesn't make the weights similar.
+
+```stet
+import local/regions { Item, Options, grid_links }
+
+fn main() {
+  // A county of 16 by 6 districts. A town in the west has higher incomes and more households.
+  items = List.filled_by(16 * 6, cell => {
+    town = max(0, 4 - (cell % 16 - 4).abs() - (cell / 16 - 2).abs())
+    Item { features: [F64(40 + 10 * town + cell % 16)], weight: 100 + 100 * town }
+  })
+
+  team = ["Ana", "Ben", "Cy", "Di", "Ed"]
+  share = items.sum(item => item.weight) / team.size
+  (min_weight, max_weight) = (share * 8 / 10, share * 12 / 10)
+  options = Options { region_count: team.size, min_weight, max_weight }
+  grouping = regions.group(items, grid_links(16, 6), options)
+
+  var map = List.filled(items.size, "*")
+  for number, region in grouping.regions {
+    Console.print("{team[number]}: {region.weight} households")
+    for cell in region.members { map[cell] = team[number].first_bytes(1) }
+  }
+
+  for row in map.chunks(16) { Console.print(row.join("")) }
+
+  // Missing the count or the maximum isn't a failure, so look at both.
+  Console.print("{grouping.regions.size} territories, {grouping.overweight.size} overweight")
+}
+```
+```text
+Ana: 2300 households
+Ben: 3200 households
+Cy: 2700 households
+Di: 3000 households
+Ed: 2700 households
+AAABBBCCCCCDDDDD
+AAABEBBCCCCDDDDD
+AAEEEEBBCCCDDDDD
+AAAEEBBCCCCDDDDD
+AAAABBCCCCCDDDDD
+AAAABCCCCCCDDDDD
+5 territories, 0 overweight
+```
+
+Connected regions, the minimums and barriers come first, then the count, then the maximum, and then low variation. Either option works alone, and neither changes the islands.
+
+**Promised:**
+- There are never more regions than the count, unless more separate parts of the map than that meet the minimums. Each of those is then one region.
+- The count is met if the same call without these two options gives that many regions or more. Otherwise you get no fewer than that call gives. Where the links form no loops, as on branching roads, no division comes closer to the count.
+- `overweight` has the positions of just the regions that are above the maximum, in ascending order. A region may weigh exactly the maximum.
+- With no count, no region is left overweight if cutting one link would part it into two that meet the minimums.
+- No trade adds weight to a region so that it ends above the maximum.
+
+**Only attempted:**
+- A higher count than that, on a map with loops.
+- Keeping every region within the maximum. A heavy item, the minimums or the count can make that impossible, and the search can also miss a division that exists.
+
+With 80% to 120% of a fair share, both were met on all of 400 made-up counties, for teams of 8, 20 and 50. Misses are common once the gap between the minimum and the maximum is smaller than the heavier items. On branching roads with up to 50 territories, up to one map in ten was missed.
+
 ## How it works
 *Variation* is the sum of the squared distances from items' features to their region's mean.
 1. **Merging.** The smallest group that's under a minimum joins the touching group that adds the least variation, until none is left that can.
-2. **Trading.** A border item moves to a touching region if that lowers the variation, and the region that it leaves stays connected and meets the minimums. A *pass* goes over all the items. If few of them move, it carries on for a while just where something changed.
+2. **Redrawing,** if a region is overweight or there are too few. Regions that touch are pooled and divided afresh, in ever larger pools, until the goal is met or the search gives up.
+3. **Joining,** if there are too many regions. The two that touch and add the least variation become one, again and again. With a maximum, only pairs that fit are joined at first, and redrawing tries to do the rest.
+4. **Trading.** A border item moves to a touching region that has room for it, if that lowers the variation or lightens an overweight region, and the region that it leaves stays connected and meets the minimums. A *pass* goes over all the items. If few of them move, it carries on for a while just where something changed.
 
-Unless `max_passes` cuts trading short, no single move improves the result by more than a rounding error, but it may not be the best one possible. Regions are typically one to three times the minimum, so a large uniform area becomes several regions, with low contrast between them. But there's no maximum, and an area whose values alternate, like a checkerboard, can become a single region. Nothing keeps their shapes compact, but adding an item's coordinates to its features helps.
+Unless `max_passes` cuts trading short, no single move lightens an overweight region, or lowers the variation by more than a rounding error, but the result may not be the best one possible. `max_passes` doesn't limit redrawing or joining. With no count, regions are typically one to three times the minimum, so a large uniform area becomes several regions, with low contrast between them. But with no maximum, an area whose values alternate, like a checkerboard, can become a single region. Nothing keeps their shapes compact, but adding an item's coordinates to its features helps.
 
 With a million items, the maps in bench/main.stet take 1 to 10 seconds on one core. Smooth values can take longer, since borders have further to travel. The slowest map that we found, a strip 10 items wide with regions of at least 50, took about a minute. `max_passes: 10` brought that down to 8 seconds, for 3% more variation, but on another map it more than doubled the variation.
 
+With a count of 20, the grids of a million cells in bench/team.stet take 1 to 18 seconds, with or without a maximum. A count is slowest where one item touches all the others, and there's no minimum: that took 3 seconds for 160,000 items, and about two minutes for a million.
+
 ## What's proved
 These hold for every input, whenever `group` returns.
-- Every region is connected, after each merge and each trade and in the result, and so is every island.
+- Every region is connected, after each merge, join and trade, after redrawing and in the result, and so is every island. Redrawing works on a plan, which is only carried out by merging.
 - Every item is in exactly one region or one island, and `places` says which. No region or island is empty.
 - Every region meets both minimums, and its weight is the sum of its members' weights. No island meets both.
-- An island touches nothing outside itself. After merging and after each trade, every group that touches another meets both minimums.
+- An island touches nothing outside itself. After merging and redrawing, and after each join and trade, every group that touches another meets both minimums.
+- There are no more regions than the count, unless no two of them touch. One step of that is checked on every call instead: if joining runs out of pairs too soon, it checks that none touch, and would panic otherwise.
+- `overweight` lists just the regions that are above the maximum, in ascending order.
+- No trade adds weight to a region so that it ends above the maximum.
 - Two items touch just when they're linked and aren't on opposite sides of a barrier. Only such pairs hold a region together, and two regions have a border just when they have such a pair.
 - The answer is the same, to the last bit, if links are reordered, reversed or repeated.
 - Trading makes no more than `max_passes` passes, and only stops sooner after one that moved nothing.
@@ -64,8 +134,10 @@ No proof says anything about a floating-point figure, or that `group` finishes w
 These are tested on random maps of up to 49 items, with and without `standardize`. Their features are near 0, in mixed units, as far from 0 as 1e16, tiny, or mixed with outliers up to 1e100.
 - **Which groups merge.** Each choice of partner is checked against all the others. All of merging is also compared with a slow, plain version, except on maps where two choices tie.
 - **Which items are traded, and where to.** Each pass is compared with a slow, plain version, except on maps with such ties, or with tiny features or outliers. Maps this small never make a pass carry on, so that's tested by itself, for missing no helpful move.
-- **That each trade lowers the variation,** going by exact sums, and that no helpful move is left at the end. Trading relies on the first of those to finish. A gain can be too small to show in the total, whose last digits may then go up.
+- **Which regions are joined.** Each join is checked against all the other pairs, and all of joining against a slow, plain version, as far as the first tie.
+- **That there are never too few regions,** and that no overweight region is left that one cut would split. On maps with no loops and up to 11 items, the count is compared with every possible division.
+- **That each trade lowers the variation,** going by exact sums, or lightens an overweight region, and that no helpful move is left at the end. Trading relies on the first of those to finish. A gain can be too small to show in the total, whose last digits may then go up.
 - **The numbers** in profiles, variations, lengths and contrasts, to nine digits.
-- That regions, islands and borders come in order, and that trading keeps the number of regions.
+- That regions, islands and borders come in order, and that trading keeps the number of regions if there's no maximum.
 
-Examples test which `Problem` is reported and `grid_links`. Trading is tested to finish within 50 passes on long, thin maps of 3,000 items. Scripts check that maps of 160,000 items finish in time, and that a program which imports the package can be released.
+Examples test which `Problem` is reported and `grid_links`, that the attempts succeed on counties, roads and a checkerboard, and that answers with no count or maximum are what they always were. Trading is tested to finish within 50 passes on long, thin maps of 3,000 items. Scripts check that maps of 160,000 items finish in time, that a million cells are divided among a team in 30 seconds, and that a program which imports the package can be released.

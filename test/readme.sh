@@ -1,16 +1,23 @@
 #!/bin/sh
-# Releases the README's example as a program of its own, and compares its output with the README's.
+# Releases each example in the README as a program, and compares its output with the README's.
 set -e
 package=$PWD
 app=$(mktemp -d)
 trap 'rm -rf "$app"' EXIT
-block() { sed -n "/^\`\`\`$1\$/,/^\`\`\`\$/p" "$package/README.md" | sed '1d;$d'; }
+
+# Prints the nth block of a language.
+block() {
+  awk -v start="\`\`\`$1" -v n="$2" '$0 == "```" { on = 0 } on; $0 == start && ++seen == n { on = 1 }' \
+    "$package/README.md"
+}
 
 cd "$app"
 mkdir src
 grep '^stet ' "$package/package.stet" > package.stet
-block stet > src/main.stet
 stet add "$package" local/regions
-stet release
-out/main > output.txt
-block text | diff - output.txt
+for n in 1 2; do
+  block stet $n > src/main.stet
+  stet release
+  out/main > output.txt
+  block text $n | diff - output.txt
+done
