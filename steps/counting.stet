@@ -98,10 +98,6 @@ proof fn was_region(
 ) {
   require are_same_groups(before, after), is_region(after, items, options, label)
   claim is_region(before, items, options, old_label(before, after, label))
-
-  prove every item in 0..after.size {
-    (after[item] == label) == (before[item] == old_label(before, after, label))
-  }
 }
 
 pub proof fn join_lowers_count(
@@ -123,7 +119,6 @@ pub proof fn join_lowers_count(
     == regions_under(before, items, options, before.size) - 1
 
   settling.merge_adds_up(before, after, items, from, into)
-  prove is_region(after, items, options, into) and not is_region(after, items, options, from)
   prove every label: Int {
     label == from
       or is_region(after, items, options, label) == is_region(before, items, options, label)
@@ -155,11 +150,8 @@ pub proof fn move_keeps_count(
   require are_within_count(before, limit, items, neighbors, options)
   claim are_within_count(after, limit, items, neighbors, options)
 
-  settling.move_adds_up(before, after, items, item, into)
   prove is_region(before, items, options, into) and is_region(before, items, options, before[item])
   prove every label: Int {
     if is_region(after, items, options, label) { is_region(before, items, options, label) }
   }
-
-  prove regions_under(after, items, options, limit) <= regions_under(before, items, options, limit)
 }

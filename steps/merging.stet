@@ -144,11 +144,7 @@ fn Groups.follow(edit self, plan: [Size], items: [Item], points: Points, neighbo
   claim @is_sound(items, neighbors)
 
   for item, label in plan {
-    invariant @is_sound(items, neighbors)
-
     for neighbor in neighbors[item] {
-      invariant @is_sound(items, neighbors)
-
       if plan[neighbor] == label and @labels[neighbor] != @labels[item] {
         _ = @unite(@labels[item], @labels[neighbor], items, points, neighbors)
       }

@@ -94,8 +94,6 @@ pub proof fn join_keeps_settled(
   claim are_settled(after, items, neighbors, options)
 
   merge_adds_up(before, after, items, from, into)
-  prove is_enough(after, items, options, into)
-  prove every label in after { label == into or (label != from and before.has(label)) }
   prove every label in after {
     if label != into and is_alone(before, neighbors, label) { is_alone(after, neighbors, label) }
   }
