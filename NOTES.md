@@ -1,23 +1,24 @@
 # Notes
 
 ## Open questions about the spec
-- **Who takes the extra weight when the count leaves no way to meet the maximum?** Here regions are filled toward the maximum, and then the most alike are joined. So a few regions may be far over it. The alternative is to put every region a little over.
-- **Are regions traded before they're joined to reach a count, as well as after?** Here only after, so joining starts from what `max_passes: 0` gives.
+- **May a manager's reassignment break rules 1 to 5?** The ticket only lets it raise the variation and go over the maximum. So here it's refused if it would leave a region empty, under a minimum or in pieces, or take an item off an island. An old customer who doesn't touch a territory can only join it along with the districts in between.
+- **What if the items, links or options have changed since the earlier answer?** Here every figure is worked out from the new ones, even for an empty list, and the request is refused unless the new answer keeps rules 1 to 5 and 8. So a move can mend a region that has fallen under a minimum, but an island can't be brought in without grouping again.
 
 ## Rules that must always hold
-1. Every region is in one piece, after every step, whatever the count and the maximum.
+1. Every region is in one piece, after every step and every reassignment, whatever the count and the maximum.
 2. Every item is in exactly one region or one reported island, and none of those is empty.
 3. Every region meets the minimum weight and the minimum size.
 4. Items on opposite sides of a barrier never count as touching, for a region or for a border.
 5. An item is only left on an island if it and all that it can reach are too small to be a region.
 6. A trade never makes the regions more varied, unless it lightens an overweight region.
-7. The profiles and contrasts describe the regions that are returned.
+7. The places, weights, profiles, variations and borders describe the regions that are returned.
 8. There are never more regions than `region_count`, unless no two of them touch.
-9. The count is met if the call without a count or a maximum gives that many regions or more. Otherwise there are no fewer than that call gives, and on a map with no loops, as close to the count as any division has.
+9. `group` meets the count if the call without a count or a maximum gives that many regions or more. Otherwise there are no fewer than that call gives, and on a map with no loops, as close to the count as any division has.
 10. `overweight` lists just the regions that are above `max_weight`.
 11. No trade adds weight to a region so that it ends above the maximum.
-12. With no count, no region is left overweight if cutting one link would part it into two that meet the minimums.
+12. With no count, `group` leaves no region overweight if cutting one link would part it into two that meet the minimums.
 13. With neither a count nor a maximum, the code for them changes no answer and takes no time.
+14. A reassignment moves all of the listed items and no others, or is refused and moves none. Every region and island keeps its position.
 
 ## Other rules
 - Any two neighbors that touch are compatible, however different they are. So an outlier joins a region.
@@ -28,6 +29,7 @@
 - An item of weight 0 adds no weight and takes none away. So it may join an overweight region, and only leaves one to lower the variation.
 - An overweight region gives up what it can, even if it can never get within the maximum.
 - With no count, a maximum never gives fewer regions than there would be without it. A heavy region may be split into more pieces than the maximum needs, and is split again after any pass of trading that makes that possible.
+- Trading comes only after joining, so joining starts from what `max_passes: 0` gives.
 - When two joins cost the same, the smaller pair usually wins. Costs that agree to 13 digits may count as the same.
 - Redrawing makes some choices by chance, from a fixed seed, and gives up after an amount of work that goes by the size of the map. So the same input gives the same answer, but a small change to it may redraw every region.
 - A bad count is reported before a bad maximum.
@@ -41,3 +43,7 @@
 - Items may have no features, and a weight may be 0. A negative weight or minimum is refused, and so is a total weight that doesn't fit in an Int.
 - A feature has to be a number from -1e100 to 1e100.
 - An item that's on both sides of one barrier is refused. A barrier may name items that aren't linked.
+- A reassignment reports a problem with the input first, then an earlier answer of the wrong size or that contradicts itself, a missing item, a missing region, an item on an island, and last a rule that the new answer would break. Of those rules, an empty region comes before one under a minimum, and that before one in pieces.
+- If several listed items or several regions have the same problem, the lowest is named, so the order of the list doesn't change a refusal either.
+- A region that doesn't exist is refused even with an empty list.
+- An earlier answer contradicts itself if its places and members disagree, or a list of members is empty or not ascending. Its figures are never read.
