@@ -101,6 +101,8 @@ Connected regions, the minimums and barriers come first, then the count, then th
 
 With 80% to 120% of a fair share, both were met on all of 400 made-up counties, for teams of 8, 20 and 50. Misses are common once the gap between the minimum and the maximum is smaller than the heavier items. On branching roads with up to 50 territories, up to one map in ten was missed.
 
+**Set the maximum above a fair share,** which is the total weight divided by the count. When the count makes the maximum impossible, a few regions may take all the extra weight, and can then weigh several times the maximum. On one road of 1,000 equal weights, a count of 20 and a maximum of 40 left one region weighing 240. With a maximum of 60, none was over it.
+
 ## How it works
 *Variation* is the sum of the squared distances from items' features to their region's mean.
 1. **Merging.** The smallest group that's under a minimum joins the touching group that adds the least variation, until none is left that can.

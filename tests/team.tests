@@ -203,3 +203,10 @@ test "limits work with no items, no features, and the least and greatest weights
 test "a maximum of 0 leaves just the regions that weigh anything overweight" {
   expect outcome(road([1.0; 3], Options { max_weight: 0 }, [0, 1, 0])) == ([[0], [1], [2]], [1])
 }
+
+test "a maximum under a fair share can leave one region with all the extra weight" {
+  values = List.filled_by(1000, item => F64(max(item, 200)))
+  tight = road(values, Options { region_count: 20, max_weight: 40 })
+  expect tight.overweight.map(number => tight.regions[number].weight) == [240]
+  expect road(values, Options { region_count: 20, max_weight: 60 }).overweight.is_empty()
+}
