@@ -5,6 +5,7 @@
 
 pub module
 
+import ./steps/reassigning { hand_over }
 import ./steps/running { run_steps }
 import ./steps/touching { find_neighbors }
 
@@ -85,7 +86,8 @@ pub data Island { members: List<Size>, weight: Int }
 // A position in a Grouping's `regions` or `islands`.
 pub type Place = region(Size) | island(Size)
 
-// Regions and islands are in order of their first members.
+// `group` puts regions and islands in order of their first members, and `reassign` leaves each at
+// its position.
 pub data Grouping {
   regions: List<Region>,
   islands: List<Island>,
@@ -100,7 +102,8 @@ pub data Grouping {
 // The total variation inside the regions. Lower is better.
 pub fn Grouping.variation(self) -> F64 { @regions.sum(region => region.variation) }
 
-// Why the input was refused. `item`, `link`, `barrier` and `feature` are positions in their lists.
+// Why a call was refused. Items, features, links, barriers and regions are named by their positions
+// in their lists.
 pub type Problem =
   | negative_minimum
   | wrong_feature_count(item: Int, expected: Int, found: Int)
@@ -112,6 +115,14 @@ pub type Problem =
   | item_on_both_sides(barrier: Int, item: Int)
   | region_count_under_one
   | max_weight_under_min_weight
+  // The rest only come from `reassign`.
+  | wrong_item_count(in_items: Int, in_answer: Int)
+  | unknown_item(item: Int)
+  | unknown_region(region: Int)
+  | item_on_island(item: Int)
+  | region_left_empty(region: Int)
+  | region_under_minimum(region: Int)
+  | region_in_pieces(region: Int)
 
 Problem is Shown {
   fn text(self) -> Text {
@@ -129,6 +140,14 @@ Problem is Shown {
       :item_on_both_sides(barrier, item) => "item {item} is on both sides of barrier {barrier}"
       :region_count_under_one => "region_count can't be less than 1"
       :max_weight_under_min_weight => "max_weight can't be less than min_weight"
+      :wrong_item_count(in_items, in_answer) =>
+        "the earlier answer has {in_answer.with_noun("item", "items")}, but the map has {in_items}"
+      :unknown_item(item) => "item {item} doesn't exist"
+      :unknown_region(region) => "region {region} doesn't exist"
+      :item_on_island(item) => "item {item} is on an island, so it can't join a region"
+      :region_left_empty(region) => "region {region} would have no items left"
+      :region_under_minimum(region) => "region {region} would be under min_weight or min_size"
+      :region_in_pieces(region) => "region {region} wouldn't be in one piece"
     }
   }
 }
@@ -150,6 +169,20 @@ pub fn group(items: [Item], links: [Link], options: Options) -> Grouping fails P
   claim if succeeds { result.is_within_count(links, options) }
 
   run_steps(items, links, options)
+}
+
+// Gives the `moved` items, all at once, to the region at position `to` in an earlier answer for the
+// same map. That may raise the variation, or put the region above the maximum. But it's refused if
+// any region would end up empty, under a minimum or in pieces.
+pub fn reassign(
+  items: [Item],
+  links: [Link],
+  options: Options,
+  earlier: Grouping,
+  moved: [Int],
+  to: Int,
+) -> Grouping fails Problem {
+  hand_over(items, links, options, earlier, moved, to)
 }
 
 // Reordering, reversing or repeating links doesn't change the answer, and nor does adding one from

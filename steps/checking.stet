@@ -1,5 +1,5 @@
 // Refuses bad input, so that the other steps needn't look for it.
-import ../regions { Barrier, Item, Link, Options, Problem, max_feature }
+import ../regions { Barrier, Grouping, Item, Link, Options, Problem, max_feature }
 
 pub fn check_input(items: [Item], links: [Link], options: Options) fails Problem {
   claim fails == not regions.is_valid_input(items, links, options)
@@ -57,5 +57,18 @@ fn check_barriers(barriers: [Barrier], item_count: Size) fails Problem {
     if other_side.first_where(item => near.has(item)) is some(item) {
       fail :item_on_both_sides(barrier, item)
     }
+  }
+}
+
+// A problem names the lowest item that has it, so that the order of `moved` doesn't matter.
+pub fn check_request(item_count: Size, earlier: Grouping, moved: [Int], to: Int) fails Problem {
+  if earlier.places.size != item_count { fail :wrong_item_count(item_count, earlier.places.size) }
+  if moved.filter(item => not 0 <= item < item_count).min() is some(item) {
+    fail :unknown_item(item)
+  }
+
+  if not 0 <= to < earlier.regions.size { fail :unknown_region(to) }
+  if moved.filter(item => earlier.places[item] is :island(_)).min() is some(item) {
+    fail :item_on_island(item)
   }
 }

@@ -2,12 +2,13 @@
 import ../regions { are_all_at }
 import ./wholeness { are_same_groups }
 
-// Groups are numbered from 0 to count - 1, in order of their first items.
+// Groups are numbered from 0 to count - 1.
 pub type Partition { pub readonly labels: List<Size>, pub readonly count: Size }
   claim every label in @labels { label < @count }
   claim every label in 0..@count { @labels.has(label) }
 
-// Items with equal labels are in the same group. Each label has to be less than `labels.size`.
+// Items with equal labels are in the same group, and groups are numbered in order of their first
+// items. Each label has to be less than `labels.size`.
 pub fn Partition.of(labels: [Size]) -> Partition {
   claim are_same_groups(labels, result.labels)
 
@@ -38,6 +39,17 @@ pub fn Partition.of(labels: [Size]) -> Partition {
   Partition { labels: renumbered, count }
 }
 
+// No item has this label.
+pub data EmptyGroup { label: Size }
+
+// Each group keeps its label, which has to be less than `count`.
+pub fn Partition.numbered(take labels: List<Size>, count: Size) -> Partition fails EmptyGroup {
+  var is_used = List.filled(count, false)
+  for label in labels { is_used[label] = true }
+  if is_used.find(false) is some(label) { fail EmptyGroup { label } }
+  Partition { labels, count }
+}
+
 // Each group's items, in ascending order.
 pub fn Partition.members(self) -> List<List<Size>> {
   claim result.size == @count and every label, list in result { are_all_at(list, @labels, label) }
@@ -54,3 +66,5 @@ pub fn Partition.members(self) -> List<List<Size>> {
 
 expect Partition.of([3, 1, 3, 0]).members() == [[0, 2], [1], [3]]
 expect Partition.of([3, 1, 3, 0]) == Partition { labels: [0, 1, 0, 2], count: 3 }
+expect Partition.numbered([1, 0, 1], 2).members() == [[1], [0, 2]]
+expect Partition.numbered([3, 0], 4) fails EmptyGroup { label: 1 }

@@ -1,0 +1,61 @@
+// Moves the items that the caller names, unless the groups that result would break a rule.
+//
+// Only the result is judged, so several items can move together where none could move alone. Each
+// region's label is its position, and the islands' labels follow those.
+import ../regions { Grouping, Item, Link, Options, Place, Problem }
+import ./checking { check_input, check_request }
+import ./partition { Partition }
+import ./pieces { find_broken }
+import ./points { Points }
+import ./reporting { report }
+import ./touching { Neighbors, find_neighbors }
+
+pub fn hand_over(
+  items: [Item],
+  links: [Link],
+  options: Options,
+  earlier: Grouping,
+  moved: [Int],
+  to: Int,
+) -> Grouping fails Problem {
+  check_input(items, links, options)
+  check_request(items.size, earlier, moved, to)
+  neighbors = find_neighbors(items.size, links, options.barriers)
+  partition = after_moving(earlier, moved, to)
+  check_groups(items, neighbors, partition, earlier.regions.size, options)
+  points = if options.standardize { Points.standardized(items) } else { Points.of(items) }
+  report(items, points, neighbors, partition, options)
+}
+
+fn after_moving(earlier: Grouping, moved: [Int], to: Size) -> Partition fails Problem {
+  var labels = earlier.places.map(place => label_of(place, earlier.regions.size))
+  for item in moved { labels[item] = to }
+
+  Partition.numbered(labels, earlier.regions.size + earlier.islands.size) catch empty {
+    fail :region_left_empty(empty.label)
+  }
+}
+
+fn label_of(place: Place, region_count: Size) -> Size {
+  match place {
+    :region(number) => number
+    :island(number) => region_count + number
+  }
+}
+
+fn check_groups(
+  items: [Item],
+  neighbors: Neighbors,
+  partition: Partition,
+  region_count: Size,
+  options: Options,
+) fails Problem {
+  groups = partition.members()
+  for label, members in groups[..region_count] {
+    if not options.qualifies(members.sum(item => items[item].weight), members.size) {
+      fail :region_under_minimum(label)
+    }
+  }
+
+  if find_broken(partition, neighbors) is some(label) { fail :region_in_pieces(label) }
+}

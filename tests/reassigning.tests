@@ -1,0 +1,172 @@
+// Examples of handing items to another region.
+import regions { Barrier, Grouping, Item, Link, Options, grid_links, group, reassign }
+
+// A map and an answer for it.
+type Drawn { items: List<Item>, links: List<Link>, options: Options, answer: Grouping }
+
+// Each cell weighs 1 if no weights are given.
+fn grid(width: Size, values: [F64], options: Options, weights: [Int] = []) -> Drawn {
+  items = List.filled_by(values.size, at => {
+    Item { features: [values[at]], weight: if weights.is_empty() { 1 } else { weights[at] } }
+  })
+
+  links = grid_links(width, values.size / width)
+  Drawn { items, links, options, answer: group(items, links, options) }
+}
+
+fn road(options: Options = Options { region_count: 2 }, weights: [Int] = []) -> Drawn {
+  grid(6, [1.0, 2.0, 10.0, 11.0, 30.0, 31.0], options, weights)
+}
+
+// The regions are [0, 3], [1, 4] and [2, 5].
+fn columns(barriers: [Barrier] = []) -> Drawn {
+  grid(3, [0.0, 10.0, 20.0, 0.0, 10.0, 20.0], Options { region_count: 3, barriers })
+}
+
+fn Drawn.give(self, moved: [Int], to: Int) -> Drawn {
+  Drawn { ..self, answer: reassign(@items, @links, @options, @answer, moved, to) }
+}
+
+// The message for the request's problem, or "ok".
+fn Drawn.verdict(self, moved: [Int], to: Int) -> Text {
+  _ = @give(moved, to) catch problem { return "{problem}" }
+  "ok"
+}
+
+fn Drawn.members(self) -> List<List<Size>> { @answer.regions.map(region => region.members) }
+
+fn Drawn.means(self) -> List<F64> { @answer.regions.map(region => region.profile[0].mean) }
+
+fn Drawn.borders(self) -> List<(Size, Size, Size, F64)> {
+  @answer.borders.map(border => (border.first, border.second, border.length, border.contrast))
+}
+
+test "one district changes hands, and can be given back" {
+  expect road().members() == [[0, 1, 2, 3], [4, 5]]
+  after = road().give([3], 1)
+  expect after.members() == [[0, 1, 2], [3, 4, 5]]
+  expect after.answer.regions.map(region => region.weight) == [3, 3]
+  expect after.means() == [13.0 / 3.0, 24.0]
+  expect after.answer.regions[0].variation.is_near(146.0 / 3.0, 1e-12)
+  expect after.answer.regions[1].variation == 254.0
+  expect after.borders() == [(0, 1, 1, 1.0)]
+  expect after.give([3], 0) == road()
+}
+
+test "order, repeats and items that are already there don't matter" {
+  moved: List<Int> = each([2, 3], [3, 2], [3, 2, 3, 5])
+  after = road().give(moved, 1)
+  expect after.members() == [[0, 1], [2, 3, 4, 5]]
+  expect after.answer.regions.map(region => region.variation) == [0.5, 401.0]
+  expect after.borders() == [(0, 1, 1, 8.0)]
+  expect road().give([], 1) == road() and road().give([4], 1) == road()
+}
+
+test "a region may go over the maximum" {
+  before = road(Options { region_count: 2, max_weight: 3 })
+  expect before.members() == [[0, 1, 2], [3, 4, 5]]
+  after = before.give([3], 0)
+  expect after.members() == [[0, 1, 2, 3], [4, 5]] and after.answer.overweight == [0]
+  expect after.give([3], 1).answer.overweight.is_empty()
+}
+
+test "an overweight region isn't split afterward, even with no count" {
+  before = grid(6, [0.0, 0.0, 0.0, 9.0, 9.0, 9.0], Options { min_size: 2, max_weight: 3 })
+  after = before.give([3], 0)
+  expect after.members() == [[0, 1, 2, 3], [4, 5]] and after.answer.overweight == [0]
+}
+
+test "regions keep their positions, even out of order" {
+  expect columns().members() == [[0, 3], [1, 4], [2, 5]]
+  after = columns().give([0], 1)
+  expect after.members() == [[3], [0, 1, 4], [2, 5]]
+  expect after.answer.places
+    == [:region(1), :region(1), :region(2), :region(0), :region(1), :region(2)]
+  expect after.borders() == [(0, 1, 2, 5.0), (1, 2, 2, 10.0)]
+  expect after.give([], 0) == after and after.give([0], 0) == columns()
+}
+
+test "regions that come to touch get a border" {
+  after = columns().give([1], 0)
+  expect after.members() == [[0, 1, 3], [4], [2, 5]]
+  expect after.borders() == [(0, 1, 2, 5.0), (0, 2, 1, 10.0), (1, 2, 1, 10.0)]
+}
+
+test "standardizing applies to the new figures" {
+  before = grid(4, [0.0, 0.0, 10.0, 10.0], Options { region_count: 2, standardize: true })
+  expect before.members() == [[0, 1], [2, 3]] and before.borders() == [(0, 1, 1, 2.0)]
+  after = before.give([2], 0)
+  expect after.members() == [[0, 1, 2], [3]] and after.means() == [10.0 / 3.0, 10.0]
+  expect after.answer.regions[0].variation.is_near(8.0 / 3.0, 1e-12)
+  expect after.answer.regions[1].variation == 0.0
+  expect after.borders() == [(0, 1, 1, 0.0)]
+}
+
+test "a missing item or region is named" {
+  expect road().verdict([3, 6], 1) == "item 6 doesn't exist"
+  expect road().give([-1], 1) fails :unknown_item(-1)
+  expect road().give(each([7, Int.max_value()], [Int.max_value(), 7]), 2) fails :unknown_item(7)
+  to = each(2, -1, Int.min_value(), Int.max_value())
+  expect road().verdict([3], to) == "region {to} doesn't exist"
+  expect road().verdict([], to) == "region {to} doesn't exist"
+  expect reassign([], [], Options {}, group([], [], Options {}), [], 0) fails :unknown_region(0)
+}
+
+test "an answer for another number of items is refused, after any problem with the input" {
+  var short = Drawn { ..grid(4, [0.0, 0.0, 10.0, 10.0], Options {}), answer: road().answer }
+  expect short.verdict([each(3, 9)], 1) == "the earlier answer has 6 items, but the map has 4"
+  expect Drawn { ..grid(7, [0.0; 7], Options {}), answer: road().answer }.give(
+    [],
+    0,
+  ) fails :wrong_item_count(7, 6)
+  short.options.max_weight = -1
+  expect short.give([9], 9) fails :max_weight_under_min_weight
+}
+
+test "a region can't be emptied, even with no minimum" {
+  before = road(Options { region_count: 2, min_size: each(0, 1, 2) })
+  expect before.verdict([4, 5], 0) == "region 1 would have no items left"
+}
+
+test "a region can be left right at a minimum, but not under it" {
+  by_size = road(Options { region_count: 2, min_size: 2 })
+  expect by_size.verdict([2, 3], 1) == "ok"
+  expect by_size.verdict([1, 2, 3], 1) == "region 0 would be under min_weight or min_size"
+
+  by_weight = road(Options { region_count: 2, min_weight: 5 }, [2, 2, 1, 4, 3, 3])
+  expect by_weight.give([3, 3], 1).members() == [[0, 1, 2], [3, 4, 5]]
+  expect by_weight.give(each([2, 3], [1, 3]), 1) fails :region_under_minimum(0)
+}
+
+test "a region can't take an item that it doesn't reach" {
+  expect road().verdict([0], 1) == "region 1 wouldn't be in one piece"
+  expect road().give([0, 3], 1) fails :region_in_pieces(1)
+  expect columns([Barrier { one_side: [0], other_side: [1] }]).give([0], 1) fails :region_in_pieces(
+    1
+  )
+}
+
+test "an item that holds its region together can only leave with one of the pieces" {
+  before = columns().give([0], 1)
+  expect before.give([1], 2) fails :region_in_pieces(1)
+  expect before.give([1, 0], 2).members() == [[3], [4], [0, 1, 2, 5]]
+}
+
+test "items can come from several regions at once" {
+  expect columns().give([2, 1], 0).members() == [[0, 1, 2, 3], [4], [5]]
+}
+
+test "an island stays as it is, and its items can't be given away" {
+  barriers = [Barrier { one_side: [0], other_side: [1] }]
+  before = road(Options { min_size: 2, barriers })
+  after = before.give([3], 1)
+  expect after.members() == [[1, 2], [3, 4, 5]]
+  expect after.answer.islands == before.answer.islands and after.answer.places[0] == :island(0)
+  expect before.verdict([3, 0], 1) == "item 0 is on an island, so it can't join a region"
+  expect before.give([each(0, 3)], 2) fails :unknown_region(2)
+}
+
+test "a region's own members can be listed" {
+  before = road()
+  expect before.give(before.answer.regions[0].members[2..], 1).members() == [[0, 1], [2, 3, 4, 5]]
+}
