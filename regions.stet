@@ -102,8 +102,8 @@ pub data Grouping {
 // The total variation inside the regions. Lower is better.
 pub fn Grouping.variation(self) -> F64 { @regions.sum(region => region.variation) }
 
-// Why a call was refused. Items, features, links, barriers and regions are named by their positions
-// in their lists.
+// Why a call was refused. Items, features, links, barriers, regions and islands are named by their
+// positions in their lists.
 pub type Problem =
   | negative_minimum
   | wrong_feature_count(item: Int, expected: Int, found: Int)
@@ -117,12 +117,16 @@ pub type Problem =
   | max_weight_under_min_weight
   // The rest only come from `reassign`.
   | wrong_item_count(in_items: Int, in_answer: Int)
+  | inconsistent_answer
   | unknown_item(item: Int)
   | unknown_region(region: Int)
   | item_on_island(item: Int)
   | region_left_empty(region: Int)
   | region_under_minimum(region: Int)
   | region_in_pieces(region: Int)
+  // These two mean that the earlier answer was for other items, links or options.
+  | no_longer_an_island(island: Int)
+  | too_many_regions
 
 Problem is Shown {
   fn text(self) -> Text {
@@ -142,12 +146,15 @@ Problem is Shown {
       :max_weight_under_min_weight => "max_weight can't be less than min_weight"
       :wrong_item_count(in_items, in_answer) =>
         "the earlier answer has {in_answer.with_noun("item", "items")}, but the map has {in_items}"
+      :inconsistent_answer => "the earlier answer's places and members don't agree"
       :unknown_item(item) => "item {item} doesn't exist"
       :unknown_region(region) => "region {region} doesn't exist"
       :item_on_island(item) => "item {item} is on an island, so it can't join a region"
       :region_left_empty(region) => "region {region} would have no items left"
       :region_under_minimum(region) => "region {region} would be under min_weight or min_size"
       :region_in_pieces(region) => "region {region} wouldn't be in one piece"
+      :no_longer_an_island(island) => "the earlier answer's island {island} is no longer an island"
+      :too_many_regions => "the earlier answer has more regions than region_count"
     }
   }
 }
@@ -173,7 +180,7 @@ pub fn group(items: [Item], links: [Link], options: Options) -> Grouping fails P
 
 // Gives the `moved` items, all at once, to the region at position `to` in an earlier answer for the
 // same map. That may raise the variation, or put the region above the maximum. But it's refused if
-// any region would end up empty, under a minimum or in pieces.
+// any region would end up empty, under a minimum or in pieces. Every figure is worked out afresh.
 pub fn reassign(
   items: [Item],
   links: [Link],

@@ -63,6 +63,7 @@ fn check_barriers(barriers: [Barrier], item_count: Size) fails Problem {
 // A problem names the lowest item that has it, so that the order of `moved` doesn't matter.
 pub fn check_request(item_count: Size, earlier: Grouping, moved: [Int], to: Int) fails Problem {
   if earlier.places.size != item_count { fail :wrong_item_count(item_count, earlier.places.size) }
+  if not is_consistent(earlier) { fail :inconsistent_answer }
   if moved.filter(item => not 0 <= item < item_count).min() is some(item) {
     fail :unknown_item(item)
   }
@@ -71,4 +72,23 @@ pub fn check_request(item_count: Size, earlier: Grouping, moved: [Int], to: Int)
   if moved.filter(item => earlier.places[item] is :island(_)).min() is some(item) {
     fail :item_on_island(item)
   }
+}
+
+// A caller can edit an answer. If its places and members disagreed, going by either of them would
+// move an item that wasn't named.
+fn is_consistent(answer: Grouping) -> Bool {
+  var in_regions = List.filled(answer.regions.size, List<Size>())
+  var on_islands = List.filled(answer.islands.size, List<Size>())
+  for item, place in answer.places {
+    match place {
+      :region(number) if number < in_regions.size => in_regions[number].push(item)
+      :island(number) if number < on_islands.size => on_islands[number].push(item)
+      else => return false
+    }
+  }
+
+  in_regions == answer.regions.map(region => region.members)
+    and on_islands == answer.islands.map(island => island.members)
+    and answer.regions.all(region => not region.members.is_empty())
+    and answer.islands.all(island => not island.members.is_empty())
 }

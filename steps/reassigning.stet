@@ -36,26 +36,44 @@ fn after_moving(earlier: Grouping, moved: [Int], to: Size) -> Partition fails Pr
   }
 }
 
-fn label_of(place: Place, region_count: Size) -> Size {
+fn label_of(place: Place, first_island: Size) -> Size {
   match place {
     :region(number) => number
-    :island(number) => region_count + number
+    :island(number) => first_island + number
   }
 }
 
+// This checks even the groups that no item left or joined, since the map or the options may have
+// changed since the earlier answer.
 fn check_groups(
   items: [Item],
   neighbors: Neighbors,
   partition: Partition,
-  region_count: Size,
+  first_island: Size,
   options: Options,
 ) fails Problem {
   groups = partition.members()
-  for label, members in groups[..region_count] {
-    if not options.qualifies(members.sum(item => items[item].weight), members.size) {
-      fail :region_under_minimum(label)
+  for label, members in groups {
+    qualifies = options.qualifies(members.sum(item => items[item].weight), members.size)
+    if label < first_island {
+      if not qualifies { fail :region_under_minimum(label) }
+    } else if qualifies or touches_another(members, partition.labels, neighbors) {
+      fail :no_longer_an_island(label - first_island)
     }
   }
 
-  if find_broken(partition, neighbors) is some(label) { fail :region_in_pieces(label) }
+  if find_broken(partition, neighbors) is some(label) {
+    if label < first_island { fail :region_in_pieces(label) }
+    fail :no_longer_an_island(label - first_island)
+  }
+
+  if options.region_count is some(count)
+      and first_island > count
+      and groups.any(members => touches_another(members, partition.labels, neighbors)) {
+    fail :too_many_regions
+  }
+}
+
+fn touches_another(members: [Size], labels: [Size], neighbors: Neighbors) -> Bool {
+  members.any(item => neighbors[item].any(other => labels[other] != labels[item]))
 }

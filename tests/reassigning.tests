@@ -1,5 +1,7 @@
 // Examples of handing items to another region.
-import regions { Barrier, Grouping, Item, Link, Options, grid_links, group, reassign }
+import regions {
+  Barrier, Grouping, Island, Item, Link, Options, Region, grid_links, group, reassign,
+}
 
 // A map and an answer for it.
 type Drawn { items: List<Item>, links: List<Link>, options: Options, answer: Grouping }
@@ -16,6 +18,11 @@ fn grid(width: Size, values: [F64], options: Options, weights: [Int] = []) -> Dr
 
 fn road(options: Options = Options { region_count: 2 }, weights: [Int] = []) -> Drawn {
   grid(6, [1.0, 2.0, 10.0, 11.0, 30.0, 31.0], options, weights)
+}
+
+// The island is [0], and the regions are [1, 2, 3] and [4, 5].
+fn road_with_island() -> Drawn {
+  road(Options { min_size: 2, barriers: [Barrier { one_side: [0], other_side: [1] }] })
 }
 
 // The regions are [0, 3], [1, 4] and [2, 5].
@@ -157,8 +164,7 @@ test "items can come from several regions at once" {
 }
 
 test "an island stays as it is, and its items can't be given away" {
-  barriers = [Barrier { one_side: [0], other_side: [1] }]
-  before = road(Options { min_size: 2, barriers })
+  before = road_with_island()
   after = before.give([3], 1)
   expect after.members() == [[1, 2], [3, 4, 5]]
   expect after.answer.islands == before.answer.islands and after.answer.places[0] == :island(0)
@@ -169,4 +175,74 @@ test "an island stays as it is, and its items can't be given away" {
 test "a region's own members can be listed" {
   before = road()
   expect before.give(before.answer.regions[0].members[2..], 1).members() == [[0, 1], [2, 3, 4, 5]]
+}
+
+test "an answer whose places don't match its members is refused" {
+  var edited = road_with_island()
+  edited.answer.places[3] = each(:region(1), :region(2), :island(0), :island(1))
+  expect edited.verdict([each(3, 9)], 1) == "the earlier answer's places and members don't agree"
+}
+
+test "so is one whose members are missing, repeated, made up or out of order" {
+  var edited = road_with_island()
+  members: List<Size> = each([], [1, 2], [1, 2, 3, 3], [1, 2, 3, 4], [1, 2, 3, 9], [3, 2, 1])
+  if each(true, false) {
+    edited.answer.regions[0].members = members
+  } else {
+    edited.answer.islands[0].members = members
+  }
+
+  expect edited.give([], 1) fails :inconsistent_answer
+}
+
+test "so is one with an empty region or island" {
+  var edited = road()
+  if each(true, false) {
+    edited.answer.regions.push(Region { members: [], weight: 0, profile: [], variation: 0.0 })
+  } else {
+    edited.answer.islands.push(Island { members: [], weight: 0 })
+  }
+
+  expect edited.give([3], 1) fails :inconsistent_answer
+}
+
+test "the figures come from today's items and options, even where nothing moved" {
+  var changed = columns()
+  changed.items[5] = Item { features: [30.0], weight: 9 }
+  changed.options.max_weight = 5
+  after = changed.give([each(0, 1)], 1)
+  expect after.means()[2] == 25.0 and after.answer.regions[2].variation == 50.0
+  expect after.answer.regions[2].weight == 10 and after.answer.overweight == [2]
+  expect after.borders()[1] == (1, 2, 2, 15.0)
+  expect changed.give([], 1) == changed.give([1], 1)
+}
+
+test "a region that a change to the map has spoiled is refused, unless the move mends it" {
+  var stricter = road()
+  stricter.options.min_size = 3
+  expect stricter.give([], 0) fails :region_under_minimum(1)
+  expect stricter.verdict([3], 1) == "ok"
+
+  var cut = road()
+  cut.links.retain(link => link != (2, 3))
+  expect cut.give([], 1) fails :region_in_pieces(0)
+  expect cut.verdict([3], 1) == "ok"
+}
+
+test "an island that now qualifies, touches something or has come apart is refused" {
+  var changed = road_with_island()
+  if each(true, false) { changed.options.min_size = 1 } else { changed.options.barriers = [] }
+  expect changed.verdict([3], 1) == "the earlier answer's island 0 is no longer an island"
+
+  var apart = road(Options { min_size: 3, barriers: [Barrier { one_side: [1], other_side: [2] }] })
+  apart.links.retain(link => link != (0, 1))
+  expect apart.give([], 0) fails :no_longer_an_island(0)
+}
+
+test "more regions than the count are refused, unless none of them touch" {
+  var fewer = road()
+  fewer.options.region_count = 1
+  expect fewer.verdict([], 0) == "the earlier answer has more regions than region_count"
+  fewer.options.barriers = [Barrier { one_side: [3], other_side: [4] }]
+  expect fewer.verdict([], 0) == "ok"
 }
