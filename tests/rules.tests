@@ -1,6 +1,6 @@
 // The rules in NOTES.md, on random maps.
 import random
-import regions { Item, Options, grid_links, group }
+import regions { Grouping, Item, Options, grid_links, group }
 import ./model { World, deviation, is_close, least_precise, mean }
 
 test "every region is connected and meets the minimums" (seed: Int) {
@@ -79,7 +79,11 @@ test "no region straddles two clearly different patches" (seed: Int) {
 
 test "a profile describes its region's members" (seed: Int) {
   world = World.of_each_kind(seed)
-  for region in group(world.items, world.links, world.options).regions {
+  check_profiles(world, group(world.items, world.links, world.options))
+}
+
+pub fn check_profiles(world: World, grouping: Grouping) {
+  for region in grouping.regions {
     expect is_close(region.variation, world.variation(region.members), least_precise)
     expect region.profile.size == world.items[0].features.size
     for feature, summary in region.profile {
@@ -96,7 +100,10 @@ test "a profile describes its region's members" (seed: Int) {
 
 test "there's a border, with its contrast, just where two regions touch" (seed: Int) {
   world = World.of_each_kind(seed)
-  grouping = group(world.items, world.links, world.options)
+  check_borders(world, group(world.items, world.links, world.options))
+}
+
+pub fn check_borders(world: World, grouping: Grouping) {
   var found = 0
   for first, one in grouping.regions {
     for second in first + 1..grouping.regions.size {
