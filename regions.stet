@@ -189,6 +189,16 @@ pub fn reassign(
   moved: [Int],
   to: Int,
 ) -> Grouping fails Problem {
+  claim if succeeds {
+    is_valid_input(items, links, options) and earlier.is_valid_request(items.size, moved, to)
+  }
+
+  claim if succeeds { result.is_after_moving(earlier, moved, to) }
+  claim if succeeds { result.keeps_rules(items, links, options) }
+  claim if succeeds { result.has_real_borders(links, options.barriers) }
+  claim if succeeds { result.has_every_border(links, options.barriers) }
+  claim if succeeds { result.lists_overweight(options) }
+
   hand_over(items, links, options, earlier, moved, to)
 }
 
@@ -264,6 +274,40 @@ pub spec fn has_valid_weights(items: [Item]) -> Bool {
 pub spec fn Barrier.is_valid(self, item_count: Int) -> Bool {
   (every item in @one_side { 0 <= item < item_count })
     and every item in @other_side { 0 <= item < item_count and not @one_side.has(item) }
+}
+
+// The earlier answer is in good order, and has each of the items and the region.
+pub spec fn Grouping.is_valid_request(self, item_count: Int, moved: [Int], to: Int) -> Bool {
+  @places.size == item_count
+    and @lists_each_item_once()
+    and @has_no_empty_group()
+    and (every item in moved { 0 <= item < item_count and @places[item] is :region(_) })
+    and 0 <= to < @regions.size
+}
+
+// The moved items are in region `to`, and every other item's region or island is at the position
+// where it was.
+pub spec fn Grouping.is_after_moving(self, earlier: Grouping, moved: [Int], to: Int) -> Bool {
+  @regions.size == earlier.regions.size
+    and @islands.size == earlier.islands.size
+    and @places.size == earlier.places.size
+    and every item, place in @places {
+      if moved.has(item) {
+        place is :region(number) and number == to
+      } else {
+        place == earlier.places[item]
+      }
+    }
+}
+
+// The rules about which items may make up the regions and islands.
+pub spec fn Grouping.keeps_rules(self, items: [Item], links: [Link], options: Options) -> Bool {
+  @lists_each_item_once()
+    and @has_no_empty_group()
+    and @follows_minimums(items, options)
+    and @is_connected(links, options.barriers)
+    and @has_isolated_islands(links, options.barriers)
+    and @is_within_count(links, options)
 }
 
 // Each item is a member of the one region or island that its place names, and of no other.

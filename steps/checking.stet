@@ -1,5 +1,5 @@
 // Refuses bad input, so that the other steps needn't look for it.
-import ../regions { Barrier, Grouping, Item, Link, Options, Problem, max_feature }
+import ../regions { Barrier, Grouping, Item, Link, Options, Place, Problem, max_feature }
 
 pub fn check_input(items: [Item], links: [Link], options: Options) fails Problem {
   claim fails == not regions.is_valid_input(items, links, options)
@@ -62,6 +62,8 @@ fn check_barriers(barriers: [Barrier], item_count: Size) fails Problem {
 
 // A problem names the lowest item that has it, so that the order of `moved` doesn't matter.
 pub fn check_request(item_count: Size, earlier: Grouping, moved: [Int], to: Int) fails Problem {
+  claim fails == not earlier.is_valid_request(item_count, moved, to)
+
   if earlier.places.size != item_count { fail :wrong_item_count(item_count, earlier.places.size) }
   if not is_consistent(earlier) { fail :inconsistent_answer }
   if moved.filter(item => not 0 <= item < item_count).min() is some(item) {
@@ -77,9 +79,19 @@ pub fn check_request(item_count: Size, earlier: Grouping, moved: [Int], to: Int)
 // A caller can edit an answer. If its places and members disagreed, going by either of them would
 // move an item that wasn't named.
 fn is_consistent(answer: Grouping) -> Bool {
+  claim result == (answer.lists_each_item_once() and answer.has_no_empty_group())
+
   var in_regions = List.filled(answer.regions.size, List<Size>())
   var on_islands = List.filled(answer.islands.size, List<Size>())
   for item, place in answer.places {
+    invariant every number, list in in_regions {
+      regions.are_all_at(list, answer.places[..item], :region(number))
+    }
+
+    invariant every number, list in on_islands {
+      regions.are_all_at(list, answer.places[..item], :island(number))
+    }
+
     match place {
       :region(number) if number < in_regions.size => in_regions[number].push(item)
       :island(number) if number < on_islands.size => on_islands[number].push(item)
@@ -87,8 +99,27 @@ fn is_consistent(answer: Grouping) -> Bool {
     }
   }
 
+  prove every number, list in in_regions {
+    if answer.lists_each_item_once() { list == answer.regions[number].members }
+  } by {
+    members_are_unique(list, answer.regions[number].members, answer.places, :region(number))
+  }
+
+  prove every number, list in on_islands {
+    if answer.lists_each_item_once() { list == answer.islands[number].members }
+  } by {
+    members_are_unique(list, answer.islands[number].members, answer.places, :island(number))
+  }
+
   in_regions == answer.regions.map(region => region.members)
     and on_islands == answer.islands.map(island => island.members)
     and answer.regions.all(region => not region.members.is_empty())
     and answer.islands.all(island => not island.members.is_empty())
+}
+
+proof fn members_are_unique(these: [Size], those: [Size], places: [Place], place: Place) {
+  require regions.are_all_at(these, places, place), regions.are_all_at(those, places, place)
+  claim these == those
+
+  same_members_sorted(these, those, (a, b) => a < b)
 }

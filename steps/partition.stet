@@ -44,8 +44,16 @@ pub data EmptyGroup { label: Size }
 
 // Each group keeps its label, which has to be less than `count`.
 pub fn Partition.numbered(take labels: List<Size>, count: Size) -> Partition fails EmptyGroup {
+  claim succeeds == every label in 0..count { labels.has(label) }
+  claim if succeeds { result.labels == labels and result.count == count }
+
   var is_used = List.filled(count, false)
-  for label in labels { is_used[label] = true }
+  for at, label in labels {
+    invariant every each in 0..count { is_used[each] == labels[..at].has(each) }
+
+    is_used[label] = true
+  }
+
   if is_used.find(false) is some(label) { fail EmptyGroup { label } }
   Partition { labels, count }
 }

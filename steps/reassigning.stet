@@ -4,11 +4,14 @@
 // region's label is its position, and the islands' labels follow those.
 import ../regions { Grouping, Item, Link, Options, Place, Problem }
 import ./checking { check_input, check_request }
+import ./counting { are_apart, is_region, regions_under }
 import ./partition { Partition }
 import ./pieces { find_broken }
 import ./points { Points }
 import ./reporting { report }
+import ./settling { are_settled, is_alone, is_enough }
 import ./touching { Neighbors, find_neighbors }
+import ./wholeness { are_whole, is_mutual }
 
 pub fn hand_over(
   items: [Item],
@@ -24,12 +27,25 @@ pub fn hand_over(
   partition = after_moving(earlier, moved, to)
   check_groups(items, neighbors, partition, earlier.regions.size, options)
   points = if options.standardize { Points.standardized(items) } else { Points.of(items) }
-  report(items, points, neighbors, partition, options)
+  prove are_settled(partition.labels, items, neighbors, options)
+  later = report(items, points, neighbors, partition, options)
+  proof wholeness.whole_is_connected(later, partition.labels, neighbors, links, options.barriers)
+  proof regions_come_first(partition, earlier.regions.size, items, neighbors, options)
+  prove later.is_after_moving(earlier, moved, to)
+  later
 }
 
 fn after_moving(earlier: Grouping, moved: [Int], to: Size) -> Partition fails Problem {
+  claim if succeeds { has_moved_labels(result, earlier, moved, to) }
+
   var labels = earlier.places.map(place => label_of(place, earlier.regions.size))
-  for item in moved { labels[item] = to }
+  for at, item in moved {
+    invariant labels.size == earlier.places.size and every each, place in earlier.places {
+      labels[each] == if moved[..at].has(each) { to } else { label_at(place, earlier.regions.size) }
+    }
+
+    labels[item] = to
+  }
 
   Partition.numbered(labels, earlier.regions.size + earlier.islands.size) catch empty {
     fail :region_left_empty(empty.label)
@@ -52,9 +68,20 @@ fn check_groups(
   first_island: Size,
   options: Options,
 ) fails Problem {
+  proved require neighbors.size == items.size and partition.labels.size == items.size
+  proved require is_mutual(neighbors)
+  claim succeeds == is_allowed(partition, first_island, items, neighbors, options)
+
   groups = partition.members()
   for label, members in groups {
-    qualifies = options.qualifies(members.sum(item => items[item].weight), members.size)
+    invariant every earlier in 0..label {
+      is_right_kind(earlier, partition.labels, first_island, items, neighbors, options)
+    }
+
+    weight = members.sum(item => items[item].weight)
+    prove members.size == settling.group_size(partition.labels, label)
+      and weight == settling.group_weight(partition.labels, items, label)
+    qualifies = options.qualifies(weight, members.size)
     if label < first_island {
       if not qualifies { fail :region_under_minimum(label) }
     } else if qualifies or touches_another(members, partition.labels, neighbors) {
@@ -67,6 +94,7 @@ fn check_groups(
     fail :no_longer_an_island(label - first_island)
   }
 
+  prove every item, label in partition.labels { groups[label].has(item) }
   if options.region_count is some(count)
       and first_island > count
       and groups.any(members => touches_another(members, partition.labels, neighbors)) {
@@ -76,4 +104,67 @@ fn check_groups(
 
 fn touches_another(members: [Size], labels: [Size], neighbors: Neighbors) -> Bool {
   members.any(item => neighbors[item].any(other => labels[other] != labels[item]))
+}
+
+spec fn label_at(place: Place, first_island: Int) -> Int {
+  match place {
+    :region(number) => number
+    :island(number) => first_island + number
+  }
+}
+
+spec fn has_moved_labels(partition: Partition, earlier: Grouping, moved: [Int], to: Int) -> Bool {
+  partition.count == earlier.regions.size + earlier.islands.size
+    and partition.labels.size == earlier.places.size
+    and every item, place in earlier.places {
+      partition.labels[item]
+        == if moved.has(item) { to } else { label_at(place, earlier.regions.size) }
+    }
+}
+
+// A region meets the minimums. An island doesn't, and touches nothing.
+spec fn is_right_kind(
+  label: Int,
+  labels: [Size],
+  first_island: Int,
+  items: [Item],
+  neighbors: Neighbors,
+  options: Options,
+) -> Bool {
+  is_enough(labels, items, options, label) == (label < first_island)
+    and (label < first_island or is_alone(labels, neighbors, label))
+}
+
+// `keeps_rules`, in terms of labels.
+spec fn is_allowed(
+  partition: Partition,
+  first_island: Int,
+  items: [Item],
+  neighbors: Neighbors,
+  options: Options,
+) -> Bool {
+  are_whole(partition.labels, neighbors)
+    and (first_island <= (options.region_count else first_island)
+      or are_apart(partition.labels, neighbors))
+    and every label in 0..partition.count {
+      is_right_kind(label, partition.labels, first_island, items, neighbors, options)
+    }
+}
+
+// This is why `report` puts each region and island back at its position.
+proof fn regions_come_first(
+  partition: Partition,
+  first_island: Size,
+  items: [Item],
+  neighbors: Neighbors,
+  options: Options,
+) {
+  require is_allowed(partition, first_island, items, neighbors, options)
+  claim every label in 0..partition.count {
+    is_region(partition.labels, items, options, label) == (label < first_island)
+  }
+
+  claim every label in 0..=partition.count {
+    regions_under(partition.labels, items, options, label) == min(label, first_island)
+  }
 }

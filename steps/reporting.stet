@@ -22,6 +22,11 @@ internal fn report(
   claim result.lists_each_item_once() and result.follows_minimums(items, options)
   claim result.has_no_empty_group() and result.lists_overweight(options)
   claim result.regions.size == regions_under(partition.labels, items, options, partition.count)
+  claim result.regions.size + result.islands.size == partition.count
+  claim every item, label in partition.labels {
+    is_place_of(result.places[item], label, partition.labels, items, options)
+  }
+
   claim are_islands_alone(result.places, neighbors)
   claim every border in result.borders {
     is_real(border.first, border.second, result.places, neighbors)
@@ -37,6 +42,11 @@ internal fn report(
     invariant group_places.size == label
       and holds_each_group(group_places, regions, islands, groups)
     invariant regions.size == regions_under(partition.labels, items, options, label)
+    invariant regions.size + islands.size == label
+    invariant every earlier, place in group_places {
+      is_place_of(place, earlier, partition.labels, items, options)
+    }
+
     invariant every earlier, place in group_places {
       place is :region(_) or not settling.is_enough(partition.labels, items, options, earlier)
     }
@@ -110,6 +120,22 @@ fn find_borders(points: Points, neighbors: Neighbors, places: [Place]) -> List<B
   }
 
   borders.values().sorted_by(border => (border.first, border.second))
+}
+
+// Regions are in order of their labels, and so are islands.
+spec fn is_place_of(
+  place: Place,
+  label: Int,
+  labels: [Size],
+  items: [Item],
+  options: Options,
+) -> Bool {
+  is_region = counting.is_region(labels, items, options, label)
+  match place {
+    :region(number) => is_region and number == regions_under(labels, items, options, label)
+    :island(number) =>
+      not is_region and number == label - regions_under(labels, items, options, label)
+  }
 }
 
 // Each group has a place of its own, which holds its members, and there are no other places.
