@@ -189,8 +189,15 @@ pub fn reassign(
   moved: [Int],
   to: Int,
 ) -> Grouping fails Problem {
-  claim if succeeds {
+  spec is_valid =
     is_valid_input(items, links, options) and earlier.is_valid_request(items.size, moved, to)
+  claim if succeeds { is_valid }
+
+  // A valid request is only refused if carrying it out would break a rule.
+  claim if fails and is_valid {
+    every answer: Grouping {
+      not (answer.is_after_moving(earlier, moved, to) and answer.keeps_rules(items, links, options))
+    }
   }
 
   claim if succeeds { result.is_after_moving(earlier, moved, to) }

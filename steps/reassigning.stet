@@ -25,6 +25,14 @@ pub fn hand_over(
   check_request(items.size, earlier, moved, to)
   neighbors = find_neighbors(items.size, links, options.barriers)
   partition = after_moving(earlier, moved, to)
+  prove every answer: Grouping {
+    if answer.is_after_moving(earlier, moved, to) and answer.keeps_rules(items, links, options) {
+      is_allowed(partition, earlier.regions.size, items, neighbors, options)
+    }
+  } by {
+    rules_are_enough(answer, partition, items, links, neighbors, options)
+  }
+
   check_groups(items, neighbors, partition, earlier.regions.size, options)
   points = if options.standardize { Points.standardized(items) } else { Points.of(items) }
   prove are_settled(partition.labels, items, neighbors, options)
@@ -37,6 +45,13 @@ pub fn hand_over(
 
 fn after_moving(earlier: Grouping, moved: [Int], to: Size) -> Partition fails Problem {
   claim if succeeds { has_moved_labels(result, earlier, moved, to) }
+  claim every answer: Grouping {
+    if answer.is_after_moving(earlier, moved, to)
+        and answer.lists_each_item_once()
+        and answer.has_no_empty_group() {
+      succeeds
+    }
+  }
 
   var labels = earlier.places.map(place => label_of(place, earlier.regions.size))
   for at, item in moved {
@@ -45,6 +60,16 @@ fn after_moving(earlier: Grouping, moved: [Int], to: Size) -> Partition fails Pr
     }
 
     labels[item] = to
+  }
+
+  prove every answer: Grouping {
+    if answer.is_after_moving(earlier, moved, to)
+        and answer.lists_each_item_once()
+        and answer.has_no_empty_group() {
+      every label in 0..answer.regions.size + answer.islands.size { labels.has(label) }
+    }
+  } by {
+    uses_every_label(answer, labels)
   }
 
   Partition.numbered(labels, earlier.regions.size + earlier.islands.size) catch empty {
@@ -166,5 +191,48 @@ proof fn regions_come_first(
 
   claim every label in 0..=partition.count {
     regions_under(partition.labels, items, options, label) == min(label, first_island)
+  }
+}
+
+spec fn are_labels_of(answer: Grouping, labels: [Size]) -> Bool {
+  labels.size == answer.places.size
+    and every item, place in answer.places { labels[item] == label_at(place, answer.regions.size) }
+}
+
+proof fn uses_every_label(answer: Grouping, labels: List<Size>) {
+  require are_labels_of(answer, labels), answer.lists_each_item_once(), answer.has_no_empty_group()
+  claim every label in 0..answer.regions.size + answer.islands.size { labels.has(label) }
+
+  prove every label in 0..answer.regions.size + answer.islands.size { labels.has(label) } by {
+    prove labels[members_at(answer, label)[0]] == label
+  }
+}
+
+spec fn members_at(answer: Grouping, label: Int) -> [Size] {
+  if answer.regions.get(label) is some(region) { return region.members }
+  if answer.islands.get(label - answer.regions.size) is some(island) { island.members } else { [] }
+}
+
+// `check_groups` asks no more than the rules do.
+proof fn rules_are_enough(
+  answer: Grouping,
+  partition: Partition,
+  items: [Item],
+  links: [Link],
+  neighbors: Neighbors,
+  options: Options,
+) {
+  require answer.keeps_rules(items, links, options), are_labels_of(answer, partition.labels)
+  require partition.count == answer.regions.size + answer.islands.size
+  require neighbors.size == items.size, partition.labels.size == items.size
+  require touching.lists_touching(neighbors, links, options.barriers)
+  claim is_allowed(partition, answer.regions.size, items, neighbors, options)
+
+  prove wholeness.are_same_groups(partition.labels, answer.places)
+  prove are_whole(partition.labels, neighbors)
+  prove every label in 0..partition.count {
+    is_right_kind(label, partition.labels, answer.regions.size, items, neighbors, options)
+  } by {
+    settling.members_add_up(members_at(answer, label), partition.labels, items, label)
   }
 }

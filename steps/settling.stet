@@ -115,3 +115,17 @@ pub proof fn move_adds_up(
         == group_weight(before, items, label) + change * items[item].weight
   }
 }
+
+// However a group's members were listed, they have its size and weight.
+pub proof fn members_add_up(members: [Size], labels: [Size], items: [Item], label: Size) {
+  require regions.are_all_at(members, labels, label)
+  claim members.size == group_size(labels, label)
+  claim regions.weight_of(members, items) == group_weight(labels, items, label)
+
+  found = range_list(0, labels.size).filter(item => labels[item] == label)
+  prove every member in members { found.has(member) } by {
+    prove range_list(0, labels.size)[member] == member
+  }
+
+  same_members_sorted(found, members, (a, b) => a < b)
+}
