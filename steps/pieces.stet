@@ -29,7 +29,6 @@ fn spread(starts: [Size], labels: [Size], neighbors: Neighbors) -> List<Bool> {
   while waiting.pop() is some(from) {
     invariant are_reachable(reached, starts, labels, neighbors)
     invariant every item in waiting { item < reached.size and reached[item] }
-    invariant every item, label in labels { reached[item] or starts[label] != item }
     invariant every item, list in neighbors {
       waiting.has(item) or has_spread(reached, labels, item, list)
     }

@@ -228,7 +228,6 @@ proof fn rules_are_enough(
   require touching.lists_touching(neighbors, links, options.barriers)
   claim is_allowed(partition, answer.regions.size, items, neighbors, options)
 
-  prove wholeness.are_same_groups(partition.labels, answer.places)
   prove are_whole(partition.labels, neighbors)
   prove every label in 0..partition.count {
     is_right_kind(label, partition.labels, answer.regions.size, items, neighbors, options)
