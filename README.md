@@ -1,5 +1,5 @@
 # regions
-Groups cells, districts or other linked items into connected regions of similar values, each of which meets a minimum weight and size. You can also ask for a number of regions, and a maximum weight. Use it for sales territories, image segments or survey zones. You get the regions, their profiles, the contrast along each border, and any islands that are too small to qualify.
+Groups cells, districts or other linked items into connected regions of similar values, each of which meets a minimum weight and size. You can also ask for a number of regions, and a maximum weight, and then move items between regions by hand. Use it for sales territories, image segments or survey zones. You get the regions, their profiles, the contrast along each border, and any islands that are too small to qualify.
 
 Add it to a Stet program with `stet add PATH/TO/THIS/FOLDER local/regions`.
 
@@ -88,7 +88,7 @@ AAAABCCCCCCDDDDD
 
 Connected regions, the minimums and barriers come first, then the count, then the maximum, and then low variation. Either option works alone, and neither changes the islands.
 
-**Promised:**
+**Promised by `group`:**
 - There are never more regions than the count, unless more separate parts of the map than that meet the minimums. Each of those is then one region.
 - The count is met if the same call without these two options gives that many regions or more. Otherwise you get no fewer than that call gives. Where the links form no loops, as on branching roads, no division comes closer to the count.
 - `overweight` has the positions of just the regions that are above the maximum, in ascending order. A region may weigh exactly the maximum.
@@ -102,6 +102,54 @@ Connected regions, the minimums and barriers come first, then the count, then th
 With 80% to 120% of a fair share, both were met on all of 400 made-up counties, for teams of 8, 20 and 50. Misses are common once the gap between the minimum and the maximum is smaller than the heavier items. On branching roads with up to 50 territories, up to one map in ten was missed.
 
 **Set the maximum above a fair share,** which is the total weight divided by the count. When the count makes the maximum impossible, a few regions may take all the extra weight, and can then weigh several times the maximum. On one road of 1,000 equal weights, a count of 20 and a maximum of 40 left one region weighing 240. With a maximum of 60, none was over it.
+
+## Handing districts to another territory
+`reassign` takes the items, links and options, an earlier answer for them, a list of items, and the position of the region that gets them. It returns a new answer, which can be reassigned again.
+
+```stet
+import local/regions { Item, Options, grid_links }
+
+fn main() {
+  items = [1.0, 2.0, 10.0, 11.0, 30.0, 31.0].map(income => Item { features: [income] })
+  links = grid_links(6, 1)
+  options = Options { region_count: 2, max_weight: 3 }
+  team = ["Ana", "Ben"]
+  drawn = regions.group(items, links, options)
+
+  // District 3 went to Ben, but Ana has an old customer there.
+  changed = regions.reassign(items, links, options, drawn, [3], 0)
+  for number, region in changed.regions {
+    Console.print("{team[number]}: {drawn.regions[number].members} is now {region.members}")
+  }
+
+  for number in changed.overweight { Console.print("{team[number]} is over the maximum") }
+
+  // District 0 is at the other end of the road from Ben's.
+  _ = regions.reassign(items, links, options, changed, [0], 1) catch problem {
+    Console.print("refused: {problem}")
+  }
+}
+```
+```text
+Ana: [0, 1, 2] is now [0, 1, 2, 3]
+Ben: [3, 4, 5] is now [4, 5]
+Ana is over the maximum
+refused: region 1 wouldn't be in one piece
+```
+
+The listed items move all at once, and no others do. Their order doesn't matter, and nor do repeats or items that are already there. The move may raise the variation or put a region above the maximum, and no trading or redrawing follows. Every region keeps its position, even if the regions are then out of order by first member. All the figures are worked out afresh from the items, links and options that you pass, which takes up to about a second for a million items.
+
+A refused request moves nothing. Any problem that `group` would find with the input comes before these:
+
+| Problem | What's wrong |
+|-|-|
+| `wrong_item_count` | The earlier answer has a different number of items. |
+| `inconsistent_answer` | The earlier answer was edited, so that its places and members disagree, or a list of members is empty or out of order. |
+| `unknown_item`, `unknown_region` | A listed item, or the region, doesn't exist. |
+| `item_on_island` | A listed item is on an island, so it touches no region. |
+| `region_left_empty`, `region_under_minimum` | A region would have no items, or be under `min_weight` or `min_size`. |
+| `region_in_pieces` | A region would be cut in two, or get items that it doesn't reach. List the piece that's cut off, or the items in between, as well. |
+| `no_longer_an_island`, `too_many_regions` | The items, links or options have changed, and the earlier answer doesn't fit them. Group the map again. |
 
 ## How it works
 *Variation* is the sum of the squared distances from items' features to their region's mean.
@@ -130,7 +178,13 @@ These hold for every input, whenever `group` returns.
 - Trading makes no more than `max_passes` passes, and only stops sooner after one that moved nothing.
 - `group` fails just when the input is invalid.
 
-No proof says anything about a floating-point figure, or that `group` finishes without a panic.
+These hold whenever `reassign` returns, whatever earlier answer it's given.
+- The listed items are in the chosen region, and every other item is where it was. Every region and island keeps its position, and their members are ascending.
+- The new answer keeps the rules: every item is in just the region or island that `places` says, each of those is connected and not empty, every region meets the minimums, no island does or touches anything else, and there are no more regions than the count unless none touch.
+- The weights, `overweight` and which regions have a border are right for the new regions.
+- It fails just when the input is invalid, the earlier answer has the wrong number of items or is inconsistent, a listed item isn't in a region, the chosen region doesn't exist, or the new answer would break one of those rules.
+
+No proof says anything about a floating-point figure, or that either call finishes without a panic.
 
 ## What's only tested
 These are tested on random maps of up to 49 items, with and without `standardize`. Their features are near 0, in mixed units, as far from 0 as 1e16, tiny, or mixed with outliers up to 1e100.
@@ -140,6 +194,7 @@ These are tested on random maps of up to 49 items, with and without `standardize
 - **That there are never too few regions,** and that no overweight region is left that one cut would split. On maps with no loops and up to 11 items, the count is compared with every possible division.
 - **That each trade lowers the variation,** going by exact sums, or lightens an overweight region, and that no helpful move is left at the end. Trading relies on the first of those to finish. A gain can be too small to show in the total, whose last digits may then go up.
 - **The numbers** in profiles, variations, lengths and contrasts, to nine digits.
-- That regions, islands and borders come in order, and that trading keeps the number of regions if there's no maximum.
+- **The numbers after a reassignment, and which problem refuses one.** Runs of random requests are compared with a slow, plain version. A request that moves nothing has to give back an equal answer.
+- That borders come in order, and so do `group`'s regions and islands, and that trading keeps the number of regions if there's no maximum.
 
-Examples test which `Problem` is reported and `grid_links`, that the attempts succeed on counties, roads and a checkerboard, and that answers with no count or maximum are what they always were. Trading is tested to finish within 50 passes on long, thin maps of 3,000 items. Scripts check that maps of 160,000 items finish in time, that a million cells are divided among a team in 30 seconds, and that a program which imports the package can be released.
+Examples test which `Problem` is reported and `grid_links`, that the attempts succeed on counties, roads and a checkerboard, and that answers with no count or maximum are what they always were. Trading is tested to finish within 50 passes on long, thin maps of 3,000 items. Scripts check that maps of 160,000 items finish in time, that a million cells are divided among a team in 30 seconds, that maps of a million are reassigned in time, and that a program which imports the package can be released.
