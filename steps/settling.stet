@@ -128,4 +128,9 @@ pub proof fn members_add_up(members: [Size], labels: [Size], items: [Item], labe
   }
 
   same_members_sorted(found, members, (a, b) => a < b)
+
+  // An importer's proof fails without these, though ours doesn't.
+  weight = found.sum(item => if 0 <= item < items.size { items[item].weight } else { 0 })
+  prove weight == group_weight(labels, items, label)
+  prove weight == regions.weight_of(members, items)  // Nor may this be pruned.
 }

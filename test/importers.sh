@@ -40,3 +40,34 @@ write_program "  claim fails == not regions.is_valid_input(items, links, options
   claim if succeeds { result.has_real_borders(links, options.barriers) }
   claim if succeeds { result.has_every_border(links, options.barriers) }"
 stet release
+
+# The same goes for the claims of reassign.
+cat > src/main.stet <<END
+import local/regions { Grouping, Item, Link, Options }
+
+fn give(items: [Item], links: [Link], options: Options, earlier: Grouping, item: Int) -> Grouping {
+  spec is_valid =
+    regions.is_valid_input(items, links, options) and earlier.is_valid_request(items.size, [item], 0)
+  claim if succeeds { is_valid }
+  claim if fails and is_valid {
+    every answer: Grouping {
+      not (answer.is_after_moving(earlier, [item], 0) and answer.keeps_rules(items, links, options))
+    }
+  }
+
+  claim if succeeds { result.is_after_moving(earlier, [item], 0) }
+  claim if succeeds { result.keeps_rules(items, links, options) }
+  claim if succeeds { result.has_real_borders(links, options.barriers) }
+  claim if succeeds { result.has_every_border(links, options.barriers) }
+  claim if succeeds { result.lists_overweight(options) }
+
+  regions.reassign(items, links, options, earlier, [item], 0)
+}
+
+fn main() {
+  items = [Item { features: [] }]
+  earlier = regions.group(items, [], Options {})
+  Console.print("{give(items, [], Options {}, earlier, 0).regions.size}")
+}
+END
+stet release
