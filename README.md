@@ -165,33 +165,39 @@ With a million items, the maps in bench/main.stet take 1 to 10 seconds on one co
 With a count of 20, the grids of a million cells in bench/team.stet take 1 to 18 seconds, with or without a maximum. A count is slowest where one item touches all the others, and there's no minimum: that took 3 seconds for 160,000 items, and about two minutes for a million.
 
 ## What's proved
-These hold for every input, whenever `group` returns.
-- Every region is connected, after each merge, join and trade, after redrawing and in the result, and so is every island. Redrawing works on a plan, which is only carried out by merging.
-- Every item is in exactly one region or one island, and `places` says which. No region or island is empty.
-- Every region meets both minimums, and its weight is the sum of its members' weights. No island meets both.
-- An island touches nothing outside itself. After merging and redrawing, and after each join and trade, every group that touches another meets both minimums.
-- There are no more regions than the count, unless no two of them touch. One step of that is checked on every call instead: if joining runs out of pairs too soon, it checks that none touch, and would panic otherwise.
-- `overweight` lists just the regions that are above the maximum, in ascending order.
+Two items *touch* if they're linked and aren't on opposite sides of a barrier.
+
+**Every answer from `group` or `reassign` keeps these rules:**
+- Every region and island is in one piece, held together by items that touch.
+- Every item is in exactly one region or one island, and `places` says which. No region or island is empty, and their members are in ascending order.
+- Every region meets both minimums.
+- Every island is under a minimum, and touches nothing outside itself.
+- There are no more regions than the count, unless no two of them touch. In `group`, one step of that is checked on every call instead: it would panic if joining stopped too soon.
+
+**These figures are right in every answer:**
+- A region's or island's weight is the sum of its members' weights.
+- `overweight` lists exactly the regions that are above the maximum, in ascending order.
+- Two regions have a border if they touch, and otherwise don't.
+
+**`group`:**
+- It refuses invalid input, and nothing else. `Problem` in regions.stet lists what's invalid.
+- Regions are also connected and meet the minimums along the way: after merging, after redrawing, and after each join and trade.
 - No trade adds weight to a region so that it ends above the maximum.
-- Two items touch just when they're linked and aren't on opposite sides of a barrier. Only such pairs hold a region together, and two regions have a border just when they have such a pair.
-- The answer is the same, to the last bit, if links are reordered, reversed or repeated.
 - Trading makes no more than `max_passes` passes, and only stops sooner after one that moved nothing.
-- `group` fails just when the input is invalid.
+- The answer is the same, to the last bit, if links are reordered, reversed or repeated.
 
-These hold whenever `reassign` returns, whatever earlier answer it's given.
-- The listed items are in the chosen region, and every other item is where it was. Every region and island keeps its position, and their members are ascending.
-- The new answer keeps the rules: every item is in just the region or island that `places` says, each of those is connected and not empty, every region meets the minimums, no island does or touches anything else, and there are no more regions than the count unless none touch.
-- The weights, `overweight` and which regions have a border are right for the new regions.
-- It fails just when the input is invalid, the earlier answer has the wrong number of items or is inconsistent, a listed item isn't in a region, the chosen region doesn't exist, or the new answer would break one of those rules.
+**`reassign`,** whatever earlier answer it's given:
+- The listed items end up in the chosen region, and every other item stays where it was. Every region and island keeps its position.
+- It refuses invalid input, an earlier answer that's inconsistent or has the wrong number of items, a listed item that isn't in a region, and a region that doesn't exist. Any other request is only refused if the new answer would break one of the five rules above.
 
-No proof says anything about a floating-point figure, or that either call finishes without a panic.
+**What the proofs leave out.** They don't say that a region's items are similar, or that there are enough regions: one region for a whole connected map would satisfy them. Nor do they say that regions are within the maximum, that profiles, variations, border lengths and contrasts are right, or that a call finishes without a panic.
 
 ## What's only tested
 These are tested on random maps of up to 49 items, with and without `standardize`. Their features are near 0, in mixed units, as far from 0 as 1e16, tiny, or mixed with outliers up to 1e100.
 - **Which groups merge.** Each choice of partner is checked against all the others. All of merging is also compared with a slow, plain version, except on maps where two choices tie.
 - **Which items are traded, and where to.** Each pass is compared with a slow, plain version, except on maps with such ties, or with tiny features or outliers. Maps this small never make a pass carry on, so that's tested by itself, for missing no helpful move.
 - **Which regions are joined.** Each join is checked against all the other pairs, and all of joining against a slow, plain version, as far as the first tie.
-- **That there are never too few regions,** and that no overweight region is left that one cut would split. On maps with no loops and up to 11 items, the count is compared with every possible division.
+- **That there are as many regions as promised above,** which may be fewer than the count, and that no overweight region is left that one cut would split. On maps with no loops and up to 11 items, the count is compared with every possible division.
 - **That each trade lowers the variation,** going by exact sums, or lightens an overweight region, and that no helpful move is left at the end. Trading relies on the first of those to finish. A gain can be too small to show in the total, whose last digits may then go up.
 - **The numbers** in profiles, variations, lengths and contrasts, to nine digits.
 - **The numbers after a reassignment, and which problem refuses one.** Runs of random requests are compared with a slow, plain version. A request that moves nothing has to give back an equal answer.
