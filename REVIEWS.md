@@ -34,7 +34,7 @@ README.md or NOTES.md allows each of these, so they aren't bugs, but they could 
 4. **Two regions at the minimum can't swap districts.** On a 2 by 2 grid with `min_size: 2`, [0, 1], [2, 3] can't become [0, 2], [1, 3], since either first step is refused.
 5. **A far-off old customer can't stay with their salesperson.** In the ticket's case 1, giving item 0 to region 1 is refused. SPEC.md asks for that, and it's the first open question in NOTES.md.
 6. **An answer for another map can be accepted.** Case 1's first answer is accepted with that road's items in reverse order, so four districts change hands with no warning.
-7. **Adding a maximum can cause an overweight region.** A grid 3 wide has the weights 8, 6, 5, 6, 7, 1, 9, 2, 7, 7, 4, 8 and the values 4, 8, 3, 5, 7, 1, 1, 3, 7, 7, 7, 6. A count of 2 and a minimum of 28 give weights of 35 and 35. With a maximum of 35 too, they're 34 and 36. That was the only miss in 4,800 such tries.
+7. **Adding a maximum can cause an overweight region.** A grid 3 wide has the weights 8, 6, 5, 6, 7, 1, 9, 2, 7, 7, 4, 8 and the values 4, 8, 3, 5, 7, 1, 1, 3, 7, 7, 7, 6. A count of 2 and a minimum of 28 give weights of 35 and 35. With a maximum of 35 too, they're 34 and 36. That was the only miss on several thousand small maps where the maximum could be met.
 8. **A maximum under a fair share overloads a few regions,** as the ticket settled. On a road with the values 0 to 999, a count of 20 gives a heaviest region of 59, and adding a maximum of 49 makes it 87.
 9. **Means ignore weights.** One household at 100 and a district of 999 at 10 have a mean of 55.
 10. **A region can be on both sides of a barrier.** On a 2 by 2 grid with a barrier between items 0 and 1, a count of 1 joins them by way of 2 and 3.
