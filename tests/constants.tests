@@ -1,0 +1,50 @@
+// With `standardize`, a feature whose values differ only by rounding counts as constant.
+import regions { Grouping, Item, Options, grid_links, group }
+
+// A road with two clear halves, and a second feature that's `usual` everywhere but at item 0.
+fn halved_road(first: F64, usual: F64, standardize: Bool = true) -> Grouping {
+  var items = [10.0, 11.0, 12.0, 50.0, 51.0, 52.0].map(value => Item { features: [value, usual] })
+  items[0].features[1] = first
+  group(items, grid_links(6, 1), Options { standardize, region_count: 2 })
+}
+
+fn members_of(grouping: Grouping) -> List<List<Size>> {
+  grouping.regions.map(region => region.members)
+}
+
+test "a feature's last digit doesn't decide the regions, but still shows in a profile" {
+  grouping = halved_road(0.1 + 0.2, 0.3)
+  expect members_of(grouping) == [[0, 1, 2], [3, 4, 5]]
+  expect grouping.variation().is_near(6.0 / 601.0, 1e-12)
+  expect grouping.borders[0].contrast.is_near(1.8984, 1e-4)
+  summary = grouping.regions[0].profile[1]
+  expect summary.low == 0.3 and summary.high == 0.1 + 0.2
+}
+
+test "a feature counts once its range is over 1e-15 of its largest absolute value" {
+  sign = each(1.0, -1.0)
+  (within, beyond) = each((0.5, 2.0), (1.0, 1.125), (-1.0, -1.125))
+  expect members_of(halved_road(sign * (1e15 + within), sign * 1e15)) == [[0, 1, 2], [3, 4, 5]]
+  expect members_of(halved_road(sign * (1e15 + beyond), sign * 1e15)) == [[0], [1, 2, 3, 4, 5]]
+}
+
+test "without standardize, the last digit still counts" {
+  expect members_of(halved_road(1e18 + 128.0, 1e18, standardize: false)) == [[0], [1, 2, 3, 4, 5]]
+}
+
+test "a tax rate that's worked out gives the same territories as the exact rate" {
+  options = Options { standardize: true, region_count: 8, min_weight: 36_481, max_weight: 54_721 }
+  places = [true, false].map(is_exact => {
+    items = List.filled_by(40 * 40, cell => {
+      (x, y) = (cell % 40, cell / 40)
+      t = max(0, max(12 - (x - 10).abs() - (y - 12).abs(), 9 - (x - 30).abs() - (y - 27).abs()))
+      weight = 100 + 100 * t + 10 * (x * y % 7)
+      rate = if is_exact { 0.03 } else { F64(weight) * 0.03 / F64(weight) }
+      Item { features: [F64(40 + 5 * t + (7 * x + 13 * y) % 11), rate], weight }
+    })
+
+    group(items, grid_links(40, 40), options).places
+  })
+
+  expect places[1] == places[0]
+}
