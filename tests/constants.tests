@@ -1,5 +1,7 @@
 // With `standardize`, a feature whose values differ only by rounding counts as constant.
-import regions { Grouping, Item, Options, grid_links, group }
+import random
+import regions { Grouping, Item, Options, grid_links, group, reassign }
+import ./model { Values, World }
 
 // A road with two clear halves, and a second feature that's `usual` everywhere but at item 0.
 fn halved_road(first: F64, usual: F64, standardize: Bool = true) -> Grouping {
@@ -47,4 +49,34 @@ test "a tax rate that's worked out gives the same territories as the exact rate"
   })
 
   expect places[1] == places[0]
+}
+
+test "a feature that counts as constant shows in the profiles, and nowhere else" (seed: Int) {
+  var rng = random.stream(seed, 5), world = World.random(seed, each(Values.all), standardize: true)
+  if rng.chance(0.5) { world = world.with_maximum(seed) }
+  if rng.chance(0.5) { world = world.with_count(seed) }
+  World { items, links, options, .. } = world
+
+  // Four steps from one F64 to the next are always within the limit.
+  base = rng.normal() * (10.0).powi(rng.between(-290, 99))
+  values = items.map(_ => F64.from_bits(base.bits() + u64(rng.below(5))))
+  feature = rng.below(items[0].features.size + 1)
+  var wider = copy items
+  for item, value in values { wider[item].features.insert(feature, value) }
+
+  expected = group(items, links, options)
+  var answers: List<Grouping> = [group(wider, links, options)]
+  if not expected.regions.is_empty() {
+    answers.push(reassign(wider, links, options, expected, [], 0))
+  }
+
+  for edit answer in answers {
+    for edit region in answer.regions {
+      summary = region.profile.remove(feature)
+      own = region.members.map(item => values[item])
+      expect summary.low == own.min() and summary.high == own.max()
+    }
+
+    expect answer == expected
+  }
 }
