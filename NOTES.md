@@ -19,12 +19,13 @@
 12. With no count, `group` leaves no region overweight if cutting one link would part it into two that meet the minimums.
 13. With neither a count nor a maximum, the code for them changes no answer and takes no time.
 14. A reassignment moves all of the listed items and no others, or is refused and moves none. Every region and island keeps its position.
+15. With `standardize`, a feature that counts as constant changes no region, variation or contrast.
 
 ## Other rules
 - Any two neighbors that touch are compatible, however different they are. So an outlier joins a region.
 - A region may go around the end of a barrier.
 - Weights are whole numbers, and only count toward the minimum and the maximum. Every item counts once in means, variation and contrast.
-- `standardize` goes by every item, even on an island, and by any difference, even one that's only rounding.
+- `standardize` goes by every item, even on an island, both for a feature's deviation and for whether it counts as constant.
 - Merging stops as soon as a group qualifies, and a trade never changes the number of regions. With no count, the number isn't always the most that the minimum allows.
 - An item of weight 0 adds no weight and takes none away. So it may join an overweight region, and only leaves one to lower the variation.
 - An overweight region gives up what it can, even if it can never get within the maximum.
@@ -38,7 +39,7 @@
 - If fewer than one item in 100 moves, the pass goes on with a follow-up, which gives more turns to the items around each change. It does a few passes' worth of work at most, and counts as part of the pass for `max_passes`. So the size of the whole map can affect the order of trades, and with it the regions, in any part of it.
 - A trade that lightens no overweight region has to gain more than a billionth of what the item adds to its region's variation, and more than rounding could explain. Trading ends after a pass that moves nothing.
 - When two merges cost the same after rounding, the one with the smaller group wins. Other ties depend on the order of the items, but never on the order of the links.
-- With `standardize`, a feature whose deviation is 0, or under about 1e-308, has no effect.
+- With `standardize`, a feature whose deviation is under about 1e-308 has no effect.
 - Differences under about 1e-160 count as none in variation and contrast, since their squares round to 0. With `standardize`, that's 1e-160 deviations.
 - Items may have no features, and a weight may be 0. A negative weight or minimum is refused, and so is a total weight that doesn't fit in an Int.
 - A feature has to be a number from -1e100 to 1e100.

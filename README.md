@@ -37,7 +37,7 @@ An item is known by its position in the list. `grouping.places[item]` says which
 | `region_count` | How many regions to make, not counting islands. It has to be at least 1. |
 | `max_weight` | The most that a region should weigh. It can't be under `min_weight`. Regions that end up above it are listed in `grouping.overweight`. |
 | `barriers` | No item on one side of a barrier touches any item on its other side, whatever the links say. |
-| `standardize` | Measures each feature in standard deviations. Set it if your features have different units. Take out no-data values such as -9999 first, since one of them can drown the rest of its feature. |
+| `standardize` | Measures each feature in standard deviations. Set it if your features have different units. Take out no-data values such as -9999 first, since one of them can drown the rest of its feature. A feature counts as constant if its highest and lowest values differ by no more than 1e-15 times the larger of their absolute values. It then adds nothing to variation or contrast, though profiles still describe its true values. |
 | `max_passes` | Limits trading, to save time. By default it goes on until no move helps. |
 
 ## Dividing a map among a team

@@ -32,7 +32,9 @@ pub data Options {
   barriers: List<Barrier> = [],
   // Whether to measure each feature in standard deviations, taken over all the items. Set this if
   // the features have different units, or the one with the largest numbers decides everything.
-  // Variation and contrast are then measured that way too, but profiles keep your units.
+  // Variation and contrast are then measured that way too, but profiles keep your units. A feature
+  // counts as constant, and adds nothing to either, if its highest and lowest values differ by no
+  // more than 1e-15 times the larger of their absolute values.
   standardize: Bool = false,
   // The most passes that trading may make, where 0 only merges. Each takes time roughly in
   // proportion to the map. With none, it goes on until no move helps.

@@ -160,7 +160,7 @@ test "trading doesn't spoil a good merge of features that are far from 0" {
 }
 
 test "standardizing works wherever the features are, and however small" {
-  (base, step) = each((0.0, 1.0), (1e15, 0.125), (-1e100, 1e90), (0.0, 1e-300))
+  (base, step) = each((0.0, 1.0), (1e15, 0.375), (-1e100, 1e90), (0.0, 1e-300))
   items = row([0.0, 1.0, 3.0].map(steps => base + steps * step))
   grouping = group(items, grid_links(3, 1), Options { min_size: 3, standardize: true })
 

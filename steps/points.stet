@@ -13,17 +13,27 @@ pub fn Points.of(items: [Item]) -> Points {
   Points { width, values, scales: List.filled(width, 1.0) }
 }
 
-// The items' features, each measured in its standard deviation.
+// The items' features, each measured in its standard deviation. Those that count as constant are
+// left out, so that they can't affect anything.
 pub fn Points.standardized(items: [Item]) -> Points {
-  var points = Points.of(items)
-  for feature, edit scale in points.scales {
-    deviation = summarize(items.map(item => item.features[feature])).deviation
+  var kept = List<Size>(), scales = List<F64>()
+  for feature in 0..(items.first()?.features.size else 0) {
+    Summary { deviation, low, high, .. } = summarize(items.map(item => item.features[feature]))
+
+    // Close to the limit, this product is exact, and one with 1e-15 wouldn't be.
+    if (high - low) * 1e15 <= max(low.abs(), high.abs()) { continue }
+    kept.push(feature)
 
     // Dividing by less would overflow. Such a feature adds nothing to any distance as it is.
-    if deviation >= F64.smallest_normal() { scale = 1.0 / deviation }
+    scales.push(if deviation >= F64.smallest_normal() { 1.0 / deviation } else { 1.0 })
   }
 
-  points
+  var values = List<F64>()
+  for item in items {
+    for feature in kept { values.push(item.features[feature]) }
+  }
+
+  Points { width: kept.size, values, scales }
 }
 
 // How far item a is above item b in one feature.

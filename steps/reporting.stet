@@ -58,7 +58,7 @@ internal fn report(
       == counting.is_region(partition.labels, items, options, label)
     if options.qualifies(weight, members.size) {
       group_places.push(:region(regions.size))
-      profile = List.filled_by(points.width, feature => {
+      profile = List.filled_by(items[0].features.size, feature => {
         summarize(members.map(item => items[item].features[feature]))
       })
 

@@ -61,7 +61,13 @@ pub fn World.random(seed: Int, values: Values = :near_zero, standardize: Bool = 
   units = List.filled_by(feature_count, feature => {
     column = disguised(items.map(item => item.features[feature]), values, edit rng)
     for item, value in column { items[item].features[feature] = value }
-    if standardize and deviation(column) > 0.0 { deviation(column) } else { 1.0 }
+    if not standardize {
+      1.0
+    } else if is_constant(column) {
+      F64.infinity()
+    } else {
+      deviation(column)
+    }
   })
 
   World { items, links, options, kind: values, units }
@@ -149,6 +155,11 @@ pub fn World.is_too_heavy(self, members: [Size]) -> Bool {
 
 pub fn World.values(self, members: [Size], feature: Int) -> List<F64> {
   members.map(item => @items[item].features[feature])
+}
+
+// Whether `standardize` counts a feature as constant.
+fn is_constant(values: [F64]) -> Bool {
+  values.all(a => values.all(b => a == b or max(a.abs(), b.abs()) / (a - b).abs() >= 1e15))
 }
 
 pub fn mean(values: [F64]) -> F64 { values.sum() / F64(values.size) }
