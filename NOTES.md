@@ -32,7 +32,7 @@
 - With no count, a maximum never gives fewer regions than there would be without it. A heavy region may be split into more pieces than the maximum needs, and is split again after any pass of trading that makes that possible.
 - Trading comes only after joining, so joining starts from what `max_passes: 0` gives.
 - When two joins cost the same, the smaller pair usually wins. Costs that agree to 13 digits may count as the same.
-- Redrawing makes some choices by chance, from a fixed seed, and gives up after an amount of work that goes by the size of the map. So the same input gives the same answer, but a small change to it may redraw every region.
+- Redrawing makes some choices by chance, from a fixed seed, and gives up after an amount of work that goes by the size of the map, or sooner if it's getting nowhere near the count. So the same input gives the same answer, but a small change to it may redraw every region.
 - A bad count is reported before a bad maximum.
 - A trade moves one item. Two regions that are both right at a minimum don't swap a pair of items.
 - A pass of trading takes the items in order, and moves each to the touching region that it adds the least to, of those that have room for it. An item that held its region together when the pass began waits for the next one.

@@ -3,6 +3,7 @@
 // Both sides of a cut are always connected and meet the minimums. The number and the maximum are
 // only aimed for.
 import random { Rng }
+import ./points { Points }
 import ./sweeps { Sweep, Sweeper }
 import ./terrain { Tally, Terrain }
 
@@ -89,21 +90,33 @@ fn best_cut(sweep: Sweep, count: Int, style: Style, edit rng: Rng, terrain: Terr
   }
 
   whole = Pressure.of(tallies[0], count, terrain)
-  (comfort, gains) = if style is :by_chance {
-    (Pressure { fullness: 1.0, thinness: 1.0 }, tallies.map(_ => rng.float()))
+  is_random = style is :by_chance
+  comfort = if is_random {
+    Pressure { fullness: 1.0, thinness: 1.0 }
   } else {
-    (whole.halfway_to_limits(), variation_gains(sweep, tallies, terrain))
+    whole.halfway_to_limits()
   }
+
+  draws = if is_random { tallies.map(_ => rng.float()) } else { [] }
+  sums = if is_random { [] } else { branch_sums(sweep, terrain.points) }
 
   var best: Cut? = none
   for at in 1..tallies.size {
     (branch, rest) = (tallies[at], tallies[0].minus(tallies[at]))
     (inside, outside) = share_out(count, branch, rest, whole, terrain) else continue
-    flaws = Flaws {
+    var flaws = Flaws {
       imbalance: max(count / 4 - min(inside, outside), 0),
       shortfall: count - inside - outside,
       strain: strain(branch, inside, comfort, terrain) + strain(rest, outside, comfort, terrain),
-      variation_change: -gains[at],
+      variation_change: -F64.infinity(),
+    }
+
+    // Most cuts lose whatever they gain, and that takes the longest to work out.
+    if best is some(rival) and rival.flaws.beat(flaws) { continue }
+    flaws.variation_change = -if is_random {
+      draws[at]
+    } else {
+      variation_gain(at, sums, tallies, terrain.points.width)
     }
 
     if not (best is some(rival) and rival.flaws.beat(flaws)) {
@@ -114,21 +127,34 @@ fn best_cut(sweep: Sweep, count: Int, style: Style, edit rng: Rng, terrain: Terr
   best
 }
 
-// For each position, how much the variation falls if its branch is parted from the rest.
-fn variation_gains(sweep: Sweep, tallies: [Tally], terrain: Terrain) -> List<F64> {
-  var gains = List.filled(tallies.size, 0.0)
-  for feature in 0..terrain.points.width {
-    var sums = sweep.items.map(item => terrain.points.gap(item, sweep.items[0], feature))
-    for at in reverse 1..sums.size { sums[sweep.parents[at]] += sums[at] }
-
-    for at in 1..sums.size {
-      (branch, rest) = (F64(tallies[at].size), F64(sums.size - tallies[at].size))
-      gap = sums[at] / branch - (sums[0] - sums[at]) / rest
-      gains[at] += gap * gap * branch * rest / (branch + rest)
-    }
+// For each position, a row that adds up how far its branch's items are from the first item. An
+// item's features are all read at once, since a sweep jumps around in memory.
+fn branch_sums(sweep: Sweep, points: Points) -> List<F64> {
+  width = points.width
+  var sums = List<F64>()
+  sums.reserve(sweep.items.size * width)
+  for item in sweep.items {
+    for feature in 0..width { sums.push(points.gap(item, sweep.items[0], feature)) }
   }
 
-  gains
+  for at in reverse 1..sweep.items.size {
+    parent = sweep.parents[at]
+    for feature in 0..width { sums[parent * width + feature] += sums[at * width + feature] }
+  }
+
+  sums
+}
+
+// How much the variation falls if the branch at this position is parted from the rest.
+fn variation_gain(at: Size, sums: [F64], tallies: [Tally], width: Size) -> F64 {
+  (branch, rest) = (F64(tallies[at].size), F64(tallies.size - tallies[at].size))
+  var gain = 0.0
+  for feature, sum in sums[at * width..(at + 1) * width] {
+    gap = sum / branch - (sums[feature] - sum) / rest
+    gain += gap * gap * branch * rest / (branch + rest)
+  }
+
+  gain
 }
 
 // How close an area's average region would be to the maximum, and to the minimums. At 1 it's right

@@ -33,24 +33,16 @@ internal fn join(
   if count_regions(items, partition.labels, partition.count, options) <= wanted { return partition }
 
   var groups = Groups.merged(items, points, neighbors, options, partition.labels)
-  crossings = find_crossings(groups.labels, neighbors)
-  var pairing = Pairing.new(scene_of(groups, crossings, points, max_weight))
-  var count = count_regions(items, groups.labels, items.size, options)
-  while count > wanted {
-    // After every join, every region is connected and meets the minimums.
-    invariant groups.is_sound(items, neighbors)
-    invariant are_settled(groups.labels, items, neighbors, options)
-    invariant count == regions_under(groups.labels, items, options, items.size)
 
-    crossing = pairing.next(scene_of(groups, crossings, points, max_weight)) else break
-    (a, b) = crossings[crossing]
-    spec before = groups.labels
-    (into, from) = groups.unite(groups.labels[a], groups.labels[b], items, points, neighbors)
-    proof settling.join_keeps_settled(before, groups.labels, items, neighbors, options, from, into)
-    proof counting.join_lowers_count(before, groups.labels, items, options, from, into)
-    count -= 1
-    pairing.note_join(into, from, scene_of(groups, crossings, points, max_weight))
-  }
+  // No join is cheaper than a free one. So while an area of equal values is being gathered up,
+  // there's no need to price all that's around it again and again.
+  free = find_crossings(groups.labels, neighbors).filter(((a, b)) => {
+    groups.centers.cost_of_joining(groups.labels[a], groups.labels[b], points) == 0.0
+  })
+
+  _ = join_across(edit groups, free, wanted, max_weight, items, points, neighbors, options)
+  crossings = find_crossings(groups.labels, neighbors)
+  count = join_across(edit groups, crossings, wanted, max_weight, items, points, neighbors, options)
 
   // Nothing is proved about the pairing, so the claim about the count rests on this.
   if count > wanted and max_weight == Int.max_value() {
@@ -68,6 +60,49 @@ internal fn join(
   }
 
   joined
+}
+
+// Only joins groups that these crossings lead between, and returns how many regions are left.
+fn join_across(
+  edit groups: Groups,
+  crossings: [Crossing],
+  wanted: Int,
+  max_weight: Int,
+  items: [Item],
+  points: Points,
+  neighbors: Neighbors,
+  options: Options,
+) -> Int {
+  proved require every item in items { item.weight >= 0 }
+  proved require every crossing in crossings {
+    crossing.0 < neighbors.size and neighbors[crossing.0].has(crossing.1)
+  }
+
+  proved require groups.is_sound(items, neighbors)
+    and are_settled(groups.labels, items, neighbors, options)
+  claim groups.is_sound(items, neighbors) and are_settled(groups.labels, items, neighbors, options)
+  claim result == regions_under(groups.labels, items, options, items.size)
+
+  var count = count_regions(items, groups.labels, items.size, options)
+  if crossings.is_empty() { return count }
+  var pairing = Pairing.new(scene_of(groups, crossings, points, max_weight))
+  while count > wanted {
+    // After every join, every region is connected and meets the minimums.
+    invariant groups.is_sound(items, neighbors)
+    invariant are_settled(groups.labels, items, neighbors, options)
+    invariant count == regions_under(groups.labels, items, options, items.size)
+
+    crossing = pairing.next(scene_of(groups, crossings, points, max_weight)) else break
+    (a, b) = crossings[crossing]
+    spec before = groups.labels
+    (into, from) = groups.unite(groups.labels[a], groups.labels[b], items, points, neighbors)
+    proof settling.join_keeps_settled(before, groups.labels, items, neighbors, options, from, into)
+    proof counting.join_lowers_count(before, groups.labels, items, options, from, into)
+    count -= 1
+    pairing.note_join(into, from, scene_of(groups, crossings, points, max_weight))
+  }
+
+  count
 }
 
 // Every label has to be under `limit`.

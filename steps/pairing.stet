@@ -3,7 +3,7 @@
 // Each pair is looked after by the group that changed last, and each group has one offer in a heap,
 // for the cheapest pair that it looks after. Until that group changes it can only lose pairs, so an
 // offer that's out of date is never dearer than the one that will replace it.
-import ./centers { Centers, joining_factor }
+import ./centers { Centers }
 import ./points { Points }
 import ./shelves { Entry, Shelf }
 
@@ -20,8 +20,10 @@ pub data Scene {
   max_weight: Int,
 }
 
-// A group shelves its exits once it has looked at each of them about this many times.
-const usual_patience = 16
+// A group shelves its exits once it has looked at each of them about this many times. It waits
+// longer if it has only a few, since it then has little to gain.
+const usual_patience = 4
+const few_exits = 16
 
 // `time` counts the joins, and `visit` counts the searches for an offer. `is_watched` says for each
 // crossing whether it's in some group's `watchers`.
@@ -35,9 +37,10 @@ pub type Pairing {
 }
 
 type Group {
-  // With those in `store`, a crossing to each group that this one could join, and perhaps others.
+  // With those on `shelves`, a crossing to each group that this one could join, and perhaps others.
   exits: List<Size> = [],
-  store: Box<Store>? = none,
+  // Each was filled with under half as many as the one before had then, so there are only a few.
+  shelves: List<Shelf> = [],
   // Shelved crossings that lead here. They become exits again when this group changes.
   watchers: List<Size> = [],
   changed: Size = 0,
@@ -45,9 +48,6 @@ type Group {
   // How many exits it has looked at since it last shelved them.
   work: Size = 0,
 }
-
-// A shelf, with the number of entries and the group's position when it was filled.
-type Store { shelf: Shelf, count: Size, position: List<F64> }
 
 // `size` is what the two groups have together.
 type Offer { cost: F64, size: Size, crossing: Size, time: Size }
@@ -104,10 +104,10 @@ fn Pairing.make_offer(edit self, label: Size, scene: Scene) {
   var exits = @groups[label].exits.take(), best: Offer? = none
   exits.retain(crossing => @consider(crossing, edit best, scene))
 
-  var stored = @groups[label].store.take()
-  if edit stored is some(store) {
-    (size, drift) = (scene.centers.size(label), scene.centers.drift(label, store.position))
-    while store.shelf.take_rival(best?.cost else F64.infinity(), size, drift) is some(crossing) {
+  var shelves = @groups[label].shelves.take()
+  for edit shelf in shelves {
+    while shelf.take_rival(best?.cost else F64.infinity(), scene.centers, scene.points)
+        is some(crossing) {
       if @consider(crossing, edit best, scene) { exits.push(crossing) }
     }
   }
@@ -115,31 +115,34 @@ fn Pairing.make_offer(edit self, label: Size, scene: Scene) {
   if best is some(offer) { @offers.push(offer, is_better) }
   edit group = @groups[label]
   group.work += exits.size
-  is_overworked = group.work > @patience * (@patience + exits.size + (stored?.count else 0))
+  is_overworked = group.work > @patience * (@patience * few_exits + exits.size)
   group.exits = exits
-  group.store = stored
+  group.shelves = shelves
   if is_overworked { @shelve(label, scene) }
 }
 
+// Moves the group's exits to a new shelf, along with what's on any shelves that aren't much larger.
 fn Pairing.shelve(edit self, label: Size, scene: Scene) {
-  @visit += 1
-  var entries = List<Entry>()
-  for crossing in @groups[label].take_exits() {
-    other = @new_partner(crossing, scene) else continue
-    size = scene.centers.size(other)
-    cost = scene.centers.cost_of_joining(label, other, scene.points)
-    distance = (cost / joining_factor(scene.centers.size(label), size)).sqrt()
-    entries.push(Entry { size, distance, crossing })
-    if not replace(edit @is_watched[crossing], true) { @groups[other].watchers.push(crossing) }
+  edit group = @groups[label]
+  while group.shelves.last() is some(shelf) and shelf.count <= 2 * group.exits.size {
+    group.exits.append(shelf.crossings())
+    _ = group.shelves.pop()
   }
 
-  (count, position) = (entries.size, scene.centers.position(label))
-  @groups[label].store = Box.of(Store { shelf: Shelf.of(entries), count, position })
+  @visit += 1
+  var entries = List<Entry>()
+  for crossing in @groups[label].exits.take() {
+    neighbor = @new_partner(crossing, scene) else continue
+    entries.push(Entry { crossing, neighbor })
+    if not replace(edit @is_watched[crossing], true) { @groups[neighbor].watchers.push(crossing) }
+  }
+
+  @groups[label].shelves.push(Shelf.of(label, entries, scene.centers, scene.points))
   @groups[label].work = 0
 }
 
 fn Group.take_exits(edit self) -> List<Size> {
-  if @store.take() is some(store) { @exits.append(store.shelf.crossings()) }
+  for shelf in @shelves.take() { @exits.append(shelf.crossings()) }
   @exits.take()
 }
 

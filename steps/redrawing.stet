@@ -22,6 +22,9 @@ const max_failures = 12
 const max_looks = 16
 const least_work = 25_000_000
 
+// Larger pools get rid of more regions for the same work, but hardly ever this many times as many.
+const max_speedup = 64
+
 // How many pools of one size an item may be in, so that they take time in proportion to the map.
 const max_turns = 3
 
@@ -32,6 +35,7 @@ type Search {
   sweeper: Sweeper,
   rng: Rng,
   max_work: Int,
+  first_count: Int,
   pooled: Int = 0,
   failures: Int = 0,
 }
@@ -83,9 +87,11 @@ pub fn split_quickly(partition: Partition, terrain: Terrain) -> List<Size>? {
 
 // The seed is fixed, so that the same input always gives the same answer.
 fn Search.new(partition: Partition, goal: Goal, terrain: Terrain, max_work: Int) -> Search {
+  draft = Draft.of(partition, terrain)
   Search {
     goal,
-    draft: Draft.of(partition, terrain),
+    first_count: draft.count,
+    draft,
     sweeper: Sweeper.new(terrain.items.size),
     rng: random.new(1),
     max_work,
@@ -106,7 +112,15 @@ fn Search.is_met(self, terrain: Terrain) -> Bool {
 }
 
 fn Search.is_over(self, terrain: Terrain) -> Bool {
-  @is_met(terrain) or @pooled + @sweeper.swept >= @max_work
+  @is_met(terrain) or @pooled + @sweeper.swept >= @max_work or @is_hopeless(terrain)
+}
+
+// Whether regions are going far too slowly to reach the count, as when thousands of specks are shut
+// inside a few that are full.
+fn Search.is_hopeless(self, terrain: Terrain) -> Bool {
+  if @goal is not :fewer or @sweeper.swept <= @max_work / max_looks { return false }
+  at_this_rate = (@first_count - @draft.count + 1) * (@max_work / @sweeper.swept + 1)
+  at_this_rate * max_speedup < @surplus(terrain)
 }
 
 // Regions that are lower in this are likelier to help.

@@ -1,43 +1,170 @@
 // Saves a group that has very many neighbors from pricing them all after each join.
 //
-// A shelf remembers how far each neighbor's mean was from the group's. If the group's mean has
-// drifted since, it has come no closer to any of them than by that much. So only the nearest few
-// need another look.
-import ./centers { joining_factor }
+// Neighbors of one size play a knockout tournament for which of their means is nearest to the
+// group's. That mean moves a little with each join, so each result says how far it can travel
+// before the match has to be played again. A tie between equal neighbors never has to be.
+import ./centers { Centers, joining_factor }
+import ./points { Points }
 
-// A crossing to a neighbor that had this size and distance.
-pub data Entry { size: Size, distance: F64, crossing: Size }
+// A crossing, and the neighbor that it leads to.
+pub data Entry { crossing: Size, neighbor: Size }
 
-// Each row has the entries of one size, with the nearest last. No row is empty.
-pub type Shelf { rows: List<List<Entry>> }
+// `means` has each entry's neighbor as it was when the shelf was filled. `travel` is the length of
+// the path that the group's mean has taken to `position`.
+pub type Shelf {
+  label: Size,
+  entries: List<Entry>,
+  means: Centers,
+  rows: List<Row>,
+  position: List<F64>,
+  travel: F64 = 0.0,
+  pub readonly count: Size,
+}
+
+// The tournament for one size. The final is match 1, and match n is between the winners of 2n and
+// 2n + 1. The second half of the list has the entries, from `first` on, each in a match of its own.
+type Row { size: Size, first: Size, matches: List<Match> }
+
+// `distance` was the winner's when the travel was `measured`, and it stays the winner until the
+// travel passes `expires`. There's no winner once all of a match's entries have been taken.
+type Match { winner: Size?, distance: F64 = 0.0, measured: F64 = never_yet, expires: F64 }
+
+const never_yet = -1.0
 
 // Costs that are this close count as a tie. Otherwise rounding could bring down every one of a
 // thousand equal neighbors.
 const clear_saving = 1.0 - 1e-13
 
-pub fn Shelf.of(take entries: List<Entry>) -> Shelf {
-  entries.sort_by(entry => (entry.size, -entry.distance))
-  Shelf { rows: entries.chunks_by(entry => entry.size).map(row => copy row) }
+pub fn Shelf.of(label: Size, take entries: List<Entry>, centers: Centers, points: Points) -> Shelf {
+  // Like neighbors have to meet early, or most matches would be close calls between unlike ones.
+  slant = List.filled_by(points.width, feature => F64(feature + 1).sin())
+  entries = entries
+    .map(entry => {
+      var height = 0.0
+      for feature, share in slant {
+        height += share * centers.gap(label, centers, entry.neighbor, feature, points)
+      }
+
+      (centers.size(entry.neighbor), height, entry)
+    })
+    .sorted_by(((size, height, _)) => (size, height))
+    .map(((_, _, entry)) => entry)
+
+  var rows = List<Row>(), first = 0
+  for row in entries.chunks_by(entry => centers.size(entry.neighbor)) {
+    var matches = List.filled(row.size, Match { winner: none, expires: never_yet })
+    for at in 0..row.size {
+      matches.push(Match { winner: first + at, expires: F64.infinity() })
+    }
+
+    rows.push(Row { size: centers.size(row[0].neighbor), first, matches })
+    first += row.size
+  }
+
+  means = centers.selection(entries.map(entry => entry.neighbor))
+  Shelf { label, count: entries.size, entries, means, rows, position: centers.position(label) }
 }
 
-// Removes the crossing that might cost the least, if it might beat `cost`. `size` is the group's.
-pub fn Shelf.take_rival(edit self, cost: F64, size: Size, drift: F64) -> Size? {
+// Removes the crossing that costs the least, if it beats `cost`. That goes by what the neighbors
+// were like when they were shelved.
+pub fn Shelf.take_rival(edit self, cost: F64, centers: Centers, points: Points) -> Size? {
+  drift = centers.update_position(@label, edit @position)
+
+  // This rounds up, so that a long journey can't hide a short step.
+  if drift > 0.0 { @travel = (@travel + drift).nextafter(F64.infinity()) }
+
+  view = View { label: @label, centers, means: @means, points, travel: @travel }
   var best: Size? = none, least = cost * clear_saving
-  for at, row in @rows {
-    nearest = row[row.size - 1]
-    bound = max(nearest.distance - drift, 0.0).powi(2) * joining_factor(size, nearest.size)
-    if bound < least {
+  for at, edit row in @rows {
+    factor = joining_factor(centers.size(@label), row.size)
+    if row.matches[1].bound(view).powi(2) * factor >= least { continue }
+    play(edit row.matches, 1, view)
+    price = row.matches[1].distance.powi(2) * factor
+    if price < least {
       best = at
-      least = bound
+      least = price
     }
   }
 
-  at = try best
-  entry = @rows[at].pop() else panic("no row is empty")
-  if @rows[at].is_empty() { _ = @rows.swap_remove(at) }
-  entry.crossing
+  winner = @rows[try best].take_winner()
+  @count -= 1
+  @entries[winner].crossing
 }
 
 pub fn Shelf.crossings(self) -> List<Size> {
-  @rows.flat_map(row => row.map(entry => entry.crossing))
+  @rows.flat_map(row => {
+    row.matches[row.matches.size / 2..].filter_map(
+      own => own.winner.map(at => @entries[at].crossing)
+    )
+  })
+}
+
+fn Row.take_winner(edit self) -> Size {
+  winner = @matches[1].winner else panic("a row that has a price has a winner")
+  var at = @matches.size / 2 + winner - @first
+  @matches[at] = Match { winner: none, distance: F64.infinity(), expires: F64.infinity() }
+  while at > 1 {
+    at /= 2
+    @matches[at].expires = never_yet
+  }
+
+  winner
+}
+
+// The shelved means, as seen from where the group's is now.
+type View {
+  label: Size,
+  centers: read Centers,
+  means: read Centers,
+  points: read Points,
+  travel: F64,
+}
+
+// None of the match's entries can be nearer than this.
+fn Match.bound(self, view: View) -> F64 { max(@distance - (view.travel - @measured), 0.0) }
+
+// Brings a match's winner and distance up to date.
+// allow(deep-input): each call doubles `at`, so the depth is the log of the row's size.
+fn play(edit matches: [Match], at: Size, view: View) {
+  require 0 < at < matches.size
+  decreases matches.size - at
+
+  if matches[at].expires >= view.travel {
+    edit known = matches[at]
+    if known.measured != view.travel and known.winner is some(winner) {
+      known.distance = view.centers.squared_gap(view.label, view.means, winner, view.points).sqrt()
+      known.measured = view.travel
+    }
+
+    return
+  }
+
+  var first = 2 * at, second = 2 * at + 1
+  if matches[second].bound(view) < matches[first].bound(view) { (first, second) = (second, first) }
+  play(edit matches, first, view)
+  if matches[second].bound(view) <= matches[first].distance {
+    play(edit matches, second, view)
+    if matches[second].distance < matches[first].distance { (first, second) = (second, first) }
+  }
+
+  (near, far) = (matches[first], matches[second])
+  matches[at] = Match { ..near, expires: min(near.expires, lead_expires(near, far, view)) }
+}
+
+// The travel up to which none of the entries in `far` can come nearer than the winner of `near`.
+fn lead_expires(near: Match, far: Match, view: View) -> F64 {
+  if not far.distance.is_finite() { return F64.infinity() }
+  by_distance = view.travel + (far.bound(view) - near.distance) / 2.0
+  (some(one), some(other)) = (near.winner, far.winner) else return by_distance
+  if far.measured != view.travel { return by_distance }
+
+  // The group's mean would have to cross the plane that's halfway between the two.
+  apart = view.means.squared_gap(one, view.means, other, view.points).sqrt()
+  to_plane = if apart == 0.0 {
+    F64.infinity()
+  } else {
+    (far.distance - near.distance) / apart * (far.distance + near.distance) / 2.0
+  }
+
+  max(by_distance, min(far.expires, view.travel + to_plane))
 }
