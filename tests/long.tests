@@ -35,3 +35,22 @@ test "trading is over in 50 passes, however far the borders travel" (seed: Int) 
   expect group(items, links, Options { ..options, max_passes: 50 }).places
     == group(items, links, options).places
 }
+
+// The regions keep to one lane each, so their short ends travel while their long sides stay put.
+test "trading is over in 5 passes on a strip whose lanes differ" {
+  set_time_limit(120s)
+  var rng = random.new(each(0..3))
+  width = rng.between(2, 4)
+  (length, bend) = (30_000 / width, 1.0 + rng.float() / 2.0)
+  var numbers = List.filled_by(width * length, cell => cell)
+  rng.shuffle(edit numbers)
+  var items = List.filled(numbers.size, Item { features: [] })
+  for cell, number in numbers {
+    items[number].features = [F64(cell % width), (F64(cell / width) / F64(length)).pow(bend)]
+  }
+
+  links = grid_links(width, length).map(((a, b)) => (numbers[a], numbers[b]))
+  options = each(Options { min_size: 400 }, Options { region_count: 48, max_weight: 900 })
+  expect group(items, links, Options { ..options, max_passes: 5 }).places
+    == group(items, links, options).places
+}
