@@ -36,7 +36,7 @@
 - A bad count is reported before a bad maximum.
 - A trade moves one item. Two regions that are both right at a minimum don't swap a pair of items.
 - A pass of trading takes the items in order, and moves each to the touching region that it adds the least to, of those that have room for it. An item that held its region together when the pass began waits for the next one.
-- If fewer than one item in 100 moves, the pass goes on with a follow-up, which gives more turns to the items around each change. It does a few passes' worth of work at most, and counts as part of the pass for `max_passes`. So the size of the whole map can affect the order of trades, and with it the regions, in any part of it.
+- If fewer than one item in 100 moves, the pass goes on with a follow-up, which gives more turns to the items around each change. It does a few passes' worth of work at most, and counts as part of the pass for `max_passes`. Once two follow-ups have used all of that, the later ones put first the items that are closest to moving. So the size of the whole map can affect the order of trades, and with it the regions, in any part of it.
 - A trade that lightens no overweight region has to gain more than a billionth of what the item adds to its region's variation, and more than rounding could explain. Trading ends after a pass that moves nothing.
 - When two merges cost the same after rounding, the one with the smaller group wins. Other ties depend on the order of the items, but never on the order of the links.
 - With `standardize`, a feature whose deviation is under about 1e-308 has no effect.

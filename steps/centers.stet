@@ -161,6 +161,21 @@ pub fn Centers.cost_of_keeping(self, label: Size, item: Size, points: Points) ->
   @squared_distance(label, item, points) * size / (size - 1.0)
 }
 
+// Whether the other mean could become the nearer to the item, if this many items like it joined or
+// left each group. Each of those shifts a mean by its distance divided by the group's size.
+pub fn Centers.is_near_halfway(
+  self,
+  item: Size,
+  one: Size,
+  other: Size,
+  moves: Int,
+  points: Points,
+) -> Bool {
+  here = @squared_distance(one, item, points).sqrt()
+  there = @squared_distance(other, item, points).sqrt()
+  (there - here).abs() < F64(moves) * (here / F64(@size(one)) + there / F64(@size(other)))
+}
+
 // Whether a move with these costs lowers the variation, however the two means have been rounded.
 pub fn Centers.is_sure_gain(self, from: Size, keeping: F64, to: Size, adding: F64) -> Bool {
   adding.sqrt() + @blur(to) < keeping.sqrt() * clear_gain - @blur(from)

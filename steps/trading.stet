@@ -30,7 +30,20 @@ const follow_up_sweeps = 8
 // search takes longest to refuse one.
 const short_search = 64
 
-type Trader { labels: List<Size>, weights: List<Int>, centers: Centers, detours: Detours }
+// Once this many follow-ups have run out of work, the later ones look out for close calls. Most
+// maps are done by then, and it would only slow them down.
+const max_overruns = 2
+
+// An item is a close call if about this many moves could change which region suits it better.
+const few_moves = 32
+
+type Trader {
+  labels: List<Size>,
+  weights: List<Int>,
+  centers: Centers,
+  detours: Detours,
+  overruns: Size = 0,
+}
 
 // Whether the sizes and weights are the true ones, every region meets the minimums, and there
 // aren't too many.
@@ -165,8 +178,19 @@ fn Trader.follow_up(
       agenda.note_move(item, @labels, neighbors)
     }
 
-    agenda.watch(item, @labels, neighbors)
+    is_close = @overruns >= max_overruns and @is_close_call(item, points, neighbors[item])
+    agenda.watch(item, is_close, @labels, neighbors)
   }
+
+  if work_left <= 0 { @overruns += 1 }
+}
+
+fn Trader.is_close_call(self, item: Size, points: Points, neighbors: [Size]) -> Bool {
+  own = @labels[item]
+  neighbors.any(neighbor => {
+    other = @labels[neighbor]
+    other != own and @centers.is_near_halfway(item, own, other, few_moves, points)
+  })
 }
 
 // Moves the item to a region that suits it better, if its own can do without it, and says whether

@@ -145,6 +145,7 @@ test "a follow-up that has time misses no move, and keeps the rules" (seed: Int)
   neighbors = find_neighbors(items.size, links, options.barriers)
   merged = merge(items, points, neighbors, options)
   var trader = Trader.new(items, points, merged)
+  trader.overruns = each(0, max_overruns)
   trader.follow_up(items, points, neighbors, options, sweeps: 1000)
 
   var before = 0.0, after = 0.0
