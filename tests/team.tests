@@ -210,3 +210,27 @@ test "a maximum under a fair share can leave one region with all the extra weigh
   expect tight.overweight.map(number => tight.regions[number].weight) == [240]
   expect road(values, Options { region_count: 20, max_weight: 60 }).overweight.is_empty()
 }
+
+fn grid(width: Size, values: [Int], weights: [Int], options: Options) -> Grouping {
+  items =
+    List.filled_by(values.size, at => Item { features: [F64(values[at])], weight: weights[at] })
+  group(items, grid_links(width, items.size / width), options)
+}
+
+test "a maximum that was already met changes nothing" {
+  options = Options { region_count: 2, min_weight: 12, max_weight: each(none, 14) }
+  expect outcome(grid(2, [7, 1, 8, 4, 0, 2], [6, 5, 2, 7, 6, 2], options))
+    == ([[0, 2, 4], [1, 3, 5]], [])
+}
+
+test "a maximum doesn't cost a region" {
+  (values, weights) = ([7, 6, 5, 4, 2, 0, 0, 5, 2, 2, 4, 9], [8, 9, 6, 4, 7, 3, 2, 4, 4, 5, 7, 5])
+  options = Options { region_count: 5, min_weight: 11, max_passes: each(0, 1, none) }
+  expect grid(4, values, weights, options).regions.size == 5
+
+  grouping = grid(4, values, weights, Options { ..options, max_weight: 15 })
+  expect grouping.regions.size == 5
+  for number, region in grouping.regions {
+    expect grouping.overweight.has(number) == (region.weight > 15)
+  }
+}
