@@ -1,6 +1,6 @@
 // What's promised of a count and a maximum, on random maps.
 import random
-import regions { Grouping, Item, Options, group }
+import regions { Grouping, Item, Options, grid_links, group }
 import ./model { World, is_close, least_precise }
 
 // A test that calls this runs once for each kind of values and of limits.
@@ -172,4 +172,51 @@ test "with standardize, a feature's unit changes no choice that the limits call 
   // A power of two changes no rounding.
   for edit item in world.items { item.features[0] *= 1024.0 }
   expect grouped(world).places == before
+}
+
+// Each cell weighs a good part of a region, and the minimum is close to a fair share. Such maps
+// have few divisions, which a search can miss.
+fn tight_world(edit rng: random.Rng) -> World {
+  (width, height) = (rng.between(2, 4), rng.between(3, 4))
+  items = List.filled_by(width * height, _ => {
+    Item { features: [F64(rng.below(10))], weight: rng.between(1, 9) }
+  })
+
+  count = rng.between(2, items.size / 2)
+  options = Options {
+    min_weight: items.sum(item => item.weight) / count - rng.below(3),
+    region_count: if rng.chance(0.8) { count } else { none },
+  }
+
+  World { items, links: grid_links(width, height), options, kind: :near_zero, units: [1.0] }
+}
+
+// Tries maximums on both sides of the heaviest region that there is without one.
+fn check_maximum_does_no_harm(take world: World, max_passes: Size?) {
+  world.options.max_weight = none
+  without = grouped(world, max_passes).regions
+  heaviest = without.map(region => region.weight).max() else 0
+  for maximum in max(heaviest - 3, world.options.min_weight)..heaviest + 2 {
+    world.options.max_weight = maximum
+    Grouping { regions: found, overweight, .. } = grouped(world, max_passes)
+    expect found.size >= without.size
+    is_closer = world.options.region_count is some(count) and without.size < found.size <= count
+    if maximum >= heaviest { expect overweight.is_empty() or is_closer }
+  }
+}
+
+test "a maximum costs no region, and isn't missed if it was met without being asked for" (
+  seed: Int,
+) {
+  var rng = random.new(seed)
+  max_passes = each(0, 1, none)
+  for _ in 0..5 {
+    check_maximum_does_no_harm(tight_world(edit rng), max_passes)
+  }
+
+  world = World.random(seed)
+  check_maximum_does_no_harm(
+    if rng.chance(0.5) { world.with_count(seed) } else { world },
+    max_passes,
+  )
 }
