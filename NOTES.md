@@ -15,11 +15,13 @@
 8. There are never more regions than `region_count`, unless no two of them touch.
 9. `group` meets the count if the call without a count or a maximum gives that many regions or more. Otherwise there are no fewer than that call gives, and on a map with no loops, as close to the count as any division has.
 10. `overweight` lists just the regions that are above `max_weight`.
-11. No trade adds weight to a region so that it ends above the maximum.
+11. No trade adds weight to a region so that it ends above the maximum. The call without the maximum, which rule 17 compares with, trades freely, so what it traded is only returned if no region is above the maximum.
 12. With no count, `group` leaves no region overweight if cutting one link would part it into two that meet the minimums.
 13. With neither a count nor a maximum, the code for them changes no answer and takes no time.
 14. A reassignment moves all of the listed items and no others, or is refused and moves none. Every region and island keeps its position.
 15. With `standardize`, a feature that counts as constant changes no region, variation or contrast.
+16. A maximum never gives fewer regions than the same call without it.
+17. If that call has no region above the maximum, none is overweight, unless the number of regions is then closer to the count.
 
 ## Other rules
 - Any two neighbors that touch are compatible, however different they are. So an outlier joins a region.
@@ -29,8 +31,9 @@
 - Merging stops as soon as a group qualifies, and a trade never changes the number of regions. With no count, the number isn't always the most that the minimum allows.
 - An item of weight 0 adds no weight and takes none away. So it may join an overweight region, and only leaves one to lower the variation.
 - An overweight region gives up what it can, even if it can never get within the maximum.
-- With no count, a maximum never gives fewer regions than there would be without it. A heavy region may be split into more pieces than the maximum needs, and is split again after any pass of trading that makes that possible.
+- With no count, a heavy region may be split into more pieces than the maximum needs, and is split again after any pass of trading that makes that possible.
 - Trading comes only after joining, so joining starts from what `max_passes: 0` gives.
+- `group` only tries again if its first answer misses the count or the maximum, and keeps that answer unless the next does better on those. So a maximum that would have been met anyway can still change the regions, and with a maximum, a higher `max_passes` can give quite different regions, or miss a maximum that a lower one met.
 - When two joins cost the same, the smaller pair usually wins. Costs that agree to 13 digits may count as the same.
 - Redrawing makes some choices by chance, from a fixed seed, and gives up after an amount of work that goes by the size of the map, or sooner if it's getting nowhere near the count. So the same input gives the same answer, but a small change to it may redraw every region.
 - A bad count is reported before a bad maximum.

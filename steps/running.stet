@@ -8,9 +8,8 @@ import ./checking { check_input }
 import ./merging { merge }
 import ./points { Points }
 import ./reporting { report }
-import ./shaping { shape }
+import ./retrying { shape_and_trade }
 import ./touching { find_neighbors }
-import ./trading { trade }
 import ./wholeness
 
 pub fn run_steps(items: [Item], links: [Link], options: Options) -> Grouping fails Problem {
@@ -18,8 +17,7 @@ pub fn run_steps(items: [Item], links: [Link], options: Options) -> Grouping fai
   neighbors = find_neighbors(items.size, links, options.barriers)
   points = if options.standardize { Points.standardized(items) } else { Points.of(items) }
   merged = merge(items, points, neighbors, options)
-  shaped = shape(items, points, neighbors, merged, options)
-  traded = trade(items, points, neighbors, shaped, options)
+  traded = shape_and_trade(items, points, neighbors, merged, options)
   grouping = report(items, points, neighbors, traded, options)
   proof wholeness.whole_is_connected(grouping, traded.labels, neighbors, links, options.barriers)
   grouping
