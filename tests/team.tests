@@ -234,3 +234,12 @@ test "a maximum doesn't cost a region" {
     expect grouping.overweight.has(number) == (region.weight > 15)
   }
 }
+
+test "a plain road is divided within a maximum that filling each territory in turn would meet" {
+  short: List<Int> = [9, 9, 3, 6, 4, 9, 8, 5, 1, 9, 6, 6, 7, 5, 8, 8]
+  long = List.filled_by(1000, item => 1 + (37 * item * item + item) % 100)
+  (weights, region_count, max_weight) = each((short, 8, 17), (long, 250, 241))
+  options = Options { region_count, max_weight, max_passes: each(0, 1, none) }
+  grouping = road(List.filled_by(weights.size, item => F64(item)), options, weights)
+  expect grouping.regions.size == region_count and grouping.overweight.is_empty()
+}
