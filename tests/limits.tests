@@ -1,6 +1,6 @@
 // What's promised of a count and a maximum, on random maps.
 import random
-import regions { Grouping, Item, Options, grid_links, group }
+import regions { Barrier, Grouping, Item, Options, grid_links, group }
 import ./model { World, is_close, least_precise }
 
 // A test that calls this runs once for each kind of values and of limits.
@@ -219,4 +219,66 @@ test "a maximum costs no region, and isn't missed if it was met without being as
     if rng.chance(0.5) { world.with_count(seed) } else { world },
     max_passes,
   )
+}
+
+// Branching roads in one or more parts, with no minimum. Each link joins an item to an earlier one,
+// and they're in order of the later item.
+fn forest(size: Size, edit rng: random.Rng) -> World {
+  (reach, density) = (rng.between(1, 3), 0.9 + rng.float() * 0.2)
+  items = List.filled_by(size, _ => Item { features: [rng.normal()], weight: rng.below(100) })
+  links = List
+    .filled_by(size - 1, item => (item - rng.below(min(item + 1, reach)), item + 1))
+    .filter(_ => rng.chance(density))
+  options = Options { min_size: rng.below(2) }
+  World { items, links, options, kind: :near_zero, units: [1.0] }
+}
+
+// Every number of regions that the forest can be divided into within the maximum. Working up from
+// the tips, this keeps for each item, and each number of links cut below it, the least that its own
+// region can weigh.
+fn possible_counts(world: World, maximum: Int) -> List<Int> {
+  var lightest = world.items.map(item => Map.of_pairs([(0, item.weight)]))
+  for _, (earlier, item) in reverse world.links {
+    var both = Map<Int, Int>()
+    for cuts, weight in lightest[earlier] {
+      for more_cuts, more_weight in lightest[item] {
+        for (total_cuts, total) in [
+          (cuts + more_cuts, weight + more_weight),
+          (cuts + more_cuts + 1, weight),
+        ] {
+          if total <= (both.get(total_cuts) else maximum) { both[total_cuts] = total }
+        }
+      }
+    }
+
+    lightest[earlier] = both
+  }
+
+  var counts: List<Int> = [0]
+  for item, table in lightest {
+    if world.links.any(link => link.1 == item) { continue }
+    counts = Set.of(counts.flat_map(count => table.keys().map(cuts => count + cuts + 1))).keys()
+  }
+
+  counts.sorted()
+}
+
+test "on branching roads with no minimum, the maximum is met if any division meets it" (seed: Int) {
+  var rng = random.new(seed), world = forest(rng.between(3, 200), edit rng)
+  maximum = rng.between(100, 300)
+  counts = possible_counts(world, maximum)
+
+  // A river cuts a link that would make a loop.
+  if world.items.size > 5 {
+    last = world.items.size - 1
+    world.links.push((0, last))
+    world.options.barriers = [Barrier { one_side: [0], other_side: [last] }]
+  }
+
+  max_passes = each(0, none)
+  for count in counts.first_items(2) {
+    world.options = Options { ..world.options, region_count: count, max_weight: maximum }
+    grouping = grouped(world, max_passes)
+    expect grouping.regions.size == count and grouping.overweight.is_empty()
+  }
 }
