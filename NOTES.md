@@ -22,6 +22,7 @@
 15. With `standardize`, a feature that counts as constant changes no region, variation or contrast.
 16. A maximum never gives fewer regions than the same call without it.
 17. If that call has no region above the maximum, none is overweight, unless the number of regions is then closer to the count.
+18. Where the touching items form no loops and there's no minimum, no region is overweight if some division into that many regions avoids it.
 
 ## Other rules
 - Any two neighbors that touch are compatible, however different they are. So an outlier joins a region.
@@ -34,6 +35,7 @@
 - With no count, a heavy region may be split into more pieces than the maximum needs, and is split again after any pass of trading that makes that possible.
 - Trading comes only after joining, so joining starts from what `max_passes: 0` gives.
 - `group` only tries again if its first answer misses the count or the maximum, and keeps that answer unless the next does better on those. So a maximum that would have been met anyway can still change the regions, and with a maximum, a higher `max_passes` can give quite different regions, or miss a maximum that a lower one met.
+- Rule 18 also covers minimums that every item meets by itself. If the first answer misses that maximum, the whole map is cut afresh by weight, and values only decide the cuts that are left over, and the trades.
 - When two joins cost the same, the smaller pair usually wins. Costs that agree to 13 digits may count as the same.
 - Redrawing makes some choices by chance, from a fixed seed, and gives up after an amount of work that goes by the size of the map, or sooner if it's getting nowhere near the count. So the same input gives the same answer, but a small change to it may redraw every region.
 - A bad count is reported before a bad maximum.

@@ -94,6 +94,7 @@ Connected regions, the minimums and barriers come first, then the count, then th
 - `overweight` has the positions of just the regions that are above the maximum, in ascending order. A region may weigh exactly the maximum.
 - With no count, no region is left overweight if cutting one link would part it into two that meet the minimums.
 - A maximum never gives fewer regions than the same call without it. And if that call has no region above the maximum, none is overweight, unless that buys a number of regions closer to the count. Both hold whatever `max_passes` is.
+- Where the touching items form no loops and there's no minimum, no region is overweight if some division into that many regions avoids it. That too holds whatever `max_passes` is.
 - No trade adds weight to a region so that it ends above the maximum. What was traded without the maximum, in order to compare, is only returned if no region is above it.
 
 **Only attempted:**

@@ -62,6 +62,29 @@ internal fn join(
   joined
 }
 
+// Starts again from merging, and only joins items that share a label in the plan. So if the plan
+// has too few regions, they're split where their values differ most.
+internal fn join_within(
+  items: [Item],
+  points: Points,
+  neighbors: Neighbors,
+  plan: [Size],
+  options: Options,
+) -> Partition {
+  proved require is_mutual(neighbors) and neighbors.size == items.size
+  proved require every item in items { item.weight >= 0 }
+  claim are_whole(result.labels, neighbors)
+    and are_settled(result.labels, items, neighbors, options)
+
+  wanted = options.region_count else panic("only a count calls for joining")
+  var groups = Groups.merged(items, points, neighbors, options, none)
+  inside = find_crossings(groups.labels, neighbors).filter(((a, b)) => plan[a] == plan[b])
+  _ = join_across(edit groups, inside, wanted, Int.max_value(), items, points, neighbors, options)
+  joined = Partition.of(groups.labels)
+  proof settling.renumbering_keeps_settled(groups.labels, joined.labels, items, neighbors, options)
+  joined
+}
+
 // Only joins groups that these crossings lead between, and returns how many regions are left.
 fn join_across(
   edit groups: Groups,

@@ -2,10 +2,13 @@
 // the ways that are promised to do better.
 import ../regions { Item, Options }
 import ./counting { are_within_count }
+import ./fitting { fit }
+import ./joining { join_within }
 import ./partition { Partition }
 import ./points { Points }
 import ./settling { are_settled }
 import ./shaping { shape }
+import ./terrain { Terrain }
 import ./touching { Neighbors }
 import ./trading { trade }
 import ./wholeness { are_whole, is_mutual }
@@ -29,6 +32,14 @@ internal fn shape_and_trade(
   if options.max_weight is none { return first }
   misses = Misses.of(first, items, options)
   if misses.shortfall == 0 and not misses.is_overweight { return first }
+
+  // On a map with no loops and no minimum, this finds a division that fits if there is one.
+  terrain = Terrain { items, points, neighbors, options }
+  if misses.is_overweight and fit(first, terrain) is some(plan) {
+    joined = join_within(items, points, neighbors, plan, options)
+    fitted = shape(items, points, neighbors, joined, options)
+    return trade(items, points, neighbors, fitted, options)
+  }
 
   // Aiming for the maximum can lead the search astray, so see what the caller would get without it.
   no_maximum = Options { ..options, max_weight: none }
