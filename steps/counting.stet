@@ -41,25 +41,6 @@ pub spec fn are_within_count(
   }
 }
 
-pub proof fn maximum_is_irrelevant(
-  labels: List<Size>,
-  limit: Size,
-  items: [Item],
-  neighbors: Neighbors,
-  one: Options,
-  other: Options,
-) {
-  require one.min_weight == other.min_weight, one.min_size == other.min_size
-  require one.region_count == other.region_count
-  claim are_settled(labels, items, neighbors, one) == are_settled(labels, items, neighbors, other)
-  claim are_within_count(labels, limit, items, neighbors, one)
-    == are_within_count(labels, limit, items, neighbors, other)
-
-  prove every label: Int {
-    is_region(labels, items, one, label) == is_region(labels, items, other, label)
-  }
-}
-
 pub proof fn renumbering_keeps_count(
   before: List<Size>,
   old_limit: Size,

@@ -43,13 +43,7 @@ internal fn shape_and_trade(
 
   // Aiming for the maximum can lead the search astray, so see what the caller would get without it.
   no_maximum = Options { ..options, max_weight: none }
-  proof counting.maximum_is_irrelevant(
-    merged.labels, merged.count, items, neighbors, options, no_maximum,
-  )
   shaped = shape(items, points, neighbors, merged, no_maximum)
-  proof counting.maximum_is_irrelevant(
-    shaped.labels, shaped.count, items, neighbors, options, no_maximum,
-  )
   shaped_misses = Misses.of(shaped, items, options)
 
   // Trading keeps the number of regions, so the most that it can do is to leave none overweight.
@@ -57,9 +51,6 @@ internal fn shape_and_trade(
   if not at_best.beat(misses) { return first }
 
   traded = trade(items, points, neighbors, shaped, no_maximum)
-  proof counting.maximum_is_irrelevant(
-    traded.labels, traded.count, items, neighbors, options, no_maximum,
-  )
   if not Misses.of(traded, items, options).is_overweight { return traded }
   if not shaped_misses.beat(misses) { return first }
 
