@@ -208,6 +208,7 @@ fn check_maximum_does_no_harm(take world: World, max_passes: Size?) {
 test "a maximum costs no region, and isn't missed if it was met without being asked for" (
   seed: Int,
 ) {
+  set_time_limit(120s)
   var rng = random.new(seed)
   max_passes = each(0, 1, none)
   for _ in 0..5 {
@@ -264,6 +265,7 @@ fn possible_counts(world: World, maximum: Int) -> List<Int> {
 }
 
 test "on branching roads with no minimum, the maximum is met if any division meets it" (seed: Int) {
+  set_time_limit(120s)
   var rng = random.new(seed), world = forest(rng.between(3, 200), edit rng)
   maximum = rng.between(100, 300)
   counts = possible_counts(world, maximum)

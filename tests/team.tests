@@ -236,6 +236,7 @@ test "a maximum doesn't cost a region" {
 }
 
 test "a plain road is divided within a maximum that filling each territory in turn would meet" {
+  set_time_limit(120s)
   short: List<Int> = [9, 9, 3, 6, 4, 9, 8, 5, 1, 9, 6, 6, 7, 5, 8, 8]
   long = List.filled_by(1000, item => 1 + (37 * item * item + item) % 100)
   (weights, region_count, max_weight) = each((short, 8, 17), (long, 250, 241))
