@@ -36,6 +36,13 @@ pub fn Centers.of(points: Points, labels: [Size], count: Size) -> Centers {
 
 pub fn Centers.size(self, label: Size) -> Size { @groups[label].size }
 
+// Starts to fetch a group whose label is its anchor, since it will be priced soon.
+pub inline fn Centers.prefetch(self, label: Size, points: Points) {
+  @groups.prefetch(label)
+  points.prefetch(label)
+  for feature in 0..@width by 8 { @sums.prefetch(label * @width + feature) }
+}
+
 pub spec fn Centers.has_sizes_of(self, labels: [Size]) -> Bool {
   every label, center in @groups { center.size == group_size(labels, label) }
 }

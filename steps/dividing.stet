@@ -133,7 +133,8 @@ fn branch_sums(sweep: Sweep, points: Points) -> List<F64> {
   width = points.width
   var sums = List<F64>()
   sums.reserve(sweep.items.size * width)
-  for item in sweep.items {
+  for at, item in sweep.items {
+    if sweep.items.get(at + 8) is some(later) { points.prefetch(later) }
     for feature in 0..width { sums.push(points.gap(item, sweep.items[0], feature)) }
   }
 

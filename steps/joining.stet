@@ -33,15 +33,15 @@ internal fn join(
   if count_regions(items, partition.labels, partition.count, options) <= wanted { return partition }
 
   var groups = Groups.merged(items, points, neighbors, options, partition.labels)
+  crossings = find_crossings(groups.labels, neighbors)
 
   // No join is cheaper than a free one. So while an area of equal values is being gathered up,
   // there's no need to price all that's around it again and again.
-  free = find_crossings(groups.labels, neighbors).filter(((a, b)) => {
+  free = crossings.filter(((a, b)) => {
     groups.centers.cost_of_joining(groups.labels[a], groups.labels[b], points) == 0.0
   })
 
   _ = join_across(edit groups, free, wanted, max_weight, items, points, neighbors, options)
-  crossings = find_crossings(groups.labels, neighbors)
   count = join_across(edit groups, crossings, wanted, max_weight, items, points, neighbors, options)
 
   // Nothing is proved about the pairing, so the claim about the count rests on this.

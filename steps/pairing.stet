@@ -54,7 +54,8 @@ type Offer { cost: F64, size: Size, crossing: Size, time: Size }
 
 // A tie goes to the smaller pair, so that an area of equal values is shared out evenly.
 fn is_better(a: Offer, b: Offer) -> Bool {
-  (a.cost, a.size, a.crossing) < (b.cost, b.size, b.crossing)
+  if a.cost != b.cost { return a.cost < b.cost }
+  (a.size, a.crossing) < (b.size, b.crossing)
 }
 
 pub fn Pairing.new(scene: Scene, patience: Size = usual_patience) -> Pairing {
@@ -102,6 +103,15 @@ pub fn Pairing.note_join(edit self, into: Size, from: Size, scene: Scene) {
 fn Pairing.make_offer(edit self, label: Size, scene: Scene) {
   @visit += 1
   var exits = @groups[label].exits.take(), best: Offer? = none
+
+  // Fetching the neighbors from memory all at once is quicker than waiting for each in turn.
+  for crossing in exits {
+    other = scene.ends(crossing).1
+    @groups.prefetch(other)
+    scene.weights.prefetch(other)
+    scene.centers.prefetch(other, scene.points)
+  }
+
   exits.retain(crossing => @consider(crossing, edit best, scene))
 
   var shelves = @groups[label].shelves.take()

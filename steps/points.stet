@@ -41,6 +41,11 @@ pub inline fn Points.gap(self, a: Size, b: Size, feature: Int) -> F64 {
   (@values[a * @width + feature] - @values[b * @width + feature]) * @scales[feature]
 }
 
+// Starts to fetch an item's features, which will be read soon.
+pub inline fn Points.prefetch(self, item: Size) {
+  for feature in 0..@width by 8 { @values.prefetch(item * @width + feature) }
+}
+
 pub fn Points.distance(self, a: Size, b: Size) -> F64 {
   var total = 0.0
   for feature in 0..@width { total += @gap(a, b, feature).powi(2) }

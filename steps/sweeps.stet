@@ -64,6 +64,7 @@ fn Sweeper.spread(edit self, area: [Size], start: Size, terrain: Terrain) -> Lis
   var reached = List<Size>()
   _ = @reach(start, edit reached)
   for next in 0..area.size {
+    @look_ahead(reached, next, 4, terrain)
     item = reached[next]
     for neighbor in terrain.neighbors[item] { _ = @reach(neighbor, edit reached) }
   }
@@ -74,22 +75,44 @@ fn Sweeper.spread(edit self, area: [Size], start: Size, terrain: Terrain) -> Lis
 // Always takes the touching item whose features are most like the start's.
 pub fn Sweeper.alike(edit self, area: [Size], start: Size, terrain: Terrain) -> Sweep {
   for item in area { @positions[item] = unreached }
-  var reached = List<Size>(), queue = Heap<(F64, Size, Size)>()
-  queue.push((0.0, 0, start), (a, b) => a < b)
-  while queue.pop((a, b) => a < b) is some((_, _, item)) {
+  var reached = List<Size>(), queue = Heap<Waiting>(), time = 0
+  queue.push(Waiting { distance: 0.0, time, item: start }, goes_first)
+  while queue.pop(goes_first) is some(Waiting { item, .. }) {
+    if queue.peek() is some(next) { terrain.neighbors[next.item].prefetch(0) }
     @positions[item] = reached.size
     reached.push(item)
     for neighbor in terrain.neighbors[item] {
+      @positions.prefetch(neighbor)
+      terrain.points.prefetch(neighbor)
+    }
+
+    for neighbor in terrain.neighbors[item] {
       if @positions[neighbor] != unreached { continue }
       @positions[neighbor] = queued
-      queue.push(
-        (terrain.points.distance(start, neighbor), reached.size, neighbor),
-        (a, b) => a < b,
-      )
+      terrain.neighbors.prefetch(neighbor)
+      time += 1
+      distance = terrain.points.distance(start, neighbor)
+      queue.push(Waiting { distance, time, item: neighbor }, goes_first)
     }
   }
 
   @finish(reached, terrain)
+}
+
+type Waiting { distance: F64, time: Size, item: Size }
+
+fn goes_first(a: Waiting, b: Waiting) -> Bool {
+  (a.distance < b.distance) | ((a.distance == b.distance) & (a.time < b.time))
+}
+
+// A sweep of a large map spends most of its time waiting for memory. So this starts to fetch what
+// will be read for the items that are one, two and three strides on.
+inline fn Sweeper.look_ahead(self, items: [Size], at: Int, stride: Int, terrain: Terrain) {
+  if items.get(at + 3 * stride) is some(item) { terrain.neighbors.prefetch(item) }
+  if items.get(at + 2 * stride) is some(item) { terrain.neighbors[item].prefetch(0) }
+  if items.get(at + stride) is some(item) {
+    for neighbor in terrain.neighbors[item] { @positions.prefetch(neighbor) }
+  }
 }
 
 // Says whether the item was still to be reached.
@@ -104,6 +127,8 @@ fn Sweeper.reach(edit self, item: Size, edit reached: List<Size>) -> Bool {
 fn Sweeper.finish(edit self, take items: List<Size>, terrain: Terrain) -> Sweep {
   var parents = List<Size>.filled(items.size, 0), heads = List<Size>.filled_by(items.size, at => at)
   for at, item in reverse items {
+    @look_ahead(items, at, -4, terrain)
+    @swept += 1 + terrain.neighbors[item].size
     for neighbor in terrain.neighbors[item] {
       var head = @positions[neighbor]
       while head > at {
@@ -115,6 +140,5 @@ fn Sweeper.finish(edit self, take items: List<Size>, terrain: Terrain) -> Sweep 
   }
 
   for item in items { @positions[item] = outside }
-  @swept += terrain.work(items)
   Sweep { items, parents }
 }
