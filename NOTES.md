@@ -1,8 +1,7 @@
 # Notes
 
 ## Open questions about the spec
-- **May a manager's reassignment break rules 1 to 5?** The ticket only lets it raise the variation and go over the maximum. So here it's refused if it would leave a region empty, under a minimum or in pieces, or take an item off an island. An old customer who doesn't touch a territory can only join it along with the districts in between.
-- **What if the items, links or options have changed since the earlier answer?** Here every figure is worked out from the new ones, even for an empty list, and the request is refused unless the new answer keeps rules 1 to 5 and 8. So a move can mend a region that has fallen under a minimum, but an island can't be brought in without grouping again.
+None.
 
 ## Rules that must always hold
 1. Every region is in one piece, after every step and every reassignment, whatever the count and the maximum.
@@ -34,7 +33,7 @@
 - An overweight region gives up what it can, even if it can never get within the maximum.
 - With no count, a heavy region may be split into more pieces than the maximum needs, and is split again after any pass of trading that makes that possible.
 - Trading comes only after joining, so joining starts from what `max_passes: 0` gives.
-- `group` only tries again if its first answer misses the count or the maximum, and keeps that answer unless the next does better on those. So a maximum that would have been met anyway can still change the regions, and with a maximum, a higher `max_passes` can give quite different regions, or miss a maximum that a lower one met.
+- `group` only tries again if its first answer misses the count or the maximum, and keeps that answer unless the next has more of the regions that the count calls for, or as many and none overweight. So a maximum that would have been met anyway can still change the regions, and with a maximum, a higher `max_passes` can give quite different regions, or miss a maximum that a lower one met.
 - Rule 18 also covers minimums that every item meets by itself. If the first answer misses that maximum, the whole map is cut afresh by weight, and values only decide the cuts that are left over, and the trades.
 - When two joins cost the same, the smaller pair usually wins. Costs that agree to 13 digits may count as the same.
 - Redrawing makes some choices by chance, from a fixed seed, and gives up after an amount of work that goes by the size of the map, or sooner if it's getting nowhere near the count. So the same input gives the same answer, but a small change to it may redraw every region.
@@ -49,6 +48,8 @@
 - Items may have no features, and a weight may be 0. A negative weight or minimum is refused, and so is a total weight that doesn't fit in an Int.
 - A feature has to be a number from -1e100 to 1e100.
 - An item that's on both sides of one barrier is refused. A barrier may name items that aren't linked.
+- A reassignment that would break a rule that must always hold is refused. So an old customer who doesn't touch a territory can only join it along with the districts in between.
+- If the items, links or options have changed since the earlier answer, a reassignment is refused unless the new answer keeps rules 1 to 5 and 8. So a move can mend a region that has fallen under a minimum, but an island can't be brought in without grouping again.
 - A reassignment reports a problem with the input first, then an earlier answer of the wrong size or that contradicts itself, a missing item, a missing region, an item on an island, and last a rule that the new answer would break. Of those rules, an empty region comes before one under a minimum, and that before one in pieces.
 - If several listed items or several regions have the same problem, the lowest is named, so the order of the list doesn't change a refusal either.
 - A region that doesn't exist is refused even with an empty list.

@@ -99,9 +99,9 @@ Connected regions, the minimums and barriers come first, then the count, then th
 
 **Only attempted:**
 - A higher count than that, on a map with loops.
-- Keeping every region within the maximum. A heavy item, the minimums or the count can make that impossible, and the search can also miss a division that exists.
+- Keeping every region within the maximum, apart from those promises. A heavy item, the minimums or the count can make that impossible, and the search can also miss a division that exists.
 
-With 80% to 120% of a fair share, both were met on all of 400 made-up counties, for teams of 8, 20 and 50. Misses are common once the gap between the minimum and the maximum is smaller than the heavier items. On branching roads with up to 50 territories, up to one map in ten was missed.
+With 80% to 120% of a fair share, both were met on all of 400 made-up counties, for teams of 8, 20 and 50. Misses are common once the gap between the minimum and the maximum is smaller than the heavier items. On branching roads with a minimum and up to 50 territories, up to one map in ten was missed.
 
 **Set the maximum above a fair share,** which is the total weight divided by the count. When the count makes the maximum impossible, a few regions may take all the extra weight, and can then weigh several times the maximum. On one road of 1,000 equal weights, a count of 20 and a maximum of 40 left one region weighing 240. With a maximum of 60, none was over it.
 
@@ -159,12 +159,36 @@ A refused request moves nothing. Any problem that `group` would find with the in
 2. **Redrawing,** if a region is overweight or there are too few. Regions that touch are pooled and divided afresh, in ever larger pools, until the goal is met or the search gives up.
 3. **Joining,** if there are too many regions. The two that touch and add the least variation become one, again and again. With a maximum, only pairs that fit are joined at first, and redrawing tries to do the rest.
 4. **Trading.** A border item moves to a touching region that has room for it, if that lowers the variation or lightens an overweight region, and the region that it leaves stays connected and meets the minimums. A *pass* goes over all the items. If few of them move, it carries on for a while just where something changed.
+5. **Trying again,** only if there's a maximum, and it or the count was missed. A map with no loops and no minimum is cut into the fewest pieces that fit, and joining inside those makes up the count. Otherwise steps 2 to 4 are run without the maximum, and if that does better, the answer comes from there.
 
-Unless `max_passes` cuts trading short, no single move lightens an overweight region, or lowers the variation by more than a rounding error, but the result may not be the best one possible. `max_passes` doesn't limit redrawing or joining. With no count, regions are typically one to three times the minimum, so a large uniform area becomes several regions, with low contrast between them. But with no maximum, an area whose values alternate, like a checkerboard, can become a single region. Nothing keeps their shapes compact, but adding an item's coordinates to its features helps.
+Unless `max_passes` cuts trading short, no single move lightens an overweight region, or lowers the variation by more than a rounding error, but the result may not be the best one possible. `max_passes` applies to each try, and doesn't limit redrawing or joining. With no count, regions are typically one to three times the minimum, so a large uniform area becomes several regions, with low contrast between them. But with no maximum, an area whose values alternate, like a checkerboard, can become a single region. Nothing keeps their shapes compact, but adding an item's coordinates to its features helps.
 
-With a million items, the maps in bench/main.stet take 1 to 10 seconds on one core. Smooth values can take longer, since borders have further to travel. The slowest map that we found, a strip 10 items wide with regions of at least 50, took about a minute. `max_passes: 10` brought that down to 8 seconds, for 3% more variation, but on another map it more than doubled the variation.
+## How long it takes
+These times are for a built program on one core, and a million items. They vary by about a third with what else the machine is doing. A call that misses its count or maximum at the first try can take up to three times as long as one try.
 
-With a count of 20, the grids of a million cells in bench/team.stet take 1 to 18 seconds, with or without a maximum. A count is slowest where one item touches all the others, and there's no minimum: that took 3 seconds for 160,000 items, and about two minutes for a million.
+| Map | Seconds |
+|-|-|
+| The maps in bench/main.stet, which have just a minimum | 1 to 20 |
+| The grids in bench/team.stet, which are divided among a team of 20 | 2 to 30 |
+| A grid with 20 rare yes/no features and a count of 20, from bench/survey.stet | 10, or 20 with a maximum |
+| The smooth strips in bench/strips.stet, which are 2 or 3 wide, in map order or not | 10 to 16 |
+
+Smooth values can take longer, since borders have further to travel. These are the slowest smooth maps that we found, where x and y run from 0 to 1. `max_passes: 10` brought the first down to 4 seconds, for 1% more variation, but on another map it more than doubled the variation.
+
+| Smooth map | Seconds |
+|-|-|
+| 10 wide and in order, with the value y² and `min_size: 50` | 110 |
+| 30 wide and shuffled, with the value x + y and `min_size: 25000` | 50, or 70 if diagonal cells touch too |
+| 2 wide and shuffled, with the value x + y² and `min_size: 2500` | 50 |
+
+These other maps are slow too, with a count of 20:
+
+| Map | Seconds |
+|-|-|
+| One item touches all the others | 7 with one random feature, 100 with 20, and 110 with one and a maximum that can't be met |
+| Randomly branching roads, with a maximum that can't be met | 75 to 100 |
+| The rare yes/no features, with `min_size: 50` | 130, nearly all of it trading |
+| The same with no minimum, and one more feature that only varies by about a millionth | 30 for just 250,000 items, and over 100 for a million |
 
 ## What's proved
 Two items *touch* if they're linked and aren't on opposite sides of a barrier.
@@ -184,15 +208,15 @@ Two items *touch* if they're linked and aren't on opposite sides of a barrier.
 **`group`:**
 - It refuses invalid input, and nothing else. `Problem` in regions.stet lists what's invalid.
 - Regions are also connected and meet the minimums along the way: after merging, after redrawing, and after each join and trade.
-- No trade adds weight to a region so that it ends above the maximum.
-- Trading makes no more than `max_passes` passes, and only stops sooner after one that moved nothing.
+- No trade adds weight to a region so that it ends above the maximum, apart from those of a try without the maximum. That such trades are only returned if every region fits is only tested.
+- In each try, trading makes no more than `max_passes` passes, and only stops sooner after one that moved nothing.
 - The answer is the same, to the last bit, if links are reordered, reversed or repeated.
 
 **`reassign`,** whatever earlier answer it's given:
 - The listed items end up in the chosen region, and every other item stays where it was. Every region and island keeps its position.
 - It refuses invalid input, an earlier answer that's inconsistent or has the wrong number of items, a listed item that isn't in a region, and a region that doesn't exist. Any other request is only refused if the new answer would break one of the five rules above.
 
-**What the proofs leave out.** They don't say that a region's items are similar, or that there are enough regions: one region for a whole connected map would satisfy them. Nor do they say that regions are within the maximum, that profiles, variations, border lengths and contrasts are right, or that a call finishes without a panic.
+**What the proofs leave out.** They don't say that a region's items are similar, or that there are enough regions: one region for a whole connected map would satisfy them. Nor do they say that regions are within the maximum, that a maximum costs no region, that a constant feature changes nothing, that profiles, variations, border lengths and contrasts are right, or that a call finishes without a panic.
 
 ## What's only tested
 These are tested on random maps of up to 49 items, with and without `standardize`. Their features are near 0, in mixed units, as far from 0 as 1e16, tiny, or mixed with outliers up to 1e100.
@@ -200,9 +224,12 @@ These are tested on random maps of up to 49 items, with and without `standardize
 - **Which items are traded, and where to.** Each pass is compared with a slow, plain version, except on maps with such ties, or with tiny features or outliers. Maps this small never make a pass carry on, so that's tested by itself, for missing no helpful move.
 - **Which regions are joined.** Each join is checked against all the other pairs, and all of joining against a slow, plain version, as far as the first tie.
 - **That there are as many regions as promised above,** which may be fewer than the count, and that no overweight region is left that one cut would split. On maps with no loops and up to 11 items, the count is compared with every possible division.
+- **That a maximum costs no region, and isn't missed if the call without it met it.** The two calls are compared, on these maps with features near 0, and on small grids with tight minimums.
+- **That the maximum is met on maps with no loops and no minimum.** On such maps of up to 200 items, it has to be met with each of the two lowest counts that any division allows.
+- **That a feature which counts as constant changes nothing but the profiles,** to the last bit, in grouping and reassigning.
 - **That each trade lowers the variation,** going by exact sums, or lightens an overweight region, and that no helpful move is left at the end. Trading relies on the first of those to finish. A gain can be too small to show in the total, whose last digits may then go up.
 - **The numbers** in profiles, variations, lengths and contrasts, to nine digits.
 - **The numbers after a reassignment, and which problem refuses one.** Runs of random requests are compared with a slow, plain version. A request that moves nothing has to give back an equal answer.
 - That borders come in order, and so do `group`'s regions and islands, and that trading keeps the number of regions if there's no maximum.
 
-Examples test which `Problem` is reported and `grid_links`, that the attempts succeed on counties, roads and a checkerboard, and that answers with no count or maximum are what they always were. Trading is tested to finish within 50 passes on long, thin maps of 3,000 items. Scripts check that maps of 160,000 items finish in time, that a million cells are divided among a team in 30 seconds, that maps of a million are reassigned in time, and that a program which imports the package can be released.
+Examples test which `Problem` is reported and `grid_links`, that the attempts succeed on counties, roads and a checkerboard, and that answers with no count or maximum are what they always were. Trading is tested to finish within 50 passes on long, thin maps of 3,000 items, and within 5 on strips of 30,000 whose lanes differ. Scripts check that maps of 160,000 items and surveys of 250,000 finish in time, that a million cells are divided among a team in 30 seconds, even with rare features, that smooth strips of a million take under a minute, that maps of a million are reassigned in time, and that a program which imports the package can be released.

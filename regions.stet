@@ -37,7 +37,8 @@ pub data Options {
   // more than 1e-15 times the larger of their absolute values.
   standardize: Bool = false,
   // The most passes that trading may make, where 0 only merges. Each takes time roughly in
-  // proportion to the map. With none, it goes on until no move helps.
+  // proportion to the map. With none, it goes on until no move helps. A call that has to try
+  // again for its count or maximum may make this many each time.
   max_passes: Size? = none,
   // How many regions to make, not counting islands. There may be fewer if the minimums are in the
   // way, and there are more only if the map has more separate parts than this.
