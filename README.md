@@ -164,7 +164,7 @@ A refused request moves nothing. Any problem that `group` would find with the in
 Unless `max_passes` cuts trading short, no single move lightens an overweight region, or lowers the variation by more than a rounding error, but the result may not be the best one possible. `max_passes` applies to each try, and doesn't limit redrawing or joining. With no count, regions are typically one to three times the minimum, so a large uniform area becomes several regions, with low contrast between them. But with no maximum, an area whose values alternate, like a checkerboard, can become a single region. Nothing keeps their shapes compact, but adding an item's coordinates to its features helps.
 
 ## How long it takes
-These times are for a built program on one core, and a million items. They vary by about a third with what else the machine is doing. A call that misses its count or maximum at the first try can take up to three times as long as one try.
+These times are for a built program on one core, and a million items. They vary by about a third with what else the machine is doing. A call that misses its count or maximum at the first try takes longer, since it may make up to three.
 
 | Map | Seconds |
 |-|-|
