@@ -158,13 +158,18 @@ fn lead_expires(near: Match, far: Match, view: View) -> F64 {
   (some(one), some(other)) = (near.winner, far.winner) else return by_distance
   if far.measured != view.travel { return by_distance }
 
-  // The group's mean would have to cross the plane that's halfway between the two.
-  apart = view.means.squared_gap(one, view.means, other, view.points).sqrt()
-  to_plane = if apart == 0.0 {
-    F64.infinity()
-  } else {
-    (far.distance - near.distance) / apart * (far.distance + near.distance) / 2.0
+  max(by_distance, min(far.expires, view.travel + view.to_halfway(one, other)))
+}
+
+// How far the group's mean is on one's side of the plane that's halfway between two entries. If
+// they're close together, the difference between their distances would be mostly rounding.
+fn View.to_halfway(self, one: Size, other: Size) -> F64 {
+  var lead = 0.0, squares = 0.0
+  for feature in 0..@points.width {
+    apart = @means.gap(one, @means, other, feature, @points)
+    lead += apart * (@centers.gap(@label, @means, one, feature, @points) + apart / 2.0)
+    squares += apart * apart
   }
 
-  max(by_distance, min(far.expires, view.travel + to_plane))
+  if squares == 0.0 { F64.infinity() } else { lead / squares.sqrt() }
 }
