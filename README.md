@@ -188,7 +188,7 @@ These other maps are slow too, with a count of 20:
 | One item touches all the others | 7 with one random feature, 100 with 20, and 110 with one and a maximum that can't be met |
 | Randomly branching roads, with a maximum that can't be met | 75 to 100 |
 | The rare yes/no features, with `min_size: 50` | 130, nearly all of it trading |
-| The same with no minimum, and one more feature that only varies by about a millionth | 30 for just 250,000 items, and over 100 for a million |
+| The same with no minimum, and one more feature that only varies by about a millionth | 100 |
 
 ## What's proved
 Two items *touch* if they're linked and aren't on opposite sides of a barrier.
