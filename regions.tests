@@ -1,3 +1,5 @@
+import ./tests/maps { members_of, row }
+
 expect grid_links(3, 2) == [(0, 1), (0, 3), (1, 2), (1, 4), (2, 5), (3, 4), (4, 5)]
 expect grid_links(1, 3) == [(0, 1), (1, 2)]
 expect grid_links(1, 1).is_empty() and grid_links(0, 5).is_empty()
@@ -14,13 +16,6 @@ test "a grid links each two cells that share a side, once, and no others" {
   }
 
   expect grid_links(width, height) == expected
-}
-
-// A row of items that have one feature each.
-fn row(values: [F64]) -> List<Item> { values.map(value => Item { features: [value] }) }
-
-fn members_of(grouping: Grouping) -> List<List<Size>> {
-  grouping.regions.map(region => region.members)
 }
 
 test "items that can't reach the minimum are reported as an island" {

@@ -1,6 +1,7 @@
 // With `standardize`, a feature whose values differ only by rounding counts as constant.
 import random
 import regions { Grouping, Item, Options, grid_links, group, reassign }
+import ./maps { members_of, two_town_county }
 import ./model { Values, World }
 
 // A road with two clear halves, and a second feature that's `usual` everywhere but at item 0.
@@ -8,10 +9,6 @@ fn halved_road(first: F64, usual: F64, standardize: Bool = true) -> Grouping {
   var items = [10.0, 11.0, 12.0, 50.0, 51.0, 52.0].map(value => Item { features: [value, usual] })
   items[0].features[1] = first
   group(items, grid_links(6, 1), Options { standardize, region_count: 2 })
-}
-
-fn members_of(grouping: Grouping) -> List<List<Size>> {
-  grouping.regions.map(region => region.members)
 }
 
 test "a feature's last digit doesn't decide the regions, but still shows in a profile" {
@@ -37,13 +34,10 @@ test "without standardize, the last digit still counts" {
 test "a tax rate that's worked out gives the same territories as the exact rate" {
   options = Options { standardize: true, region_count: 8, min_weight: 36_481, max_weight: 54_721 }
   places = [true, false].map(is_exact => {
-    items = List.filled_by(40 * 40, cell => {
-      (x, y) = (cell % 40, cell / 40)
-      t = max(0, max(12 - (x - 10).abs() - (y - 12).abs(), 9 - (x - 30).abs() - (y - 27).abs()))
-      weight = 100 + 100 * t + 10 * (x * y % 7)
-      rate = if is_exact { 0.03 } else { F64(weight) * 0.03 / F64(weight) }
-      Item { features: [F64(40 + 5 * t + (7 * x + 13 * y) % 11), rate], weight }
-    })
+    var items = two_town_county()
+    for edit item in items {
+      item.features.push(if is_exact { 0.03 } else { F64(item.weight) * 0.03 / F64(item.weight) })
+    }
 
     group(items, grid_links(40, 40), options).places
   })

@@ -1,28 +1,15 @@
 // Examples of handing items to another region.
-import regions {
-  Barrier, Grouping, Island, Item, Link, Options, Region, grid_links, group, reassign,
-}
+import regions { Barrier, Island, Item, Options, Region, group, reassign }
+import ./maps { Drawn, grid, road }
 
-// A map and an answer for it.
-type Drawn { items: List<Item>, links: List<Link>, options: Options, answer: Grouping }
-
-// Each cell weighs 1 if no weights are given.
-fn grid(width: Size, values: [F64], options: Options, weights: [Int] = []) -> Drawn {
-  items = List.filled_by(values.size, at => {
-    Item { features: [values[at]], weight: if weights.is_empty() { 1 } else { weights[at] } }
-  })
-
-  links = grid_links(width, values.size / width)
-  Drawn { items, links, options, answer: group(items, links, options) }
-}
-
-fn road(options: Options = Options { region_count: 2 }, weights: [Int] = []) -> Drawn {
-  grid(6, [1.0, 2.0, 10.0, 11.0, 30.0, 31.0], options, weights)
+// A road whose values come in pairs.
+fn three_pairs(options: Options = Options { region_count: 2 }, weights: [Int] = []) -> Drawn {
+  road([1.0, 2.0, 10.0, 11.0, 30.0, 31.0], options, weights)
 }
 
 // The island is [0], and the regions are [1, 2, 3] and [4, 5].
 fn road_with_island() -> Drawn {
-  road(Options { min_size: 2, barriers: [Barrier { one_side: [0], other_side: [1] }] })
+  three_pairs(Options { min_size: 2, barriers: [Barrier { one_side: [0], other_side: [1] }] })
 }
 
 // The regions are [0, 3], [1, 4] and [2, 5].
@@ -40,8 +27,6 @@ fn Drawn.verdict(self, moved: [Int], to: Int) -> Text {
   "ok"
 }
 
-fn Drawn.members(self) -> List<List<Size>> { @answer.regions.map(region => region.members) }
-
 fn Drawn.means(self) -> List<F64> { @answer.regions.map(region => region.profile[0].mean) }
 
 fn Drawn.borders(self) -> List<(Size, Size, Size, F64)> {
@@ -49,28 +34,28 @@ fn Drawn.borders(self) -> List<(Size, Size, Size, F64)> {
 }
 
 test "one district changes hands, and can be given back" {
-  expect road().members() == [[0, 1, 2, 3], [4, 5]]
-  after = road().give([3], 1)
+  expect three_pairs().members() == [[0, 1, 2, 3], [4, 5]]
+  after = three_pairs().give([3], 1)
   expect after.members() == [[0, 1, 2], [3, 4, 5]]
-  expect after.answer.regions.map(region => region.weight) == [3, 3]
+  expect after.weights() == [3, 3]
   expect after.means() == [13.0 / 3.0, 24.0]
   expect after.answer.regions[0].variation.is_near(146.0 / 3.0, 1e-12)
   expect after.answer.regions[1].variation == 254.0
   expect after.borders() == [(0, 1, 1, 1.0)]
-  expect after.give([3], 0) == road()
+  expect after.give([3], 0) == three_pairs()
 }
 
 test "order, repeats and items that are already there don't matter" {
   moved: List<Int> = each([2, 3], [3, 2], [3, 2, 3, 5])
-  after = road().give(moved, 1)
+  after = three_pairs().give(moved, 1)
   expect after.members() == [[0, 1], [2, 3, 4, 5]]
   expect after.answer.regions.map(region => region.variation) == [0.5, 401.0]
   expect after.borders() == [(0, 1, 1, 8.0)]
-  expect road().give([], 1) == road() and road().give([4], 1) == road()
+  expect three_pairs().give([], 1) == three_pairs() and three_pairs().give([4], 1) == three_pairs()
 }
 
 test "a region may go over the maximum" {
-  before = road(Options { region_count: 2, max_weight: 3 })
+  before = three_pairs(Options { region_count: 2, max_weight: 3 })
   expect before.members() == [[0, 1, 2], [3, 4, 5]]
   after = before.give([3], 0)
   expect after.members() == [[0, 1, 2, 3], [4, 5]] and after.answer.overweight == [0]
@@ -78,7 +63,7 @@ test "a region may go over the maximum" {
 }
 
 test "an overweight region isn't split afterward, even with no count" {
-  before = grid(6, [0.0, 0.0, 0.0, 9.0, 9.0, 9.0], Options { min_size: 2, max_weight: 3 })
+  before = road([0.0, 0.0, 0.0, 9.0, 9.0, 9.0], Options { min_size: 2, max_weight: 3 })
   after = before.give([3], 0)
   expect after.members() == [[0, 1, 2, 3], [4, 5]] and after.answer.overweight == [0]
 }
@@ -100,7 +85,7 @@ test "regions that come to touch get a border" {
 }
 
 test "standardizing applies to the new figures" {
-  before = grid(4, [0.0, 0.0, 10.0, 10.0], Options { region_count: 2, standardize: true })
+  before = road([0.0, 0.0, 10.0, 10.0], Options { region_count: 2, standardize: true })
   expect before.members() == [[0, 1], [2, 3]] and before.borders() == [(0, 1, 1, 2.0)]
   after = before.give([2], 0)
   expect after.members() == [[0, 1, 2], [3]] and after.means() == [10.0 / 3.0, 10.0]
@@ -110,19 +95,20 @@ test "standardizing applies to the new figures" {
 }
 
 test "a missing item or region is named" {
-  expect road().verdict([3, 6], 1) == "item 6 doesn't exist"
-  expect road().give([-1], 1) fails :unknown_item(-1)
-  expect road().give(each([7, Int.max_value()], [Int.max_value(), 7]), 2) fails :unknown_item(7)
+  expect three_pairs().verdict([3, 6], 1) == "item 6 doesn't exist"
+  expect three_pairs().give([-1], 1) fails :unknown_item(-1)
+  expect three_pairs()
+    .give(each([7, Int.max_value()], [Int.max_value(), 7]), 2) fails :unknown_item(7)
   to = each(2, -1, Int.min_value(), Int.max_value())
-  expect road().verdict([3], to) == "region {to} doesn't exist"
-  expect road().verdict([], to) == "region {to} doesn't exist"
+  expect three_pairs().verdict([3], to) == "region {to} doesn't exist"
+  expect three_pairs().verdict([], to) == "region {to} doesn't exist"
   expect reassign([], [], Options {}, group([], [], Options {}), [], 0) fails :unknown_region(0)
 }
 
 test "an answer for another number of items is refused, after any problem with the input" {
-  var short = Drawn { ..grid(4, [0.0, 0.0, 10.0, 10.0], Options {}), answer: road().answer }
+  var short = Drawn { ..road([0.0, 0.0, 10.0, 10.0], Options {}), answer: three_pairs().answer }
   expect short.verdict([each(3, 9)], 1) == "the earlier answer has 6 items, but the map has 4"
-  expect Drawn { ..grid(7, [0.0; 7], Options {}), answer: road().answer }.give(
+  expect Drawn { ..road([0.0; 7], Options {}), answer: three_pairs().answer }.give(
     [],
     0,
   ) fails :wrong_item_count(7, 6)
@@ -131,23 +117,23 @@ test "an answer for another number of items is refused, after any problem with t
 }
 
 test "a region can't be emptied, even with no minimum" {
-  before = road(Options { region_count: 2, min_size: each(0, 1, 2) })
+  before = three_pairs(Options { region_count: 2, min_size: each(0, 1, 2) })
   expect before.verdict([4, 5], 0) == "region 1 would have no items left"
 }
 
 test "a region can be left right at a minimum, but not under it" {
-  by_size = road(Options { region_count: 2, min_size: 2 })
+  by_size = three_pairs(Options { region_count: 2, min_size: 2 })
   expect by_size.verdict([2, 3], 1) == "ok"
   expect by_size.verdict([1, 2, 3], 1) == "region 0 would be under min_weight or min_size"
 
-  by_weight = road(Options { region_count: 2, min_weight: 5 }, [2, 2, 1, 4, 3, 3])
+  by_weight = three_pairs(Options { region_count: 2, min_weight: 5 }, [2, 2, 1, 4, 3, 3])
   expect by_weight.give([3, 3], 1).members() == [[0, 1, 2], [3, 4, 5]]
   expect by_weight.give(each([2, 3], [1, 3]), 1) fails :region_under_minimum(0)
 }
 
 test "a region can't take an item that it doesn't reach" {
-  expect road().verdict([0], 1) == "region 1 wouldn't be in one piece"
-  expect road().give([0, 3], 1) fails :region_in_pieces(1)
+  expect three_pairs().verdict([0], 1) == "region 1 wouldn't be in one piece"
+  expect three_pairs().give([0, 3], 1) fails :region_in_pieces(1)
   expect columns([Barrier { one_side: [0], other_side: [1] }]).give([0], 1) fails :region_in_pieces(
     1
   )
@@ -173,7 +159,7 @@ test "an island stays as it is, and its items can't be given away" {
 }
 
 test "a region's own members can be listed" {
-  before = road()
+  before = three_pairs()
   expect before.give(before.answer.regions[0].members[2..], 1).members() == [[0, 1], [2, 3, 4, 5]]
 }
 
@@ -196,7 +182,7 @@ test "so is one whose members are missing, repeated, made up or out of order" {
 }
 
 test "so is one with an empty region or island" {
-  var edited = road()
+  var edited = three_pairs()
   if each(true, false) {
     edited.answer.regions.push(Region { members: [], weight: 0, profile: [], variation: 0.0 })
   } else {
@@ -218,12 +204,12 @@ test "the figures come from today's items and options, even where nothing moved"
 }
 
 test "a region that a change to the map has spoiled is refused, unless the move mends it" {
-  var stricter = road()
+  var stricter = three_pairs()
   stricter.options.min_size = 3
   expect stricter.give([], 0) fails :region_under_minimum(1)
   expect stricter.verdict([3], 1) == "ok"
 
-  var cut = road()
+  var cut = three_pairs()
   cut.links.retain(link => link != (2, 3))
   expect cut.give([], 1) fails :region_in_pieces(0)
   expect cut.verdict([3], 1) == "ok"
@@ -234,13 +220,14 @@ test "an island that now qualifies, touches something or has come apart is refus
   if each(true, false) { changed.options.min_size = 1 } else { changed.options.barriers = [] }
   expect changed.verdict([3], 1) == "the earlier answer's island 0 is no longer an island"
 
-  var apart = road(Options { min_size: 3, barriers: [Barrier { one_side: [1], other_side: [2] }] })
+  var apart =
+    three_pairs(Options { min_size: 3, barriers: [Barrier { one_side: [1], other_side: [2] }] })
   apart.links.retain(link => link != (0, 1))
   expect apart.give([], 0) fails :no_longer_an_island(0)
 }
 
 test "more regions than the count are refused, unless none of them touch" {
-  var fewer = road()
+  var fewer = three_pairs()
   fewer.options.region_count = 1
   expect fewer.verdict([], 0) == "the earlier answer has more regions than region_count"
   fewer.options.barriers = [Barrier { one_side: [3], other_side: [4] }]

@@ -1,45 +1,33 @@
 // Examples of dividing a map among a team.
 import random
-import regions { Barrier, Grouping, Item, Options, grid_links, group }
-
-// Each item touches the next, and weighs 1 if no weights are given.
-fn road(values: [F64], options: Options, weights: [Int] = []) -> Grouping {
-  items = List.filled_by(values.size, at => {
-    Item { features: [values[at]], weight: if weights.is_empty() { 1 } else { weights[at] } }
-  })
-
-  group(items, grid_links(items.size, 1), options)
-}
-
-// The regions' members, and which regions are overweight.
-fn outcome(grouping: Grouping) -> (List<List<Size>>, List<Size>) {
-  (grouping.regions.map(region => region.members), grouping.overweight)
-}
+import regions { Barrier, Item, Options, grid_links, group }
+import ./maps { Town, county, grid, members_of, road, two_town_county }
 
 test "a maximum splits a region that merging left whole" {
   (values, weights) = ([0.0, 1.0, 2.0, 9.0], [6, 4, 4, 6])
   options = Options { min_weight: 10, max_passes: each(0, none) }
-  expect outcome(road(values, options, weights)) == ([[0, 1, 2, 3]], [])
-  expect outcome(road(values, Options { ..options, max_weight: 10 }, weights))
+  expect road(values, options, weights).outcome() == ([[0, 1, 2, 3]], [])
+  expect road(values, Options { ..options, max_weight: 10 }, weights).outcome()
     == ([[0, 1], [2, 3]], [])
 }
 
 test "a heavy item keeps only the neighbors that need it" {
   options = Options { min_weight: 5, max_weight: 10, max_passes: each(0, none) }
-  expect outcome(road([1.0; 5], options, [3, 3, 50, 3, 3])) == ([[0, 1], [2], [3, 4]], [1])
-  expect outcome(road([1.0; 3], options, [3, 50, 3])) == ([[0, 1, 2]], [0])
+  expect road([1.0; 5], options, [3, 3, 50, 3, 3]).outcome() == ([[0, 1], [2], [3, 4]], [1])
+  expect road([1.0; 3], options, [3, 50, 3]).outcome() == ([[0, 1, 2]], [0])
 }
 
 test "a count joins like values" {
   values = [1.0, 2.0, 10.0, 11.0, 30.0, 31.0]
-  expect outcome(road(values, Options { region_count: 3 })) == ([[0, 1], [2, 3], [4, 5]], [])
-  expect outcome(road(values, Options { region_count: 2 })) == ([[0, 1, 2, 3], [4, 5]], [])
-  expect road(values, Options { region_count: 9 }).regions.size == 6
+  expect road(values, Options { region_count: 3 }).outcome() == ([[0, 1], [2, 3], [4, 5]], [])
+  expect road(values, Options { region_count: 2 }).outcome() == ([[0, 1, 2, 3], [4, 5]], [])
+  expect road(values, Options { region_count: 9 }).answer.regions.size == 6
 }
 
 test "the count comes before the maximum, and either can be refused" {
   (values, weights) = ([0.0, 1.0, 2.0, 9.0], [6, 4, 4, 6])
-  expect outcome(road(values, Options { min_weight: 10, region_count: 1, max_weight: 10 }, weights))
+  expect road(values, Options { min_weight: 10, region_count: 1, max_weight: 10 }, weights)
+      .outcome()
     == ([[0, 1, 2, 3]], [0])
   expect road(
     values,
@@ -62,8 +50,8 @@ test "rivers come before the count, and an island isn't counted" {
     max_weight: each(none, 12),
   }
 
-  grouping = road(List.filled_by(7, at => F64(at)), options, [5; 7])
-  expect outcome(grouping).0 == [[0, 1, 2], [3, 4, 5]] and grouping.borders.is_empty()
+  grouping = road(List.filled_by(7, at => F64(at)), options, [5; 7]).answer
+  expect members_of(grouping) == [[0, 1, 2], [3, 4, 5]] and grouping.borders.is_empty()
   expect grouping.islands.map(island => island.members) == [[6]]
   expect grouping.overweight == if options.max_weight is none { [] } else { [0, 1] }
 }
@@ -80,14 +68,14 @@ test "a picture of three things gives three regions" {
   })
 
   grouping = group(items, grid_links(120, 120), Options { min_size: each(1, 20), region_count: 3 })
-  found = outcome(grouping).0
+  found = members_of(grouping)
   expect found.map(members => members.size) == [11_287, 1513, 1600]
   expect found.all(members => members.all(cell => shades[cell] == shades[members[0]]))
 }
 
 test "a maximum comes before like values" {
   options = Options { region_count: 2, max_weight: 3, max_passes: each(0, none) }
-  expect outcome(road([1.0, 2.0, 10.0, 11.0, 30.0, 31.0], options)) == ([[0, 1, 2], [3, 4, 5]], [])
+  expect road([1.0, 2.0, 10.0, 11.0, 30.0, 31.0], options).outcome() == ([[0, 1, 2], [3, 4, 5]], [])
 }
 
 test "a count finds more regions than merging did" {
@@ -97,7 +85,7 @@ test "a count finds more regions than merging did" {
     max_passes: each(0, none),
   }
 
-  expect outcome(road([0.0, 1.0, 2.0, 9.0], options, [6, 4, 4, 6])) == ([[0, 1], [2, 3]], [])
+  expect road([0.0, 1.0, 2.0, 9.0], options, [6, 4, 4, 6]).outcome() == ([[0, 1], [2, 3]], [])
 }
 
 test "a maximum divides a checkerboard" {
@@ -108,25 +96,8 @@ test "a maximum divides a checkerboard" {
   expect grouping.overweight.is_empty() and grouping.islands.is_empty()
 }
 
-type Town { x: Int, y: Int, radius: Int }
-
-fn county(width: Size, height: Size, towns: [Town]) -> List<Item> {
-  List.filled_by(width * height, cell => {
-    (x, y) = (cell % width, cell / width)
-    var t = 0
-    for town in towns {
-      t = max(t, town.radius - (x - town.x).abs() - (y - town.y).abs())
-    }
-
-    Item {
-      features: [F64(40 + 5 * t + (7 * x + 13 * y) % 11)],
-      weight: 100 + 100 * t + 10 * (x * y % 7),
-    }
-  })
-}
-
 test "the county is divided fairly among each team" {
-  items = county(40, 40, [Town { x: 10, y: 12, radius: 12 }, Town { x: 30, y: 27, radius: 9 }])
+  items = two_town_county()
   expect items.sum(item => item.weight) == 364_810
   (region_count, min_weight, max_weight, variation) =
     each((8, 36_481, 54_721, 50_000.0), (20, 14_592, 21_888, 35_000.0), (50, 5836, 8755, 25_000.0))
@@ -171,20 +142,21 @@ test "a road that's made of fair stretches is divided fairly, with or without a 
   }
 
   options = Options { min_weight: 80, max_weight: 120, region_count: each(stretches, none) }
-  expect road(weights.map(_ => rng.normal()), options, weights).overweight.is_empty()
+  expect road(weights.map(_ => rng.normal()), options, weights).answer.overweight.is_empty()
 }
 
 test "separate parts share the count by what their weights need" {
   // Going by values alone, the varied part would get three regions and the heavy one only two.
   barriers = [Barrier { one_side: [5], other_side: [6] }]
   values = [0.0, 0.0, 50.0, 50.0, 99.0, 99.0] + List.filled(9, 1.0)
-  grouping = road(values, Options { barriers, region_count: 5, max_weight: 3 })
-  expect grouping.regions.map(region => region.weight) == [3, 3, 3, 3, 3]
+  options = Options { barriers, region_count: 5, max_weight: 3 }
+  expect road(values, options).weights() == [3, 3, 3, 3, 3]
 }
 
 test "limits work with no items, no features, and the least and greatest weights" {
   region_count = each(2, none)
-  expect outcome(group([], [], Options { region_count, max_weight: 0 })) == ([], [])
+  empty = group([], [], Options { region_count, max_weight: 0 })
+  expect empty.regions.is_empty() and empty.overweight.is_empty()
 
   weight = each(0, Int.max_value() / 4)
   items = List.filled(4, Item { features: [], weight })
@@ -195,40 +167,35 @@ test "limits work with no items, no features, and the least and greatest weights
     max_weight: each(2 * weight, Int.max_value()),
   }
 
-  expect outcome(group(items, [(0, 1), (0, 2), (1, 3)], options)).1.is_empty()
-  expect outcome(group(items, [(0, 1), (0, 2), (1, 3)], Options { ..options, region_count: 2 })).0
-    == [[0, 2], [1, 3]]
+  links = [(0, 1), (0, 2), (1, 3)]
+  expect group(items, links, options).overweight.is_empty()
+  expect members_of(group(items, links, Options { ..options, region_count: 2 })) == [[0, 2], [1, 3]]
 }
 
 test "a maximum of 0 leaves just the regions that weigh anything overweight" {
-  expect outcome(road([1.0; 3], Options { max_weight: 0 }, [0, 1, 0])) == ([[0], [1], [2]], [1])
+  expect road([1.0; 3], Options { max_weight: 0 }, [0, 1, 0]).outcome() == ([[0], [1], [2]], [1])
 }
 
 test "a maximum under a fair share can leave one region with all the extra weight" {
   values = List.filled_by(1000, item => F64(max(item, 200)))
-  tight = road(values, Options { region_count: 20, max_weight: 40 })
+  tight = road(values, Options { region_count: 20, max_weight: 40 }).answer
   expect tight.overweight.map(number => tight.regions[number].weight) == [240]
-  expect road(values, Options { region_count: 20, max_weight: 60 }).overweight.is_empty()
-}
-
-fn grid(width: Size, values: [Int], weights: [Int], options: Options) -> Grouping {
-  items =
-    List.filled_by(values.size, at => Item { features: [F64(values[at])], weight: weights[at] })
-  group(items, grid_links(width, items.size / width), options)
+  expect road(values, Options { region_count: 20, max_weight: 60 }).answer.overweight.is_empty()
 }
 
 test "a maximum that was already met changes nothing" {
   options = Options { region_count: 2, min_weight: 12, max_weight: each(none, 14) }
-  expect outcome(grid(2, [7, 1, 8, 4, 0, 2], [6, 5, 2, 7, 6, 2], options))
+  expect grid(2, [7.0, 1.0, 8.0, 4.0, 0.0, 2.0], options, [6, 5, 2, 7, 6, 2]).outcome()
     == ([[0, 2, 4], [1, 3, 5]], [])
 }
 
 test "a maximum doesn't cost a region" {
-  (values, weights) = ([7, 6, 5, 4, 2, 0, 0, 5, 2, 2, 4, 9], [8, 9, 6, 4, 7, 3, 2, 4, 4, 5, 7, 5])
+  values = [7.0, 6.0, 5.0, 4.0, 2.0, 0.0, 0.0, 5.0, 2.0, 2.0, 4.0, 9.0]
+  weights = [8, 9, 6, 4, 7, 3, 2, 4, 4, 5, 7, 5]
   options = Options { region_count: 5, min_weight: 11, max_passes: each(0, 1, none) }
-  expect grid(4, values, weights, options).regions.size == 5
+  expect grid(4, values, options, weights).answer.regions.size == 5
 
-  grouping = grid(4, values, weights, Options { ..options, max_weight: 15 })
+  grouping = grid(4, values, Options { ..options, max_weight: 15 }, weights).answer
   expect grouping.regions.size == 5
   for number, region in grouping.regions {
     expect grouping.overweight.has(number) == (region.weight > 15)
@@ -241,6 +208,6 @@ test "a plain road is divided within a maximum that filling each territory in tu
   long = List.filled_by(1000, item => 1 + (37 * item * item + item) % 100)
   (weights, region_count, max_weight) = each((short, 8, 17), (long, 250, 241))
   options = Options { region_count, max_weight, max_passes: each(0, 1, none) }
-  grouping = road(List.filled_by(weights.size, item => F64(item)), options, weights)
+  grouping = road(List.filled_by(weights.size, item => F64(item)), options, weights).answer
   expect grouping.regions.size == region_count and grouping.overweight.is_empty()
 }
