@@ -1,7 +1,8 @@
 // What's promised of a count and a maximum, on random maps.
 import random
 import regions { Barrier, Grouping, Item, Options, grid_links, group }
-import ./model { World, is_close, least_precise }
+import ./model { World }
+import ./rules { check_no_move_helps }
 
 // A test that calls this runs once for each kind of values and of limits.
 fn limited_world(seed: Int) -> World {
@@ -39,24 +40,7 @@ test "no allowed move is left that would lighten a heavy region or lower the var
   seed: Int,
 ) {
   world = limited_world(seed)
-  grouping = grouped(world)
-  for from in grouping.regions {
-    for item in from.members {
-      rest = from.members.filter(other => other != item)
-      if not world.is_enough(rest) or not world.is_connected(rest) { continue }
-      for to in grouping.regions {
-        if to == from or not world.are_adjacent([item], to.members) { continue }
-        if world.items[item].weight > 0 {
-          if world.is_too_heavy(to.members + [item]) { continue }
-          expect not world.is_too_heavy(from.members)
-        }
-
-        before = world.variation(from.members) + world.variation(to.members)
-        after = world.variation(rest) + world.variation(to.members + [item])
-        expect after > before or is_close(after, before, least_precise)
-      }
-    }
-  }
+  check_no_move_helps(world, grouped(world))
 }
 
 test "with limits, the order of the links still doesn't matter" (seed: Int) {

@@ -139,13 +139,23 @@ test "more trading never makes the regions more varied, or changes their number"
 
 test "no allowed move is left that would lower the variation" (seed: Int) {
   world = World.of_each_kind(seed)
-  grouping = group(world.items, world.links, world.options)
+  check_no_move_helps(world, group(world.items, world.links, world.options))
+}
+
+// Tries every move that keeps the rules. None may lighten an overweight region, or lower the
+// variation.
+pub fn check_no_move_helps(world: World, grouping: Grouping) {
   for from in grouping.regions {
     for item in from.members {
       rest = from.members.filter(other => other != item)
       if not world.is_enough(rest) or not world.is_connected(rest) { continue }
       for to in grouping.regions {
-        if to == from or not to.members.any(other => world.touch(item, other)) { continue }
+        if to == from or not world.are_adjacent([item], to.members) { continue }
+        if world.items[item].weight > 0 {
+          if world.is_too_heavy(to.members + [item]) { continue }
+          expect not world.is_too_heavy(from.members)
+        }
+
         before = world.variation(from.members) + world.variation(to.members)
         after = world.variation(rest) + world.variation(to.members + [item])
         expect after > before or is_close(after, before, least_precise)
@@ -155,14 +165,7 @@ test "no allowed move is left that would lower the variation" (seed: Int) {
 }
 
 test "features of wildly different sizes still give whole regions and finite numbers" (seed: Int) {
-  var rng = random.new(seed), world = World.random(seed)
-  extremes = [0.0, 1e-300, 1e-160, 0.1, 1e15, 1e15 + 0.125, -3.4e38, 1e100, -1e100]
-  choices = rng.sample(extremes, 3)
-  for edit item in world.items {
-    item.features = item.features.map(_ => choices[rng.below(3)])
-  }
-
-  world.options.standardize = rng.chance(0.5)
+  world = World.random(seed, :wild, standardize: each(false, true))
   grouping = group(world.items, world.links, world.options)
   expect grouping.variation().is_finite() and grouping.borders.all(b => b.contrast.is_finite())
   for region in grouping.regions {
