@@ -116,6 +116,19 @@ test "standardizing keeps a feature with large numbers from deciding everything"
     == [[0, 1], [2, 3, 4]]
 }
 
+test "an island's values count in standardizing" {
+  mainland = [(10.0, 1.0), (10.0, 1.0), (10.0, 2.0), (10.0, 2.0), (50.0, 2.0), (50.0, 3.0)]
+  options = Options { standardize: true, region_count: 2, min_size: 2 }
+  groupings = [30.0, -9999.0].map(on_island => {
+    items = (mainland[..] + [(on_island, 2.0)]).map(((a, b)) => Item { features: [a, b] })
+    group(items, grid_links(6, 1), options)
+  })
+
+  expect groupings.all(grouping => grouping.islands == [Island { members: [6], weight: 1 }])
+  expect members_of(groupings[0]) == [[0, 1, 2, 3], [4, 5]]
+  expect members_of(groupings[1]) == [[0, 1], [2, 3, 4, 5]]
+}
+
 test "standardized variation and contrast are in deviations, and profiles in the given units" {
   items = [100.0, 100.0, 300.0, 300.0].map(value => Item { features: [value, 7.0] })
   links = grid_links(4, 1)

@@ -1,6 +1,6 @@
 // Examples of asking for a number of regions.
 import regions { Barrier, Item, Options, grid_links, group }
-import ./maps { grid, members_of, road }
+import ./maps { grid, members_of, road, row }
 
 test "a count joins like values" {
   values = [1.0, 2.0, 10.0, 11.0, 30.0, 31.0]
@@ -49,6 +49,16 @@ test "rivers come before the count, and an island isn't counted" {
   expect members_of(grouping) == [[0, 1, 2], [3, 4, 5]] and grouping.borders.is_empty()
   expect grouping.islands.map(island => island.members) == [[6]]
   expect grouping.overweight == if options.max_weight is none { [] } else { [0, 1] }
+}
+
+test "an unlinked item uses up a region, unless a minimum makes it an island" {
+  items = row([1.0, 2.0, 10.0, 11.0, 30.0, 31.0], [100; 6]) + row([0.0, 0.0], [0, 0])
+  counted = group(items, grid_links(6, 1), Options { region_count: 3 })
+  expect members_of(counted) == [[0, 1, 2, 3, 4, 5], [6], [7]] and counted.islands.is_empty()
+
+  with_minimum = group(items, grid_links(6, 1), Options { region_count: 3, min_weight: 1 })
+  expect members_of(with_minimum) == [[0, 1], [2, 3], [4, 5]]
+  expect with_minimum.islands.map(island => island.members) == [[6], [7]]
 }
 
 test "the count comes before the maximum, and either can be refused" {

@@ -1,6 +1,6 @@
 // Examples of handing items to another region.
 import regions { Barrier, Island, Item, Options, Region, group, reassign }
-import ./maps { Drawn, grid, road }
+import ./maps { Drawn, grid, road, row }
 
 // A road whose values come in pairs.
 fn three_pairs(options: Options = Options { region_count: 2 }, weights: [Int] = []) -> Drawn {
@@ -129,6 +129,34 @@ test "a region can be left right at a minimum, but not under it" {
   by_weight = three_pairs(Options { region_count: 2, min_weight: 5 }, [2, 2, 1, 4, 3, 3])
   expect by_weight.give([3, 3], 1).members() == [[0, 1, 2], [3, 4, 5]]
   expect by_weight.give(each([2, 3], [1, 3]), 1) fails :region_under_minimum(0)
+}
+
+test "regions at the minimum can swap items, if the first step has a lower minimum" {
+  var drawn = grid(2, [0.0, 0.0, 9.0, 9.0], Options { min_size: 2 })
+  expect drawn.members() == [[0, 1], [2, 3]]
+  expect drawn.give([2], 0) fails :region_under_minimum(1)
+
+  drawn.options.min_size = 1
+  drawn = drawn.give([2], 0)
+  expect drawn.members() == [[0, 1, 2], [3]]
+
+  drawn.options.min_size = 2
+  drawn = drawn.give([1], 1)
+  expect drawn.members() == [[0, 2], [1, 3]] and drawn.answer.variation() == 81.0
+}
+
+test "two light regions can be mended in turn, if the first step has a lower minimum" {
+  values = [0.0, 0.0, 10.0, 10.0, 20.0, 20.0, 30.0, 30.0]
+  var drawn = road(values, Options { min_weight: 10 }, [5; 8])
+  expect drawn.members() == [[0, 1], [2, 3], [4, 5], [6, 7]]
+  drawn.items = row(values, [5, 4, 10, 10, 10, 10, 4, 5])
+  expect drawn.give([2], 0) fails :region_under_minimum(3)
+
+  drawn.options.min_weight = 9
+  drawn = drawn.give([2], 0)
+  drawn.options.min_weight = 10
+  drawn = drawn.give([5], 3)
+  expect drawn.members() == [[0, 1, 2], [3], [4], [5, 6, 7]] and drawn.weights() == [19, 10, 10, 19]
 }
 
 test "a region can't take an item that it doesn't reach" {
