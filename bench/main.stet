@@ -1,20 +1,14 @@
 // Groups large maps of several shapes, and prints how long each took. Its argument is the number
 // of items along each side of a square grid.
 import random
-import regions { Barrier, Item, Link, Options, grid_links, group }
+import regions { Barrier, Item, Link, Options, grid_links }
+import ./timing { time_group }
 
-fn time_case(name: Str, items: [Item], links: [Link], options: Options) {
-  start = Clock.monotonic()
-  grouping = group(items, links, options)
-  elapsed = Clock.monotonic() - start
+fn run_case(name: Str, items: [Item], links: [Link], options: Options) {
+  grouping = time_group(items, links, options, name)
   if grouping.regions.sum(region => region.members.size) != items.size {
     panic("every item of these maps can be in a region")
   }
-
-  Console.print(
-    "{name.pad_end(28)} {grouping.regions.size.with_noun("region", "regions")}, "
-      + "variation {grouping.variation().to_fixed(0)}, in {elapsed.ms()} ms"
-  )
 }
 
 fn main() -> u8 {
@@ -43,26 +37,26 @@ fn main() -> u8 {
 
   grid = grid_links(side, side)
   for min_size in [50, count / 20] {
-    time_case("noise, at least {min_size}", noise, grid, Options { min_size })
-    time_case("flat, at least {min_size}", flat, grid, Options { min_size })
-    time_case("slope, at least {min_size}", slope, grid, Options { min_size })
-    time_case("hills, at least {min_size}", hills, grid, Options { min_size })
+    run_case("noise, at least {min_size}", noise, grid, Options { min_size })
+    run_case("flat, at least {min_size}", flat, grid, Options { min_size })
+    run_case("slope, at least {min_size}", slope, grid, Options { min_size })
+    run_case("hills, at least {min_size}", hills, grid, Options { min_size })
   }
 
   options = Options { min_size: count / 20 }
   chain = grid_links(count, 1)
   star = List.filled_by(count, item => (0, item))
-  time_case("slope, 10 passes", slope, grid, Options { ..options, max_passes: 10 })
-  time_case("chain", noise, chain, options)
-  time_case("smooth chain", curve, chain, options)
-  time_case("smooth strip", curve[..count / 10 * 10], grid_links(10, count / 10), options)
-  time_case("ladder", noise, grid_links(2, count / 2) + [(0, count - 1)], options)
-  time_case("star", noise, star, options)
-  time_case("wheel", noise, chain + star, options)
-  time_case("grid and hub", noise, grid + star, options)
+  run_case("slope, 10 passes", slope, grid, Options { ..options, max_passes: 10 })
+  run_case("chain", noise, chain, options)
+  run_case("smooth chain", curve, chain, options)
+  run_case("smooth strip", curve[..count / 10 * 10], grid_links(10, count / 10), options)
+  run_case("ladder", noise, grid_links(2, count / 2) + [(0, count - 1)], options)
+  run_case("star", noise, star, options)
+  run_case("wheel", noise, chain + star, options)
+  run_case("grid and hub", noise, grid + star, options)
 
   cells = List.filled_by(count, cell => cell)
   barriers = [Barrier { one_side: cells[..count / 2], other_side: cells[count / 2..] }]
-  time_case("barrier across the map", hills, grid, Options { min_size: 50, barriers })
+  run_case("barrier across the map", hills, grid, Options { min_size: 50, barriers })
   0
 }

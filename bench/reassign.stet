@@ -2,9 +2,10 @@
 // of items along each side of a square grid.
 import random
 import regions { Item, Link, Options, grid_links, group, reassign }
+import ./timing { print_time, timed }
 
 // Gives region 0 nothing, then each of a few items that touch it, and then all but the last item.
-fn time_map(name: Str, items: [Item], links: [Link], options: Options) {
+fn time_requests(name: Str, items: [Item], links: [Link], options: Options) {
   earlier = group(items, links, options)
   across =
     links.filter(((a, b)) => earlier.places[a] == :region(0) and earlier.places[b] != :region(0))
@@ -12,18 +13,15 @@ fn time_map(name: Str, items: [Item], links: [Link], options: Options) {
   for (_, item) in across.first_items(2) { requests.push([item]) }
   requests.push(List.filled_by(items.size - 1, item => item))
   for moved in requests {
-    start = Clock.monotonic()
-    verdict = {
-      later = reassign(items, links, options, earlier, moved, 0)
-      later.borders.size.with_noun("border", "borders")
-    } catch problem {
-      "{problem}"
-    }
+    (verdict, elapsed) = timed(() => {
+      later = reassign(items, links, options, earlier, moved, 0) catch problem {
+        return "{problem}"
+      }
 
-    elapsed = Clock.monotonic() - start
-    Console.print(
-      "{name}, {moved.size.with_noun("item", "items")}: {verdict}, in {elapsed.ms()} ms"
-    )
+      later.borders.size.with_noun("border", "borders")
+    })
+
+    print_time("{name}, {moved.size.with_noun("item", "items")}: {verdict}", elapsed)
   }
 }
 
@@ -39,9 +37,14 @@ fn main() -> u8 {
   noise = List.filled_by(count, _ => Item { features: [rng.normal(), rng.normal(), rng.normal()] })
   grid = grid_links(side, side)
   star = List.filled_by(count, item => (0, item))
-  time_map("grid", noise, grid, Options { min_size: count / 20, max_passes: 0, standardize: true })
-  time_map("single cells", noise, grid, Options {})
-  time_map("road", noise, grid_links(count, 1), Options { region_count: 2, max_passes: 0 })
-  time_map("grid and hub", noise, grid + star, Options { min_size: 50, max_passes: 0 })
+  time_requests("grid", noise, grid, Options {
+    min_size: count / 20,
+    max_passes: 0,
+    standardize: true,
+  })
+
+  time_requests("single cells", noise, grid, Options {})
+  time_requests("road", noise, grid_links(count, 1), Options { region_count: 2, max_passes: 0 })
+  time_requests("grid and hub", noise, grid + star, Options { min_size: 50, max_passes: 0 })
   0
 }

@@ -1,7 +1,8 @@
 // Groups a smooth, narrow map of a million items, and prints how long that took. Its argument is
 // the name of the map.
 import random
-import regions { Item, Link, Options, grid_links, group }
+import regions { Item, Options, grid_links }
+import ./timing { time_group }
 
 const count = 1_000_000
 
@@ -13,23 +14,13 @@ fn time_plots(ids: [Int]) {
   }
 
   links = grid_links(2, count / 2).map(((a, b)) => (ids[a], ids[b]))
-  time_map(items, links, Options { min_size: 2500 })
+  _ = time_group(items, links, Options { min_size: 2500 })
 }
 
 fn time_lane() {
   items = List.filled_by(count / 3 * 3, cell => Item { features: [F64(cell % 3), F64(cell / 3)] })
   options = Options { standardize: true, region_count: 200, max_weight: 5998 }
-  time_map(items, grid_links(3, count / 3), options)
-}
-
-fn time_map(items: [Item], links: [Link], options: Options) {
-  start = Clock.monotonic()
-  grouping = group(items, links, options)
-  elapsed = Clock.monotonic() - start
-  Console.print(
-    "{grouping.regions.size} regions, {grouping.overweight.size} overweight, "
-      + "variation {grouping.variation().to_fixed(3)} in {elapsed.ms()} ms"
-  )
+  _ = time_group(items, grid_links(3, count / 3), options)
 }
 
 fn main() -> u8 {

@@ -1,8 +1,11 @@
 // Divides a survey of rare species among a team of 20, and prints how long that took. Its arguments
-// are the number of cells along each side of a square grid, and `count`, `max` or the seed of a
-// random survey.
+// are the number of cells along each side of a square grid, and a mode. `count` asks only for
+// the count, `max` adds a maximum, and `random SEED` draws another kind of survey from the seed.
 import random { Rng }
-import regions { Item, Link, Options, grid_links, group }
+import regions { Item, Link, Options, grid_links }
+import ./timing { time_group }
+
+const team = 20
 
 // Each of a cell's features is 1 with a chance of one in `rarity`, and otherwise 0.
 fn survey(count: Size, features: Size, rarity: Int, edit rng: Rng) -> List<Item> {
@@ -29,31 +32,34 @@ fn random_survey(side: Size, edit rng: Rng) -> (List<Item>, List<Link>) {
   )
 }
 
+fn time_usual_survey(side: Size, max_weight: Int?) {
+  var rng = random.new(1)
+  items = survey(side * side, 20, 50, edit rng)
+  _ = time_group(items, grid_links(side, side), Options { region_count: team, max_weight })
+}
+
+fn time_random_survey(side: Size, seed: Int) {
+  var rng = random.new(seed)
+  options = Options { region_count: team, standardize: rng.chance(0.5) }
+  (items, links) = random_survey(side, edit rng)
+  _ = time_group(items, links, options)
+}
+
 fn main() -> u8 {
   args = Env.args()
   side = args.first()?.to_int() else 0
-  if side < 20 or args.size != 2 {
-    Log.line("usage: survey SIDE count|max|SEED, where SIDE is at least 20")
-    return 2
+  if side < 20 { return refuse_arguments() }
+  match args[1..] {
+    ["count"] => time_usual_survey(side, max_weight: none)
+    ["max"] => time_usual_survey(side, max_weight: side * side * 6 / 100)
+    ["random", seed] => time_random_survey(side, seed.to_int() else return refuse_arguments())
+    else => return refuse_arguments()
   }
 
-  count = side * side
-  seed = args[1].to_int()
-  var rng = random.new(seed else 1)
-  var options = Options { region_count: 20, standardize: seed is not none and rng.chance(0.5) }
-  if args[1] == "max" { options.max_weight = count * 6 / 100 }
-  (items, links) = if seed is none {
-    (survey(count, 20, 50, edit rng), grid_links(side, side))
-  } else {
-    random_survey(side, edit rng)
-  }
-
-  start = Clock.monotonic()
-  grouping = group(items, links, options)
-  elapsed = Clock.monotonic() - start
-  Console.print(
-    "{grouping.regions.size} regions, {grouping.overweight.size} overweight, "
-      + "variation {grouping.variation().to_fixed(0)}, in {elapsed.ms()} ms"
-  )
   0
+}
+
+fn refuse_arguments() -> u8 {
+  Log.line("usage: survey SIDE (count | max | random SEED), where SIDE is at least 20")
+  2
 }

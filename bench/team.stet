@@ -2,31 +2,26 @@
 // number of items along each side of a square grid, and optionally a word from the names of the
 // cases to run.
 import random
-import regions { Item, Link, Options, grid_links, group }
+import regions { Item, Link, Options, grid_links }
+import ./timing { time_group }
 
 const team = 20
 
-fn time_case(name: Str, items: [Item], links: [Link], options: Options) {
-  if Env.args().get(1) is some(word) and not name.bytes.contains(word) { return }
-  start = Clock.monotonic()
-  grouping = group(items, links, options)
-  elapsed = Clock.monotonic() - start
-  Console.print(
-    "{name.pad_end(28)} {grouping.regions.size.with_noun("region", "regions")}, "
-      + "{grouping.overweight.size} overweight, "
-      + "variation {grouping.variation().to_fixed(0)}, in {elapsed.ms()} ms"
-  )
-  _ = Stdout.flush()
-}
-
-fn time_map(name: Str, items: [Item], links: [Link]) {
+// Runs a case for each way of asking for territories, unless its name lacks the word that was
+// given.
+fn run_with_each_limit(map: Str, items: [Item], links: [Link]) {
   (min_weight, max_weight) = (items.size / team * 8 / 10, items.size / team * 12 / 10)
-  counted = Options { region_count: team }
-  time_case("{name}, count", items, links, counted)
-  time_case("{name}, count, min", items, links, Options { ..counted, min_weight })
-  time_case("{name}, count, max", items, links, Options { ..counted, max_weight })
-  time_case("{name}, count, min, max", items, links, Options { ..counted, min_weight, max_weight })
-  time_case("{name}, min, max", items, links, Options { min_weight, max_weight })
+  for (limits, options) in [
+    ("count", Options { region_count: team }),
+    ("count, min", Options { region_count: team, min_weight }),
+    ("count, max", Options { region_count: team, max_weight }),
+    ("count, min, max", Options { region_count: team, min_weight, max_weight }),
+    ("min, max", Options { min_weight, max_weight }),
+  ] {
+    name = "{map}, {limits}"
+    if Env.args().get(1) is some(word) and not name.bytes.contains(word) { continue }
+    _ = time_group(items, links, options, name)
+  }
 }
 
 fn main() -> u8 {
@@ -44,13 +39,17 @@ fn main() -> u8 {
   checks = List.filled_by(count, cell => Item { features: [F64((cell % side + cell / side) % 2)] })
 
   grid = grid_links(side, side)
-  time_map("flat grid", List.filled(count, Item { features: [0.1] }), grid)
-  time_map("noisy grid", noise, grid)
-  time_map("color grid", colors, grid)
-  time_map("specked grid", specks, grid)
-  time_map("checked grid", checks, grid)
-  time_map("chain", noise, grid_links(count, 1))
-  time_map("tree", noise, List.filled_by(count - 1, item => (rng.below(item + 1), item + 1)))
-  time_map("star", noise, List.filled_by(count, item => (0, item)))
+  run_with_each_limit("flat grid", List.filled(count, Item { features: [0.1] }), grid)
+  run_with_each_limit("noisy grid", noise, grid)
+  run_with_each_limit("color grid", colors, grid)
+  run_with_each_limit("specked grid", specks, grid)
+  run_with_each_limit("checked grid", checks, grid)
+  run_with_each_limit("chain", noise, grid_links(count, 1))
+  run_with_each_limit(
+    "tree",
+    noise,
+    List.filled_by(count - 1, item => (rng.below(item + 1), item + 1)),
+  )
+  run_with_each_limit("star", noise, List.filled_by(count, item => (0, item)))
   0
 }

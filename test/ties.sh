@@ -6,5 +6,5 @@ stet build bench/survey.stet -o tmp/ties
 
 for seed in 1 2 3 4 5 6 7 8 9 10; do
   # The limit is on processor time, so that other tests that are running don't count.
-  (ulimit -t 10 && tmp/ties 500 $seed) | grep '^20 regions'
+  (ulimit -t 10 && tmp/ties 500 random $seed) | grep '^20 regions'
 done
