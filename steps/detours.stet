@@ -4,7 +4,7 @@
 // them at once, and two searches become one when they meet. It stops when only one is left, or
 // when one runs out of items. So it usually stays close to the item, however large the group is.
 import ./touching { Neighbors }
-import ./wholeness { Scope, has_detours, is_mutual }
+import ./wholeness { Scope, has_detours }
 
 // A turn follows at most this many of an item's links, so that an item that touches half the map
 // doesn't hold up searches that are about to meet.
@@ -31,14 +31,13 @@ pub fn Detours.new(item_count: Size) -> Detours {
 
 // Whether the rest of the item's group would be in one piece without it, if it is with it. The
 // answer is also no if it would take more than `max_turns` to find out.
-internal fn Detours.can_leave(
+pub fn Detours.can_leave(
   edit self,
   item: Size,
   labels: [Size],
   neighbors: Neighbors,
   max_turns: Size? = none,
 ) -> Bool {
-  proved require neighbors.size == labels.size and is_mutual(neighbors)
   claim if result { has_detours(labels, neighbors, item) }
 
   @start(item, labels, neighbors)
@@ -91,12 +90,11 @@ internal fn Detours.can_leave(
 // Starts a search from each of the item's neighbors in its group.
 fn Detours.start(edit self, item: Size, labels: [Size], neighbors: Neighbors) {
   spec scope = Scope { labels, neighbors, without: item }
-  proved require neighbors.size == labels.size and is_mutual(neighbors)
   claim item < neighbors.size
   claim are_led_well(@searches, scope) and leader_count(@searches) == @searches.size
   claim are_marks_true(@marks, @round, @queue, @searches, scope)
   claim every a in neighbors[item] {
-    if labels[a] == labels[item] {
+    if scope.has(a) {
       any search in @searches { search.start == a }
     }
   }
@@ -105,7 +103,7 @@ fn Detours.start(edit self, item: Size, labels: [Size], neighbors: Neighbors) {
   @queue.clear()
   @searches.clear()
   for start in neighbors[item] {
-    if labels[start] != labels[item] { continue }
+    if start == item or labels[start] != labels[item] { continue }
     search = @searches.size
     @searches.push(Search { start, leader: search, pending: 1 })
     @marks[start] = Mark { round: @round, search }

@@ -4,24 +4,27 @@ import ./touching { Neighbors }
 import ./wholeness { are_whole, is_mutual, is_painting, is_solid }
 
 // The lowest label whose group is in several pieces.
-internal fn find_broken(partition: Partition, neighbors: Neighbors) -> Size? {
-  proved require neighbors.size == partition.labels.size and is_mutual(neighbors)
-  claim (result is none) == are_whole(partition.labels, neighbors)
+pub fn find_broken(partition: Partition, neighbors: Neighbors) -> Size? {
+  require neighbors.size == partition.labels.size
+  claim if is_mutual(neighbors) { (result is none) == are_whole(partition.labels, neighbors) }
 
   groups = partition.members()
   reached = spread(groups.map(members => members[0]), partition.labels, neighbors)
-  prove if are_whole(partition.labels, neighbors) { is_solid(reached, partition.labels) }
+  prove if is_mutual(neighbors) and are_whole(partition.labels, neighbors) {
+    is_solid(reached, partition.labels)
+  }
+
   prove if every each in reached { each } { are_whole(partition.labels, neighbors) }
   groups.find_where(members => members.any(item => not reached[item]))
 }
 
 // Whether each item can be reached from its group's start, without leaving the group.
 fn spread(starts: [Size], labels: [Size], neighbors: Neighbors) -> List<Bool> {
-  proved require neighbors.size == labels.size and is_mutual(neighbors)
+  proved require neighbors.size == labels.size
   proved require every label in labels { label < starts.size }
   proved require every label, start in starts { start < labels.size and labels[start] == label }
-  claim is_painting(result, labels, neighbors, -1)
-    and are_reachable(result, starts, labels, neighbors)
+  claim if is_mutual(neighbors) { is_painting(result, labels, neighbors, -1) }
+  claim are_reachable(result, starts, labels, neighbors)
   claim every item, label in labels { result[item] or starts[label] != item }
 
   var reached = List.filled_by(labels.size, item => starts[labels[item]] == item)
