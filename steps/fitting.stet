@@ -3,10 +3,10 @@
 // It works inward from the tips of a tree of links. Each item keeps as many of its branches as fit,
 // lightest first, and the rest are cut off. No division of that tree has fewer pieces. This is
 // Kundu and Misra's method.
-import ./drafting { Draft }
-import ./partition { Partition }
-import ./sweeps { Sweeper }
-import ./terrain { Terrain }
+import ./helpers/drafting { Draft }
+import ./helpers/partition { Partition }
+import ./helpers/sweeps { Sweeper }
+import ./helpers/terrain { Terrain }
 
 // A plan with no overweight region, and no more regions than the count. If the map has no loops and
 // each item meets the minimums by itself, this only returns none if there's no such plan.

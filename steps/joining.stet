@@ -1,14 +1,14 @@
 // Joins touching regions until there are no more than the count, always the pair that adds the
 // least variation.
 import ../regions { Item, Options }
-import ./counting { are_apart, are_within_count, regions_under }
+import ./helpers/pairing { Crossing, Pairing, Scene }
+import ./helpers/partition { Partition }
+import ./helpers/points { Points }
+import ./lemmas/counting { are_apart, are_within_count, regions_under }
+import ./lemmas/settling { are_settled }
+import ./lemmas/wholeness { are_whole, is_mutual }
 import ./merging { Groups }
-import ./pairing { Crossing, Pairing, Scene }
-import ./partition { Partition }
-import ./points { Points }
-import ./settling { are_settled }
 import ./touching { Neighbors }
-import ./wholeness { are_whole, is_mutual }
 
 // It stops early if every pair that's left would weigh more than `max_weight`.
 internal fn join(

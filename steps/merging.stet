@@ -3,12 +3,12 @@
 // The smallest group that doesn't qualify always goes next. So it either joins one that does, or at
 // least doubles in size, and no item is moved more than log2(n) + 1 times, whatever the links are.
 import ../regions { Item, Options }
-import ./centers { Centers }
-import ./partition { Partition }
-import ./points { Points }
-import ./settling { are_settled, group_size, group_weight, is_alone }
+import ./helpers/centers { Centers }
+import ./helpers/partition { Partition }
+import ./helpers/points { Points }
+import ./lemmas/settling { are_settled, group_size, group_weight, is_alone }
+import ./lemmas/wholeness
 import ./touching { Neighbors }
-import ./wholeness
 
 // A group's label is one of its items. A group that has been absorbed has no members.
 internal type Groups {

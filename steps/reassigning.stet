@@ -3,15 +3,15 @@
 // Only the result is judged, so several items can move together where none could move alone. Each
 // region's label is its position, and the islands' labels follow those.
 import ../regions { Grouping, Item, Link, Options, Place, Problem }
-import ./allowing { has_moved_labels, is_allowed, is_right_kind, label_at }
 import ./checking { check_input, check_request }
-import ./partition { Partition }
-import ./pieces { find_broken }
-import ./points { Points }
+import ./helpers/partition { Partition }
+import ./helpers/pieces { find_broken }
+import ./helpers/points { Points }
+import ./lemmas/allowing { has_moved_labels, is_allowed, is_right_kind, label_at }
+import ./lemmas/settling { are_settled }
+import ./lemmas/wholeness { is_mutual }
 import ./reporting { report }
-import ./settling { are_settled }
 import ./touching { Neighbors, find_neighbors }
-import ./wholeness { is_mutual }
 
 pub fn hand_over(
   items: [Item],

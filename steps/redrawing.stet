@@ -4,12 +4,12 @@
 // is met or they hold a whole part of the map. A new division is only kept if it's closer to the
 // goal.
 import random { Rng }
-import ./dividing { Style, divide }
-import ./drafting { Draft }
-import ./packing { pack }
-import ./partition { Partition }
-import ./sweeps { Sweeper }
-import ./terrain { Tally, Terrain }
+import ./helpers/dividing { Style, divide }
+import ./helpers/drafting { Draft }
+import ./helpers/packing { pack }
+import ./helpers/partition { Partition }
+import ./helpers/sweeps { Sweeper }
+import ./helpers/terrain { Tally, Terrain }
 
 // Both `split` and `balance` lighten overweight regions, but only `split` may add to their number.
 pub type Goal = split | balance | more | fewer

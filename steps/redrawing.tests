@@ -1,7 +1,7 @@
 import ../regions { Item, Options, grid_links }
 import ../tests/model { World }
+import ./helpers/points { Points }
 import ./merging { merge }
-import ./points { Points }
 import ./touching { find_neighbors }
 
 // Merging would mend a bad plan, so the tests of whole answers mightn't notice one.

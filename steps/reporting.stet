@@ -1,12 +1,12 @@
 // Turns the final groups into what the caller gets.
 import ../regions { Border, Grouping, Island, Item, Options, Place, Region }
-import ./centers { Centers }
-import ./counting { regions_under }
-import ./partition { Partition }
-import ./points { Points, summarize }
-import ./settling { are_settled, group_size, group_weight }
+import ./helpers/centers { Centers }
+import ./helpers/partition { Partition }
+import ./helpers/points { Points, summarize }
+import ./lemmas/counting { regions_under }
+import ./lemmas/settling { are_settled, group_size, group_weight }
+import ./lemmas/wholeness { are_same_groups }
 import ./touching { Neighbors }
-import ./wholeness { are_same_groups }
 
 internal fn report(
   items: [Item],

@@ -1,17 +1,17 @@
 // Shapes and trades the merged regions. If that misses the count or the maximum, it tries again in
 // the ways that are promised to do better.
 import ../regions { Item, Options }
-import ./counting { are_within_count }
 import ./fitting { fit }
+import ./helpers/partition { Partition }
+import ./helpers/points { Points }
+import ./helpers/terrain { Terrain }
 import ./joining { join_within }
-import ./partition { Partition }
-import ./points { Points }
-import ./settling { are_settled }
+import ./lemmas/counting { are_within_count }
+import ./lemmas/settling { are_settled }
+import ./lemmas/wholeness { are_whole, is_mutual }
 import ./shaping { shape }
-import ./terrain { Terrain }
 import ./touching { Neighbors }
 import ./trading { trade }
-import ./wholeness { are_whole, is_mutual }
 
 internal fn shape_and_trade(
   items: [Item],

@@ -5,12 +5,12 @@
 // `internal`, and this is how regions.stet reaches them.
 import ../regions { Grouping, Item, Link, Options, Problem }
 import ./checking { check_input }
+import ./helpers/points { Points }
+import ./lemmas/wholeness
 import ./merging { merge }
-import ./points { Points }
 import ./reporting { report }
 import ./retrying { shape_and_trade }
 import ./touching { find_neighbors }
-import ./wholeness
 
 pub fn run_steps(items: [Item], links: [Link], options: Options) -> Grouping fails Problem {
   check_input(items, links, options)

@@ -1,15 +1,15 @@
 // Reshapes the merged regions to meet the count and the maximum, as far as it can.
 import ../regions { Item, Options }
-import ./counting { are_within_count }
+import ./helpers/partition { Partition }
+import ./helpers/points { Points }
+import ./helpers/terrain { Terrain }
 import ./joining { join }
+import ./lemmas/counting { are_within_count }
+import ./lemmas/settling { are_settled }
+import ./lemmas/wholeness { are_whole, is_mutual }
 import ./merging { merge }
-import ./partition { Partition }
-import ./points { Points }
 import ./redrawing { Goal, redraw }
-import ./settling { are_settled }
-import ./terrain { Terrain }
 import ./touching { Neighbors }
-import ./wholeness { are_whole, is_mutual }
 
 internal fn shape(
   items: [Item],

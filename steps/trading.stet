@@ -5,19 +5,19 @@
 // the variation by more than rounding could explain. So no arrangement can come back, and trading
 // ends.
 import ../regions { Item, Options }
-import ./agenda { Agenda }
-import ./centers { Centers }
-import ./counting { are_within_count }
-import ./detours { Detours }
+import ./helpers/agenda { Agenda }
+import ./helpers/centers { Centers }
+import ./helpers/detours { Detours }
+import ./helpers/necks { find_necks }
+import ./helpers/partition { Partition }
+import ./helpers/points { Points }
+import ./helpers/terrain { Terrain }
+import ./lemmas/counting { are_within_count }
+import ./lemmas/settling { are_settled, group_weight }
+import ./lemmas/wholeness { are_whole, is_mutual }
 import ./merging { merge }
-import ./necks { find_necks }
-import ./partition { Partition }
-import ./points { Points }
 import ./redrawing { split_quickly }
-import ./settling { are_settled, group_weight }
-import ./terrain { Terrain }
 import ./touching { Neighbors }
-import ./wholeness { are_whole, is_mutual }
 
 // A pass is followed up if fewer than one item in this many moved.
 const sparse_pass = 100

@@ -1,6 +1,6 @@
 // Rows of features, and the arithmetic on them.
 import math
-import ../regions { Item, Summary }
+import ../../regions { Item, Summary }
 
 // Rows of the same width, stored end to end. A difference in a feature is multiplied by its scale.
 // Scaling the values themselves would round away the differences between large ones.

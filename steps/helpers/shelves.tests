@@ -1,5 +1,5 @@
 import random
-import ../regions { Item }
+import ../../regions { Item }
 
 // These means are rounded by about 1e-16, so one that equals the group's can cost this in place
 // of 0.

@@ -1,7 +1,7 @@
 import random
-import ../regions { grid_links }
-import ../tests/model { World }
-import ./touching { find_neighbors }
+import ../../regions { grid_links }
+import ../../tests/model { World }
+import ../touching { find_neighbors }
 
 // Each cell of the picture is drawn as its label.
 fn broken_in(rows: [Str]) -> Size? {

@@ -1,7 +1,7 @@
-import ../regions { group }
-import ../tests/model { World }
+import ../../regions { group }
+import ../../tests/model { World }
+import ../touching { find_neighbors }
 import ./points { Points }
-import ./touching { find_neighbors }
 
 type Kind = deep | wide | alike
 

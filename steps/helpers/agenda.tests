@@ -1,5 +1,5 @@
-import ../regions { grid_links }
-import ./touching { find_neighbors }
+import ../../regions { grid_links }
+import ../touching { find_neighbors }
 
 test "after a move, its neighbors go first, and then the rest of its regions' borders" {
   neighbors = find_neighbors(12, grid_links(12, 1), [])

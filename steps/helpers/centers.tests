@@ -1,6 +1,6 @@
 import random
-import ../regions { Item, Options }
-import ../tests/model { World }
+import ../../regions { Item, Options }
+import ../../tests/model { World }
 
 // Trading only ends because of this limit, so it has to hold however long a group is in use.
 fn check_blur(world: World, centers: Centers, points: Points, members: [Size], item: Size) {

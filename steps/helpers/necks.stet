@@ -1,7 +1,7 @@
 // Finds every neck at once. A neck is an item whose group would fall apart without it, which is
 // also called an articulation point. This is Tarjan's depth-first search, with a stack of its own
 // since a region can be millions of items deep.
-import ./touching { Neighbors }
+import ../touching { Neighbors }
 
 // An item on the current path. `low` is the least depth that it or anything below it touches, and
 // `done` is how many of its neighbors have been looked at.

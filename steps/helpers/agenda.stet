@@ -2,7 +2,7 @@
 //
 // An item that stayed where it was would do so again, until one of its neighbors moves, or its own
 // region or one that it touches changes.
-import ./touching { Neighbors }
+import ../touching { Neighbors }
 
 // Items `beside_moves` go first, since they're by far the likeliest to move. `close_calls` are
 // next, or else each step of a short border would have to wait for the whole of a long one.

@@ -1,9 +1,9 @@
 // Why reassigning allows just the moves that keep the rules. None of this is compiled.
-import ../regions { Grouping, Item, Link, Options, Place }
+import ../../regions { Grouping, Item, Link, Options, Place }
+import ../helpers/partition { Partition }
+import ../touching { Neighbors }
 import ./counting { are_apart, is_region, regions_under }
-import ./partition { Partition }
 import ./settling { is_alone, is_enough }
-import ./touching { Neighbors }
 import ./wholeness { are_whole }
 
 pub spec fn label_at(place: Place, first_island: Int) -> Int {

@@ -3,8 +3,8 @@
 //
 // Paint each item black or white, so that items that touch inside a group have the same color. A
 // group is connected if every such painting gives all of it one color.
-import ../regions { Barrier, Grouping, Link }
-import ./touching { Neighbors, lists_touching }
+import ../../regions { Barrier, Grouping, Link }
+import ../touching { Neighbors, lists_touching }
 
 // The painting is free to differ across the links of the item `without`, which may be -1.
 pub spec fn is_painting(

@@ -1,7 +1,7 @@
-import ../regions { Link, grid_links, group }
-import ../tests/model { World }
+import ../../regions { Link, grid_links, group }
+import ../../tests/model { World }
+import ../touching { find_neighbors }
 import ./necks { find_necks }
-import ./touching { find_neighbors }
 
 // Whether the middle cell of a square picture can leave the cells that are drawn like it.
 fn middle_can_leave(rows: [Str]) -> Bool {

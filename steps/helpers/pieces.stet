@@ -1,7 +1,7 @@
 // Tells whether groups that the caller chose are each in one piece.
+import ../lemmas/wholeness { are_whole, is_mutual, is_painting, is_solid }
+import ../touching { Neighbors }
 import ./partition { Partition }
-import ./touching { Neighbors }
-import ./wholeness { are_whole, is_mutual, is_painting, is_solid }
 
 // The lowest label whose group is in several pieces.
 pub fn find_broken(partition: Partition, neighbors: Neighbors) -> Size? {

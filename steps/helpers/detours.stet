@@ -3,8 +3,8 @@
 // It can if its neighbors in the group can still reach each other. A search spreads from all of
 // them at once, and two searches become one when they meet. It stops when only one is left, or
 // when one runs out of items. So it usually stays close to the item, however large the group is.
-import ./touching { Neighbors }
-import ./wholeness { Scope, has_detours }
+import ../lemmas/wholeness { Scope, has_detours }
+import ../touching { Neighbors }
 
 // A turn follows at most this many of an item's links, so that an item that touches half the map
 // doesn't hold up searches that are about to meet.

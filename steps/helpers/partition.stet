@@ -1,6 +1,6 @@
 // Says which group each item is in. A group ends up as a region or an island.
-import ../regions { are_all_at }
-import ./wholeness { are_same_groups }
+import ../../regions { are_all_at }
+import ../lemmas/wholeness { are_same_groups }
 
 // Groups are numbered from 0 to count - 1.
 pub type Partition { pub readonly labels: List<Size>, pub readonly count: Size }

@@ -1,7 +1,7 @@
 // All that's known about the map, for the code that plans new regions.
-import ../regions { Item, Options }
+import ../../regions { Item, Options }
+import ../touching { Neighbors }
 import ./points { Points }
-import ./touching { Neighbors }
 
 pub data Terrain {
   items: [Item],

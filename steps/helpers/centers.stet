@@ -4,8 +4,8 @@
 // items differ by. Instead a group measures from one item, its anchor, and adds up how far its
 // items are from that. So rounding is small beside their differences, and equal items have none at
 // all.
+import ../lemmas/settling { group_size }
 import ./points { Points }
-import ./settling { group_size }
 
 pub type Centers { groups: List<Center>, width: Size, sums: List<F64> }
 

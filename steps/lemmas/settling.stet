@@ -1,6 +1,6 @@
 // Why no group is left too small while it has something to join. None of this is compiled.
-import ../regions { Item, Options }
-import ./touching { Neighbors }
+import ../../regions { Item, Options }
+import ../touching { Neighbors }
 import ./wholeness { are_same_groups }
 
 pub spec fn group_size(labels: [Size], label: Int) -> Int {

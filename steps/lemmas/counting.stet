@@ -1,7 +1,7 @@
 // Why there are never more regions than the count, unless none touch. None of this is compiled.
-import ../regions { Item, Options }
+import ../../regions { Item, Options }
+import ../touching { Neighbors }
 import ./settling { are_settled, is_enough }
-import ./touching { Neighbors }
 import ./wholeness { are_same_groups }
 
 pub spec fn is_region(labels: [Size], items: [Item], options: Options, label: Int) -> Bool {
