@@ -6,7 +6,7 @@ import ./touching { find_neighbors }
 // Checks each join against every other pair, until none is left. Unlike the plain version of
 // joining, this carries on past a tie.
 fn check_each_join(items: [Item], links: [Link], options: Options, patience: Size) {
-  points = if options.standardize { Points.standardized(items) } else { Points.of(items) }
+  points = Points.of(items, options.standardize)
   neighbors = find_neighbors(items.size, links, options.barriers)
   maximum = options.max_weight else Int.max_value()
   var groups = Groups.merged(items, points, neighbors, options, none)

@@ -66,7 +66,7 @@ test "no group would add less than the partner, or as little and be smaller" (se
   world = World.of_each_kind(seed)
   World { items, links, options, .. } = world
   neighbors = find_neighbors(items.size, links, options.barriers)
-  points = if options.standardize { Points.standardized(items) } else { Points.of(items) }
+  points = Points.of(items, options.standardize)
   var groups = Groups.one_each(items, points)
   for label in 0..items.size {
     own = copy groups.members[label]

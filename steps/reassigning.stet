@@ -34,7 +34,7 @@ pub fn hand_over(
   }
 
   check_groups(items, neighbors, partition, earlier.regions.size, options)
-  points = if options.standardize { Points.standardized(items) } else { Points.of(items) }
+  points = Points.of(items, options.standardize)
   prove are_settled(partition.labels, items, neighbors, options)
   later = report(items, points, neighbors, partition, options)
   proof wholeness.whole_is_connected(later, partition.labels, neighbors, links, options.barriers)

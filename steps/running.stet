@@ -15,7 +15,7 @@ import ./touching { find_neighbors }
 pub fn run_steps(items: [Item], links: [Link], options: Options) -> Grouping fails Problem {
   check_input(items, links, options)
   neighbors = find_neighbors(items.size, links, options.barriers)
-  points = if options.standardize { Points.standardized(items) } else { Points.of(items) }
+  points = Points.of(items, options.standardize)
   merged = merge(items, points, neighbors, options)
   traded = shape_and_trade(items, points, neighbors, merged, options)
   grouping = report(items, points, neighbors, traded, options)

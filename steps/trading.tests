@@ -92,7 +92,7 @@ fn members_of(labels: [Size], label: Size) -> List<Size> {
 // and leaves both whole and large enough.
 fn check_each_move(world: World) {
   World { items, links, options, .. } = world
-  points = if options.standardize { Points.standardized(items) } else { Points.of(items) }
+  points = Points.of(items, options.standardize)
   neighbors = find_neighbors(items.size, links, options.barriers)
   var trader = Trader.new(items, points, merge(items, points, neighbors, options))
   for step in 0..3 * items.size {
@@ -141,7 +141,7 @@ test "a move that's too small to show in the total is still a real gain" {
 test "a follow-up that has time misses no move, and keeps the rules" (seed: Int) {
   world = World.of_each_kind(seed)
   World { items, links, options, .. } = world
-  points = if options.standardize { Points.standardized(items) } else { Points.of(items) }
+  points = Points.of(items, options.standardize)
   neighbors = find_neighbors(items.size, links, options.barriers)
   merged = merge(items, points, neighbors, options)
   var trader = Trader.new(items, points, merged)

@@ -12,12 +12,7 @@ fn check_blur(world: World, centers: Centers, points: Points, members: [Size], i
 test "a cost is never further off than the blur, as items come and go" (seed: Int) {
   var rng = random.new(seed)
   world = World.of_each_kind(seed)
-  points = if world.options.standardize {
-    Points.standardized(world.items)
-  } else {
-    Points.of(world.items)
-  }
-
+  points = Points.of(world.items, world.options.standardize)
   var centers = Centers.of(points, [0], 1), members: List<Size> = [0]
   for _ in 0..30 {
     item = rng.below(world.items.size)

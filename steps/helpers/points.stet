@@ -6,7 +6,11 @@ import ../../regions { Item, Summary }
 // Scaling the values themselves would round away the differences between large ones.
 pub type Points { pub readonly width: Size, values: List<F64>, scales: List<F64> }
 
-pub fn Points.of(items: [Item]) -> Points {
+pub fn Points.of(items: [Item], standardize: Bool = false) -> Points {
+  if standardize { Points.standardized(items) } else { Points.as_given(items) }
+}
+
+fn Points.as_given(items: [Item]) -> Points {
   var values = List<F64>()
   for item in items { values.extend(item.features) }
   width = items.first()?.features.size else 0
@@ -15,7 +19,7 @@ pub fn Points.of(items: [Item]) -> Points {
 
 // The items' features, each measured in its standard deviation. Those that count as constant are
 // left out, so that they can't affect anything.
-pub fn Points.standardized(items: [Item]) -> Points {
+fn Points.standardized(items: [Item]) -> Points {
   var kept = List<Size>(), scales = List<F64>()
   for feature in 0..(items.first()?.features.size else 0) {
     Summary { deviation, low, high, .. } = summarize(items.map(item => item.features[feature]))
