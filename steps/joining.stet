@@ -4,35 +4,28 @@ import ../regions { Item, Options }
 import ./helpers/pairing { Crossing, Pairing, Scene }
 import ./helpers/partition { Partition }
 import ./helpers/points { Points }
+import ./helpers/terrain { Terrain }
 import ./lemmas/counting { are_apart, are_within_count, regions_under }
-import ./lemmas/settling { are_settled }
-import ./lemmas/wholeness { are_whole, is_mutual }
+import ./lemmas/settling
+import ./lemmas/soundness { is_answer, is_checked, is_sound }
 import ./merging { Groups }
 import ./touching { Neighbors }
 
 // It stops early if every pair that's left would weigh more than `max_weight`.
 internal fn join(
-  items: [Item],
-  points: Points,
-  neighbors: Neighbors,
   take partition: Partition,
-  options: Options,
+  terrain: Terrain,
   max_weight: Int = Int.max_value(),
 ) -> Partition {
-  proved require is_mutual(neighbors) and partition.labels.size == items.size
-  proved require every item in items { item.weight >= 0 }
-  proved require are_whole(partition.labels, neighbors)
-    and are_settled(partition.labels, items, neighbors, options)
-  claim are_whole(result.labels, neighbors)
-    and are_settled(result.labels, items, neighbors, options)
-  claim if max_weight == Int.max_value() {
-    are_within_count(result.labels, result.count, items, neighbors, options)
-  }
+  proved require is_sound(partition, terrain)
+  claim is_sound(result, terrain)
+  claim if max_weight == Int.max_value() { is_answer(result, terrain) }
 
+  Terrain { items, points, neighbors, options } = terrain
   wanted = options.region_count else return partition
   if count_regions(items, partition.labels, partition.count, options) <= wanted { return partition }
 
-  var groups = Groups.merged(items, points, neighbors, options, partition.labels)
+  var groups = Groups.merged(terrain, partition.labels)
   crossings = find_crossings(groups.labels, neighbors)
 
   // No join is cheaper than a free one. So while an area of equal values is being gathered up,
@@ -41,8 +34,8 @@ internal fn join(
     groups.centers.cost_of_joining(groups.labels[a], groups.labels[b], points) == 0.0
   })
 
-  _ = join_across(edit groups, free, wanted, max_weight, items, points, neighbors, options)
-  count = join_across(edit groups, crossings, wanted, max_weight, items, points, neighbors, options)
+  _ = join_across(edit groups, free, wanted, max_weight, terrain)
+  count = join_across(edit groups, crossings, wanted, max_weight, terrain)
 
   // Nothing is proved about the pairing, so the claim about the count rests on this.
   if count > wanted and max_weight == Int.max_value() {
@@ -64,22 +57,15 @@ internal fn join(
 
 // Starts again from merging, and only joins items that share a label in the plan. So if the plan
 // has too few regions, they're split where their values differ most.
-internal fn join_within(
-  items: [Item],
-  points: Points,
-  neighbors: Neighbors,
-  plan: [Size],
-  options: Options,
-) -> Partition {
-  proved require is_mutual(neighbors) and neighbors.size == items.size
-  proved require every item in items { item.weight >= 0 }
-  claim are_whole(result.labels, neighbors)
-    and are_settled(result.labels, items, neighbors, options)
+internal fn join_within(plan: [Size], terrain: Terrain) -> Partition {
+  proved require is_checked(terrain)
+  claim is_sound(result, terrain)
 
+  Terrain { items, neighbors, options, .. } = terrain
   wanted = options.region_count else panic("only a count calls for joining")
-  var groups = Groups.merged(items, points, neighbors, options, none)
+  var groups = Groups.merged(terrain)
   inside = find_crossings(groups.labels, neighbors).filter(((a, b)) => plan[a] == plan[b])
-  _ = join_across(edit groups, inside, wanted, Int.max_value(), items, points, neighbors, options)
+  _ = join_across(edit groups, inside, wanted, Int.max_value(), terrain)
   joined = Partition.of(groups.labels)
   proof settling.renumbering_keeps_settled(groups.labels, joined.labels, items, neighbors, options)
   joined
@@ -91,34 +77,29 @@ fn join_across(
   crossings: [Crossing],
   wanted: Int,
   max_weight: Int,
-  items: [Item],
-  points: Points,
-  neighbors: Neighbors,
-  options: Options,
+  terrain: Terrain,
 ) -> Int {
-  proved require every item in items { item.weight >= 0 }
+  proved require is_checked(terrain) and groups.is_sound(terrain)
   proved require every crossing in crossings {
-    crossing.0 < neighbors.size and neighbors[crossing.0].has(crossing.1)
+    crossing.0 < terrain.neighbors.size and terrain.neighbors[crossing.0].has(crossing.1)
   }
 
-  proved require groups.is_sound(items, neighbors)
-    and are_settled(groups.labels, items, neighbors, options)
-  claim groups.is_sound(items, neighbors) and are_settled(groups.labels, items, neighbors, options)
-  claim result == regions_under(groups.labels, items, options, items.size)
+  claim groups.is_sound(terrain)
+  claim result == regions_under(groups.labels, terrain.items, terrain.options, terrain.items.size)
 
+  Terrain { items, points, neighbors, options } = terrain
   var count = count_regions(items, groups.labels, items.size, options)
   if crossings.is_empty() { return count }
   var pairing = Pairing.new(scene_of(groups, crossings, points, max_weight))
   while count > wanted {
     // After every join, every region is connected and meets the minimums.
-    invariant groups.is_sound(items, neighbors)
-    invariant are_settled(groups.labels, items, neighbors, options)
+    invariant groups.is_sound(terrain)
     invariant count == regions_under(groups.labels, items, options, items.size)
 
     crossing = pairing.next(scene_of(groups, crossings, points, max_weight)) else break
     (a, b) = crossings[crossing]
     spec before = groups.labels
-    (into, from) = groups.unite(groups.labels[a], groups.labels[b], items, points, neighbors)
+    (into, from) = groups.unite(groups.labels[a], groups.labels[b], terrain)
     proof settling.join_keeps_settled(before, groups.labels, items, neighbors, options, from, into)
     proof counting.join_lowers_count(before, groups.labels, items, options, from, into)
     count -= 1

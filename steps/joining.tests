@@ -1,15 +1,14 @@
 import random
 import ../regions { Link, grid_links }
 import ../tests/model { World, least_precise }
-import ./touching { find_neighbors }
 
 // Checks each join against every other pair, until none is left. Unlike the plain version of
 // joining, this carries on past a tie.
 fn check_each_join(items: [Item], links: [Link], options: Options, patience: Size) {
-  points = Points.of(items, options.standardize)
-  neighbors = find_neighbors(items.size, links, options.barriers)
+  terrain = Terrain.of(items, links, options)
+  Terrain { points, neighbors, .. } = terrain
   maximum = options.max_weight else Int.max_value()
-  var groups = Groups.merged(items, points, neighbors, options, none)
+  var groups = Groups.merged(terrain)
   crossings = find_crossings(groups.labels, neighbors)
   var pairing = Pairing.new(scene_of(groups, crossings, points, maximum), patience)
   loop {
@@ -26,7 +25,7 @@ fn check_each_join(items: [Item], links: [Link], options: Options, patience: Siz
     expect costs[crossing] <= least + 1e-12 * max(least, least_precise)
 
     (a, b) = crossings[crossing]
-    (into, from) = groups.unite(groups.labels[a], groups.labels[b], items, points, neighbors)
+    (into, from) = groups.unite(groups.labels[a], groups.labels[b], terrain)
     pairing.note_join(into, from, scene_of(groups, crossings, points, maximum))
   }
 }

@@ -2,13 +2,14 @@
 //
 // The smallest group that doesn't qualify always goes next. So it either joins one that does, or at
 // least doubles in size, and no item is moved more than log2(n) + 1 times, whatever the links are.
-import ../regions { Item, Options }
+import ../regions { Item }
 import ./helpers/centers { Centers }
 import ./helpers/partition { Partition }
 import ./helpers/points { Points }
+import ./helpers/terrain { Terrain }
 import ./lemmas/settling { are_settled, group_size, group_weight, is_alone }
+import ./lemmas/soundness { is_checked, is_sound }
 import ./lemmas/wholeness
-import ./touching { Neighbors }
 
 // A group's label is one of its items. A group that has been absorbed has no members.
 internal type Groups {
@@ -34,28 +35,27 @@ spec fn Groups.is_tallied(self, items: [Item]) -> Bool {
   }
 }
 
-internal spec fn Groups.is_sound(self, items: [Item], neighbors: Neighbors) -> Bool {
-  @labels.size == items.size
-    and wholeness.is_mutual(neighbors)
-    and wholeness.are_whole(@labels, neighbors)
+// Each group is in one piece, and its members, size and weight are the true ones.
+internal spec fn Groups.is_whole(self, terrain: Terrain) -> Bool {
+  @labels.size == terrain.items.size
+    and wholeness.is_mutual(terrain.neighbors)
+    and wholeness.are_whole(@labels, terrain.neighbors)
     and @is_consistent()
-    and @is_tallied(items)
+    and @is_tallied(terrain.items)
+}
+
+// Each group also meets the minimums, or is an island.
+internal spec fn Groups.is_sound(self, terrain: Terrain) -> Bool {
+  @is_whole(terrain) and are_settled(@labels, terrain.items, terrain.neighbors, terrain.options)
 }
 
 // A group that didn't qualify when it had this size.
 type Waiting { size: Size, label: Size }
 
 // Whether the group needs no more turns, or has one coming.
-spec fn is_looked_after(
-  label: Int,
-  labels: [Size],
-  queue: [Waiting],
-  items: [Item],
-  neighbors: Neighbors,
-  options: Options,
-) -> Bool {
-  settling.is_enough(labels, items, options, label)
-    or is_alone(labels, neighbors, label)
+spec fn is_looked_after(label: Int, labels: [Size], queue: [Waiting], terrain: Terrain) -> Bool {
+  settling.is_enough(labels, terrain.items, terrain.options, label)
+    or is_alone(labels, terrain.neighbors, label)
     or any waiting in queue {
       waiting.label == label and waiting.size == group_size(labels, label)
     }
@@ -63,35 +63,24 @@ spec fn is_looked_after(
 
 // A plan has a label for each item, and items that touch and share one are merged first. So a good
 // plan's groups come back as they are, and even a bad one can't break a rule.
-internal fn merge(
-  items: [Item],
-  points: Points,
-  neighbors: Neighbors,
-  options: Options,
-  plan: [Size]? = none,
-) -> Partition {
-  proved require neighbors.size == items.size and wholeness.is_mutual(neighbors)
-  claim wholeness.are_whole(result.labels, neighbors)
-  claim are_settled(result.labels, items, neighbors, options)
+internal fn merge(terrain: Terrain, plan: [Size]? = none) -> Partition {
+  proved require is_checked(terrain)
+  claim is_sound(result, terrain)
 
-  groups = Groups.merged(items, points, neighbors, options, plan)
+  Terrain { items, neighbors, options, .. } = terrain
+  groups = Groups.merged(terrain, plan)
   merged = Partition.of(groups.labels)
   proof settling.renumbering_keeps_settled(groups.labels, merged.labels, items, neighbors, options)
   merged
 }
 
-internal fn Groups.merged(
-  items: [Item],
-  points: Points,
-  neighbors: Neighbors,
-  options: Options,
-  plan: [Size]?,
-) -> Groups {
-  proved require neighbors.size == items.size and wholeness.is_mutual(neighbors)
-  claim result.is_sound(items, neighbors) and are_settled(result.labels, items, neighbors, options)
+internal fn Groups.merged(terrain: Terrain, plan: [Size]? = none) -> Groups {
+  proved require is_checked(terrain)
+  claim result.is_sound(terrain)
 
-  var groups = Groups.one_each(items, points)
-  if plan is some(labels) { groups.follow(labels, items, points, neighbors) }
+  Terrain { items, points, neighbors, options } = terrain
+  var groups = Groups.one_each(terrain)
+  if plan is some(labels) { groups.follow(labels, terrain) }
   waiting = List.filled_by(items.size, label => Waiting { size: groups.members[label].size, label })
   var queue = Heap.of(waiting, goes_first)
   while queue.pop(goes_first) is some(Waiting { size, label }) {
@@ -99,14 +88,14 @@ internal fn Groups.merged(
     invariant wholeness.are_whole(groups.labels, neighbors)
     invariant groups.is_consistent() and groups.is_tallied(items)
     invariant every group in 0..items.size {
-      is_looked_after(group, groups.labels, queue.items(), items, neighbors, options)
+      is_looked_after(group, groups.labels, queue.items(), terrain)
     }
 
     is_stale = groups.members[label].size != size
     if is_stale or options.qualifies(groups.weights[label], size) { continue }
 
     // With no partner, it's an island.
-    partner = groups.best_partner(label, points, neighbors) else continue
+    partner = groups.best_partner(label, terrain) else continue
     prove groups.members[partner].size > 0 and groups.members[label].size > 0
     spec before = groups.labels
     groups.absorb(partner, label, points)
@@ -125,11 +114,12 @@ internal fn Groups.merged(
 
 fn goes_first(a: Waiting, b: Waiting) -> Bool { (a.size, a.label) < (b.size, b.label) }
 
-fn Groups.one_each(items: [Item], points: Points) -> Groups {
-  claim result.is_consistent() and result.labels.size == items.size
+fn Groups.one_each(terrain: Terrain) -> Groups {
+  claim result.is_consistent() and result.labels.size == terrain.items.size
   claim every item, label in result.labels { label == item }
-  claim result.is_tallied(items)
+  claim result.is_tallied(terrain.items)
 
+  Terrain { items, points, .. } = terrain
   labels = List<Size>.filled_by(items.size, item => item)
   Groups {
     labels,
@@ -139,14 +129,14 @@ fn Groups.one_each(items: [Item], points: Points) -> Groups {
   }
 }
 
-fn Groups.follow(edit self, plan: [Size], items: [Item], points: Points, neighbors: Neighbors) {
-  proved require @is_sound(items, neighbors)
-  claim @is_sound(items, neighbors)
+fn Groups.follow(edit self, plan: [Size], terrain: Terrain) {
+  proved require @is_whole(terrain)
+  claim @is_whole(terrain)
 
   for item, label in plan {
-    for neighbor in neighbors[item] {
+    for neighbor in terrain.neighbors[item] {
       if plan[neighbor] == label and @labels[neighbor] != @labels[item] {
-        _ = @unite(@labels[item], @labels[neighbor], items, points, neighbors)
+        _ = @unite(@labels[item], @labels[neighbor], terrain)
       }
     }
   }
@@ -154,50 +144,43 @@ fn Groups.follow(edit self, plan: [Size], items: [Item], points: Points, neighbo
 
 // Moves the smaller of two touching groups into the larger, and returns the larger's label and
 // then the smaller's.
-internal fn Groups.unite(
-  edit self,
-  one: Size,
-  other: Size,
-  items: [Item],
-  points: Points,
-  neighbors: Neighbors,
-) -> (Size, Size) {
-  proved require @is_sound(items, neighbors)
-  proved require wholeness.are_adjacent(@labels, neighbors, one, other)
+internal fn Groups.unite(edit self, one: Size, other: Size, terrain: Terrain) -> (Size, Size) {
+  proved require @is_whole(terrain)
+  proved require wholeness.are_adjacent(@labels, terrain.neighbors, one, other)
   require one != other
-  claim @is_sound(items, neighbors) and (result == (one, other) or result == (other, one))
+  claim @is_whole(terrain) and (result == (one, other) or result == (other, one))
   claim every item, label in old @labels {
     @labels[item] == if label == result.1 { result.0 } else { label }
   }
 
   (into, from) = if @members[one].size < @members[other].size { (other, one) } else { (one, other) }
   spec before = @labels
-  @absorb(into, from, points)
-  proof wholeness.merge_keeps_whole(before, @labels, neighbors, from, into)
-  proof settling.merge_adds_up(before, @labels, items, from, into)
+  @absorb(into, from, terrain.points)
+  proof wholeness.merge_keeps_whole(before, @labels, terrain.neighbors, from, into)
+  proof settling.merge_adds_up(before, @labels, terrain.items, from, into)
   (into, from)
 }
 
 // The touching group that adds the least variation. A tie goes to the smaller one, or else one
 // region would swallow all of an area whose values are equal.
-fn Groups.best_partner(self, label: Size, points: Points, neighbors: Neighbors) -> Size? {
-  proved require @is_consistent() and neighbors.size == @labels.size
+fn Groups.best_partner(self, label: Size, terrain: Terrain) -> Size? {
+  proved require @is_consistent() and terrain.neighbors.size == @labels.size
   claim if result is some(other) {
-    other != label and wholeness.are_adjacent(@labels, neighbors, label, other)
+    other != label and wholeness.are_adjacent(@labels, terrain.neighbors, label, other)
   }
 
-  claim if result is none { is_alone(@labels, neighbors, label) }
+  claim if result is none { is_alone(@labels, terrain.neighbors, label) }
 
   var best: Size? = none, best_rank = (0.0, 0)
   for at, item in @members[label] {
     invariant best is not none or every a in @members[label][..at] {
-      every b in neighbors[a] { b < @labels.size and @labels[b] == label }
+      every b in terrain.neighbors[a] { b < @labels.size and @labels[b] == label }
     }
 
-    for neighbor in neighbors[item] {
+    for neighbor in terrain.neighbors[item] {
       other = @labels[neighbor]
       if other == label or other == best { continue }
-      rank = (@centers.cost_of_joining(label, other, points), @centers.size(other))
+      rank = (@centers.cost_of_joining(label, other, terrain.points), @centers.size(other))
       if best is none or rank < best_rank {
         best = other
         best_rank = rank

@@ -1,9 +1,8 @@
-import ../regions { Link, grid_links }
+import ../regions { Link, Options, grid_links }
 import ../tests/model { World, least_precise }
-import ./touching { find_neighbors }
 
 fn merged(items: [Item], links: [Link], options: Options) -> List<Size> {
-  merge(items, Points.of(items), find_neighbors(items.size, links, []), options).labels
+  merge(Terrain.of(items, links, options)).labels
 }
 
 // Merges a row of items that have one feature each.
@@ -19,14 +18,14 @@ test "an item joins the neighbor that's most like it" {
 
 test "a merged group has the mean and the weight of all its items" {
   items = [0.0, 3.0, 9.0, 4.0, 6.0].map(value => Item { features: [value], weight: 2 })
-  points = Points.of(items)
-  var groups = Groups.one_each(items, points)
-  groups.absorb(1, 0, points)
-  groups.absorb(2, 1, points)
+  terrain = Terrain.of(items, grid_links(5, 1), Options {})
+  var groups = Groups.one_each(terrain)
+  groups.absorb(1, 0, terrain.points)
+  groups.absorb(2, 1, terrain.points)
   expect groups.labels == [2, 2, 2, 3, 4] and groups.weights[2] == 6
 
   // The mean is 4, so another 4 would add nothing, and a 6 would add 2 * 2 * 3/4.
-  expect [3, 4].map(other => groups.centers.cost_of_joining(2, other, points)) == [0.0, 3.0]
+  expect [3, 4].map(other => groups.centers.cost_of_joining(2, other, terrain.points)) == [0.0, 3.0]
 }
 
 test "similar items that don't touch aren't merged" {
@@ -54,24 +53,23 @@ test "a group that can't qualify ends up with all that it can reach" {
 test "a small group wins over a large one that's a little closer" {
   // Joining the 0s would add 9 * 3/4 to the variation, and joining the 6.5 only 12.25 / 2.
   items = [0.0, 0.0, 0.0, 3.0, 6.5].map(value => Item { features: [value] })
-  points = Points.of(items)
-  var groups = Groups.one_each(items, points)
-  groups.absorb(0, 1, points)
-  groups.absorb(0, 2, points)
-  expect groups.best_partner(3, points, find_neighbors(5, grid_links(5, 1), [])) == 4
+  terrain = Terrain.of(items, grid_links(5, 1), Options {})
+  var groups = Groups.one_each(terrain)
+  groups.absorb(0, 1, terrain.points)
+  groups.absorb(0, 2, terrain.points)
+  expect groups.best_partner(3, terrain) == 4
 }
 
 // The plain version of all of merging gives up at a tie, and this doesn't.
 test "no group would add less than the partner, or as little and be smaller" (seed: Int) {
   world = World.of_each_kind(seed)
   World { items, links, options, .. } = world
-  neighbors = find_neighbors(items.size, links, options.barriers)
-  points = Points.of(items, options.standardize)
-  var groups = Groups.one_each(items, points)
+  terrain = Terrain.of(items, links, options)
+  var groups = Groups.one_each(terrain)
   for label in 0..items.size {
     own = copy groups.members[label]
     others = groups.members.filter(other => other != own and world.are_adjacent(own, other))
-    partner = groups.best_partner(label, points, neighbors) else {
+    partner = groups.best_partner(label, terrain) else {
       expect others.is_empty()
       continue
     }
@@ -85,7 +83,7 @@ test "no group would add less than the partner, or as little and be smaller" (se
       if is_tie { expect chosen.size <= other.size }
     }
 
-    groups.absorb(partner, label, points)
+    groups.absorb(partner, label, terrain.points)
   }
 }
 
@@ -93,7 +91,6 @@ test "a good plan is followed, and a bad one is mended" {
   (plan, labels) =
     each(([7, 7, 7, 3, 3, 3], [0, 0, 0, 1, 1, 1]), ([7, 7, 3, 3, 7, 9], [0, 0, 1, 1, 2, 2]))
   items = List.filled(6, Item { features: [] })
-  (neighbors, options) = (find_neighbors(6, grid_links(6, 1), []), Options { min_size: 2 })
-  expect merge(items, Points.of(items), neighbors, options, plan.map(it => Size(it))).labels
-    == labels
+  terrain = Terrain.of(items, grid_links(6, 1), Options { min_size: 2 })
+  expect merge(terrain, plan.map(it => Size(it))).labels == labels
 }

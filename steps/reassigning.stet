@@ -6,9 +6,10 @@ import ../regions { Grouping, Item, Link, Options, Place, Problem }
 import ./checking { check_input, check_request }
 import ./helpers/partition { Partition }
 import ./helpers/pieces { find_broken }
-import ./helpers/points { Points }
+import ./helpers/terrain { Terrain }
 import ./lemmas/allowing { has_moved_labels, is_allowed, is_right_kind, label_at }
-import ./lemmas/settling { are_settled }
+import ./lemmas/settling
+import ./lemmas/soundness { is_sound }
 import ./lemmas/wholeness { is_mutual }
 import ./reporting { report }
 import ./touching { Neighbors, find_neighbors }
@@ -34,11 +35,15 @@ pub fn hand_over(
   }
 
   check_groups(items, neighbors, partition, earlier.regions.size, options)
-  points = Points.of(items, options.standardize)
-  prove are_settled(partition.labels, items, neighbors, options)
-  later = report(items, points, neighbors, partition, options)
-  proof wholeness.whole_is_connected(later, partition.labels, neighbors, links, options.barriers)
-  proof allowing.regions_come_first(partition, earlier.regions.size, items, neighbors, options)
+  terrain = Terrain.new(items, neighbors, options)
+  prove is_sound(partition, terrain)
+  later = report(partition, terrain)
+  proof wholeness.whole_is_connected(
+    later, partition.labels, terrain.neighbors, links, options.barriers,
+  )
+  proof allowing.regions_come_first(
+    partition, earlier.regions.size, items, terrain.neighbors, terrain.options,
+  )
   prove later.is_after_moving(earlier, moved, to)
   later
 }

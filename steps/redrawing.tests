@@ -1,17 +1,15 @@
 import ../regions { Item, Options, grid_links }
 import ../tests/model { World }
-import ./helpers/points { Points }
 import ./merging { merge }
-import ./touching { find_neighbors }
 
 // Merging would mend a bad plan, so the tests of whole answers mightn't notice one.
 test "a plan's regions are connected, meet the minimums and are closer to the goal" (seed: Int) {
   world = World.random(seed).with_count(seed).with_maximum(seed)
   World { items, links, options, .. } = world
-  (points, neighbors) = (Points.of(items), find_neighbors(items.size, links, options.barriers))
-  merged = merge(items, points, neighbors, options)
+  terrain = Terrain.of(items, links, options)
+  merged = merge(terrain)
   goal = each(Goal.all)
-  plan = redraw(merged, goal, Terrain { items, points, neighbors, options }) else return
+  plan = redraw(merged, goal, terrain) else return
 
   before = merged.members()
   after = List<Size>.filled_by(items.size, item => item).group_by(item => plan[item]).values()
@@ -35,18 +33,13 @@ test "a plan's regions are connected, meet the minimums and are closer to the go
 
 test "a search that runs out of work divides the whole map afresh" {
   items = List.filled_by(400, cell => Item { features: [F64(cell * cell % 7)] })
-  (points, neighbors) = (Points.of(items), find_neighbors(400, grid_links(20, 20), []))
   options = Options { min_weight: 40, max_weight: 60, region_count: 8 }
+  terrain = Terrain.of(items, grid_links(20, 20), options)
 
   // Bands of two rows, of which the last takes all that's left.
   (goal, bands) = each((Goal.split, 1), (Goal.more, 2), (Goal.balance, 8), (Goal.fewer, 10))
   labels = List<Size>.filled_by(400, cell => min(cell / 40, bands - 1))
-  plan = try redraw(
-    Partition.of(labels),
-    goal,
-    Terrain { items, points, neighbors, options },
-    max_work: 0,
-  )
+  plan = try redraw(Partition.of(labels), goal, terrain, max_work: 0)
   found = Partition.of(plan).members()
   expect found.size == 8 and found.all(members => 40 <= members.size <= 60)
 }

@@ -2,38 +2,34 @@
 import ../regions { Border, Grouping, Island, Item, Options, Place, Region }
 import ./helpers/centers { Centers }
 import ./helpers/partition { Partition }
-import ./helpers/points { Points, summarize }
+import ./helpers/points { summarize }
+import ./helpers/terrain { Terrain }
 import ./lemmas/counting { regions_under }
-import ./lemmas/settling { are_settled, group_size, group_weight }
+import ./lemmas/settling { group_size, group_weight }
+import ./lemmas/soundness { is_sound }
 import ./lemmas/wholeness { are_same_groups }
 import ./touching { Neighbors }
 
-internal fn report(
-  items: [Item],
-  points: Points,
-  neighbors: Neighbors,
-  partition: Partition,
-  options: Options,
-) -> Grouping {
-  proved require neighbors.size == items.size and partition.labels.size == items.size
-  proved require wholeness.is_mutual(neighbors)
-    and are_settled(partition.labels, items, neighbors, options)
+internal fn report(partition: Partition, terrain: Terrain) -> Grouping {
+  proved require is_sound(partition, terrain)
   claim are_same_groups(partition.labels, result.places)
-  claim result.lists_each_item_once() and result.follows_minimums(items, options)
-  claim result.has_no_empty_group() and result.lists_overweight(options)
-  claim result.regions.size == regions_under(partition.labels, items, options, partition.count)
+  claim result.lists_each_item_once() and result.follows_minimums(terrain.items, terrain.options)
+  claim result.has_no_empty_group() and result.lists_overweight(terrain.options)
+  claim result.regions.size
+    == regions_under(partition.labels, terrain.items, terrain.options, partition.count)
   claim result.regions.size + result.islands.size == partition.count
   claim every item, label in partition.labels {
-    is_place_of(result.places[item], label, partition.labels, items, options)
+    is_place_of(result.places[item], label, partition.labels, terrain.items, terrain.options)
   }
 
-  claim are_islands_alone(result.places, neighbors)
+  claim are_islands_alone(result.places, terrain.neighbors)
   claim every border in result.borders {
-    is_real(border.first, border.second, result.places, neighbors)
+    is_real(border.first, border.second, result.places, terrain.neighbors)
   }
 
-  claim has_all_borders(result.borders, result.places, neighbors)
+  claim has_all_borders(result.borders, result.places, terrain.neighbors)
 
+  Terrain { items, points, options, .. } = terrain
   centers = Centers.of(points, partition.labels, partition.count)
   variations = centers.variations(points, partition.labels)
   var regions = List<Region>(), islands = List<Island>(), group_places = List<Place>()
@@ -70,7 +66,7 @@ internal fn report(
   }
 
   places = partition.labels.map(label => group_places[label])
-  borders = find_borders(points, neighbors, places)
+  borders = find_borders(places, terrain)
   Grouping { regions, islands, places, borders, overweight: find_overweight(regions, options) }
 }
 
@@ -91,11 +87,15 @@ fn find_overweight(regions: [Region], options: Options) -> List<Size> {
 }
 
 // The `proved require` makes merging and trading show that the panic below can't happen.
-fn find_borders(points: Points, neighbors: Neighbors, places: [Place]) -> List<Border> {
-  proved require are_islands_alone(places, neighbors)
-  claim every border in result { is_real(border.first, border.second, places, neighbors) }
-  claim has_all_borders(result, places, neighbors)
+fn find_borders(places: [Place], terrain: Terrain) -> List<Border> {
+  proved require are_islands_alone(places, terrain.neighbors)
+  claim every border in result {
+    is_real(border.first, border.second, places, terrain.neighbors)
+  }
 
+  claim has_all_borders(result, places, terrain.neighbors)
+
+  Terrain { points, neighbors, .. } = terrain
   var borders = Map<(Size, Size), Border>()
   for item, place in places {
     invariant every _, border in borders { is_real(border.first, border.second, places, neighbors) }

@@ -4,20 +4,18 @@
 // No move adds to the weight that's above the maximum. One that doesn't take from it has to lower
 // the variation by more than rounding could explain. So no arrangement can come back, and trading
 // ends.
-import ../regions { Item, Options }
 import ./helpers/agenda { Agenda }
 import ./helpers/centers { Centers }
 import ./helpers/detours { Detours }
 import ./helpers/necks { find_necks }
 import ./helpers/partition { Partition }
-import ./helpers/points { Points }
 import ./helpers/terrain { Terrain }
 import ./lemmas/counting { are_within_count }
 import ./lemmas/settling { are_settled, group_weight }
-import ./lemmas/wholeness { are_whole, is_mutual }
+import ./lemmas/soundness { is_answer, is_checked }
+import ./lemmas/wholeness { are_whole }
 import ./merging { merge }
 import ./redrawing { split_quickly }
-import ./touching { Neighbors }
 
 // A pass is followed up if fewer than one item in this many moved.
 const sparse_pass = 100
@@ -45,50 +43,44 @@ type Trader {
   overruns: Size = 0,
 }
 
-// Whether the sizes and weights are the true ones, every region meets the minimums, and there
-// aren't too many.
-spec fn Trader.is_sound(self, items: [Item], neighbors: Neighbors, options: Options) -> Bool {
-  @labels.size == items.size
-    and (every item in items { item.weight >= 0 })
+// Whether the sizes and weights are the true ones, every region is in one piece and meets the
+// minimums, and there aren't too many.
+spec fn Trader.is_sound(self, terrain: Terrain) -> Bool {
+  Terrain { items, neighbors, options, .. } = terrain
+  is_checked(terrain)
+    and @labels.size == items.size
     and @centers.has_sizes_of(@labels)
     and (every label, weight in @weights { weight == group_weight(@labels, items, label) })
+    and are_whole(@labels, neighbors)
     and are_settled(@labels, items, neighbors, options)
     and are_within_count(@labels, @weights.size, items, neighbors, options)
 }
 
 // No group has gained weight and ended above the maximum.
-spec fn adds_no_overweight(before: [Size], after: [Size], items: [Item], options: Options) -> Bool {
+spec fn adds_no_overweight(before: [Size], after: [Size], terrain: Terrain) -> Bool {
   every label: Int {
-    weight = group_weight(after, items, label)
-    weight <= group_weight(before, items, label) or weight <= (options.max_weight else weight)
+    weight = group_weight(after, terrain.items, label)
+    weight <= group_weight(before, terrain.items, label)
+      or weight <= (terrain.options.max_weight else weight)
   }
 }
 
-internal fn trade(
-  items: [Item],
-  points: Points,
-  neighbors: Neighbors,
-  partition: Partition,
-  options: Options,
-) -> Partition {
-  proved require is_mutual(neighbors) and are_whole(partition.labels, neighbors)
-  proved require partition.labels.size == items.size and every item in items { item.weight >= 0 }
-  proved require are_settled(partition.labels, items, neighbors, options)
-  proved require are_within_count(partition.labels, partition.count, items, neighbors, options)
-  claim are_within_count(result.labels, result.count, items, neighbors, options)
-  claim are_whole(result.labels, neighbors)
-    and are_settled(result.labels, items, neighbors, options)
-  claim if options.max_passes is some(limit) { Trader.make_pass.calls.size <= limit }
-  claim Trader.make_pass.calls.size == options.max_passes or last Trader.make_pass returned false
+internal fn trade(partition: Partition, terrain: Terrain) -> Partition {
+  proved require is_answer(partition, terrain)
+  claim is_answer(result, terrain)
+  claim if terrain.options.max_passes is some(limit) { Trader.make_pass.calls.size <= limit }
+  claim Trader.make_pass.calls.size == terrain.options.max_passes
+    or last Trader.make_pass returned false
 
-  var trader = Trader.new(items, points, partition), passes = 0
+  Terrain { items, points, neighbors, options } = terrain
+  var trader = Trader.new(partition, terrain), passes = 0
   while passes != options.max_passes {
     // After every pass, every region is connected and meets the minimums.
-    invariant are_whole(trader.labels, neighbors) and trader.is_sound(items, neighbors, options)
+    invariant trader.is_sound(terrain)
     invariant Trader.make_pass.calls.size == passes
 
     passes += 1
-    if not trader.make_pass(items, points, neighbors, options) { break }
+    if not trader.make_pass(terrain) { break }
 
     // Starting afresh keeps rounding errors from building up, and from holding up a move for long.
     trader.centers = Centers.of(points, trader.labels, trader.weights.size)
@@ -97,9 +89,8 @@ internal fn trade(
     if options.region_count is none
         and options.max_weight is some(maximum)
         and trader.weights.any(weight => weight > maximum) {
-      terrain = Terrain { items, points, neighbors, options }
       if split_quickly(Partition.of(trader.labels), terrain) is some(plan) {
-        trader = Trader.new(items, points, merge(items, points, neighbors, options, plan))
+        trader = Trader.new(merge(terrain, plan), terrain)
       }
     }
   }
@@ -112,110 +103,88 @@ internal fn trade(
   traded
 }
 
-fn Trader.new(items: [Item], points: Points, partition: Partition) -> Trader {
+fn Trader.new(partition: Partition, terrain: Terrain) -> Trader {
   claim result.labels == partition.labels and result.centers.has_sizes_of(result.labels)
   claim result.weights.size == partition.count
   claim every label, weight in result.weights {
-    weight == group_weight(result.labels, items, label)
+    weight == group_weight(result.labels, terrain.items, label)
   }
 
   var weights = List.filled(partition.count, 0)
-  for item, label in partition.labels { weights[label] += items[item].weight }
+  for item, label in partition.labels { weights[label] += terrain.items[item].weight }
 
   Trader {
     labels: partition.labels,
     weights,
-    centers: Centers.of(points, partition.labels, partition.count),
-    detours: Detours.new(items.size),
+    centers: Centers.of(terrain.points, partition.labels, partition.count),
+    detours: Detours.new(terrain.items.size),
   }
 }
 
 // Gives each item a turn to move, follows that up if only a few did, and says whether any did.
-fn Trader.make_pass(
-  edit self,
-  items: [Item],
-  points: Points,
-  neighbors: Neighbors,
-  options: Options,
-) -> Bool {
-  proved require is_mutual(neighbors) and are_whole(@labels, neighbors)
-  proved require @is_sound(items, neighbors, options)
-  claim are_whole(@labels, neighbors) and @is_sound(items, neighbors, options)
+fn Trader.make_pass(edit self, terrain: Terrain) -> Bool {
+  proved require @is_sound(terrain)
+  claim @is_sound(terrain)
   claim result or @labels == old @labels
 
   // Leaving necks alone only saves time, since a search takes longest to refuse one. If a move
   // frees one of them, there's another pass.
   var moves = 0
-  for item, is_neck in find_necks(@labels, neighbors) {
-    if not is_neck and @try_moving(item, items, points, neighbors, options) { moves += 1 }
+  for item, is_neck in find_necks(@labels, terrain.neighbors) {
+    if not is_neck and @try_moving(item, terrain) { moves += 1 }
   }
 
-  if 0 < moves < items.size / sparse_pass { @follow_up(items, points, neighbors, options) }
+  if 0 < moves < terrain.items.size / sparse_pass { @follow_up(terrain) }
   moves > 0
 }
 
 // A border may only advance by one item in a pass, and have to cross much of the map. So this goes
 // on trading just where something has changed. Whatever it misses is left for the next pass.
-fn Trader.follow_up(
-  edit self,
-  items: [Item],
-  points: Points,
-  neighbors: Neighbors,
-  options: Options,
-  sweeps: Size = follow_up_sweeps,
-) {
-  proved require is_mutual(neighbors) and are_whole(@labels, neighbors)
-  proved require @is_sound(items, neighbors, options)
-  claim are_whole(@labels, neighbors) and @is_sound(items, neighbors, options)
+fn Trader.follow_up(edit self, terrain: Terrain, sweeps: Size = follow_up_sweeps) {
+  proved require @is_sound(terrain)
+  claim @is_sound(terrain)
 
+  Terrain { items, neighbors, .. } = terrain
   var agenda = Agenda.new(items.size, @weights.size)
   var work_left = sweeps * neighbors.sum(list => 1 + list.size)
   while work_left > 0 and agenda.next() is some(item) {
     decreases work_left
 
     work_left -= 1 + neighbors[item].size
-    if @try_moving(item, items, points, neighbors, options, max_turns: short_search) {
+    if @try_moving(item, terrain, max_turns: short_search) {
       agenda.note_move(item, @labels, neighbors)
     }
 
-    is_close = @overruns >= max_overruns and @is_close_call(item, points, neighbors[item])
+    is_close = @overruns >= max_overruns and @is_close_call(item, terrain)
     agenda.watch(item, is_close, @labels, neighbors)
   }
 
   if work_left <= 0 { @overruns += 1 }
 }
 
-fn Trader.is_close_call(self, item: Size, points: Points, neighbors: [Size]) -> Bool {
+fn Trader.is_close_call(self, item: Size, terrain: Terrain) -> Bool {
   own = @labels[item]
-  neighbors.any(neighbor => {
+  terrain.neighbors[item].any(neighbor => {
     other = @labels[neighbor]
-    other != own and @centers.is_near_halfway(item, own, other, few_moves, points)
+    other != own and @centers.is_near_halfway(item, own, other, few_moves, terrain.points)
   })
 }
 
 // Moves the item to a region that suits it better, if its own can do without it, and says whether
 // it did. `max_turns` limits the search for a way around it.
-fn Trader.try_moving(
-  edit self,
-  item: Size,
-  items: [Item],
-  points: Points,
-  neighbors: Neighbors,
-  options: Options,
-  max_turns: Size? = none,
-) -> Bool {
-  proved require is_mutual(neighbors) and are_whole(@labels, neighbors)
-  proved require @is_sound(items, neighbors, options)
-  claim are_whole(@labels, neighbors) and @is_sound(items, neighbors, options)
-  claim adds_no_overweight(old @labels, @labels, items, options)
+fn Trader.try_moving(edit self, item: Size, terrain: Terrain, max_turns: Size? = none) -> Bool {
+  proved require @is_sound(terrain)
+  claim @is_sound(terrain)
+  claim adds_no_overweight(old @labels, @labels, terrain)
 
+  Terrain { items, points, neighbors, options } = terrain
   from = @labels[item]
   if neighbors[item].all(neighbor => @labels[neighbor] == from) { return false }
   weight = items[item].weight
   size_left = @centers.size(from) - 1
   if size_left == 0 or not options.qualifies(@weights[from] - weight, size_left) { return false }
 
-  to = @better_region(item, weight, points, neighbors[item], options) else return false
+  to = @better_region(item, terrain) else return false
   if not @detours.can_leave(item, @labels, neighbors, max_turns) { return false }
 
   spec before = @labels
@@ -234,27 +203,22 @@ fn Trader.try_moving(
 
 // Of the neighbors' regions that have room for the item, the one in which it would add the least
 // variation, if that beats its own or lightens it.
-fn Trader.better_region(
-  self,
-  item: Size,
-  weight: Int,
-  points: Points,
-  neighbors: [Size],
-  options: Options,
-) -> Size? {
+fn Trader.better_region(self, item: Size, terrain: Terrain) -> Size? {
   claim if result is some(other) {
-    other != @labels[item] and any n in neighbors { @labels.get(n) == other }
+    other != @labels[item] and any n in terrain.neighbors[item] { @labels.get(n) == other }
   }
 
-  claim if result is some(other) and options.max_weight is some(maximum) {
+  claim if result is some(other) and terrain.options.max_weight is some(maximum) {
+    weight = terrain.items[item].weight
     weight <= 0 or (other < @weights.size and @weights[other] + weight <= maximum)
   }
 
-  own = @labels[item]
+  Terrain { items, points, neighbors, options } = terrain
+  (own, weight) = (@labels[item], items[item].weight)
   keeping = @centers.cost_of_keeping(own, item, points)
   is_burden = weight > 0 and options.is_overweight(@weights[own])
   var best: Size? = none, best_cost = if is_burden { F64.infinity() } else { keeping }
-  for neighbor in neighbors {
+  for neighbor in neighbors[item] {
     other = @labels[neighbor]
     if other == own { continue }
     cost = @centers.cost_of_adding(other, item, points)

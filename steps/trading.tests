@@ -1,7 +1,7 @@
-import ../regions { Link, grid_links }
+import ../regions { Item, Link, Options, grid_links }
+import ../tests/maps { row }
 import ../tests/model { World }
 import ./merging { merge }
-import ./touching { find_neighbors }
 
 fn traded(
   values: [F64],
@@ -10,10 +10,8 @@ fn traded(
   min_size: Int,
   max_passes: Size? = none,
 ) -> List<Size> {
-  items = values.map(value => Item { features: [value] })
-  neighbors = find_neighbors(items.size, links, [])
-  options = Options { min_size, max_passes }
-  trade(items, Points.of(items), neighbors, Partition.of(labels), options).labels
+  terrain = Terrain.of(row(values), links, Options { min_size, max_passes })
+  trade(Partition.of(labels), terrain).labels
 }
 
 // The labels of a row that's cut in two.
@@ -40,10 +38,9 @@ test "a follow-up takes a border a long way, but its work is limited" {
   expect traded(values, grid_links(1000, 1), split_at(990, 1000), 1, max_passes: 1)
     == split_at(2, 1000)
 
-  items = values.map(value => Item { features: [value] })
-  (points, neighbors) = (Points.of(items), find_neighbors(1000, grid_links(1000, 1), []))
-  var trader = Trader.new(items, points, Partition.of(split_at(990, 1000)))
-  trader.follow_up(items, points, neighbors, Options {}, sweeps: 1)
+  terrain = Terrain.of(row(values), grid_links(1000, 1), Options {})
+  var trader = Trader.new(Partition.of(split_at(990, 1000)), terrain)
+  trader.follow_up(terrain, sweeps: 1)
   expect 980 < trader.labels.count(label => label == 0) < 990
 }
 
@@ -92,13 +89,12 @@ fn members_of(labels: [Size], label: Size) -> List<Size> {
 // and leaves both whole and large enough.
 fn check_each_move(world: World) {
   World { items, links, options, .. } = world
-  points = Points.of(items, options.standardize)
-  neighbors = find_neighbors(items.size, links, options.barriers)
-  var trader = Trader.new(items, points, merge(items, points, neighbors, options))
+  terrain = Terrain.of(items, links, options)
+  var trader = Trader.new(merge(terrain), terrain)
   for step in 0..3 * items.size {
     item = step % items.size
     before = copy trader.labels
-    has_moved = trader.try_moving(item, items, points, neighbors, options)
+    has_moved = trader.try_moving(item, terrain)
     expect has_moved == (trader.labels != before)
     if not has_moved { continue }
 
@@ -141,12 +137,11 @@ test "a move that's too small to show in the total is still a real gain" {
 test "a follow-up that has time misses no move, and keeps the rules" (seed: Int) {
   world = World.of_each_kind(seed)
   World { items, links, options, .. } = world
-  points = Points.of(items, options.standardize)
-  neighbors = find_neighbors(items.size, links, options.barriers)
-  merged = merge(items, points, neighbors, options)
-  var trader = Trader.new(items, points, merged)
+  terrain = Terrain.of(items, links, options)
+  merged = merge(terrain)
+  var trader = Trader.new(merged, terrain)
   trader.overruns = each(0, max_overruns)
-  trader.follow_up(items, points, neighbors, options, sweeps: 1000)
+  trader.follow_up(terrain, sweeps: 1000)
 
   var before = 0.0, after = 0.0
   for label, was in merged.members() {
@@ -158,7 +153,7 @@ test "a follow-up that has time misses no move, and keeps the rules" (seed: Int)
 
   expect after <= before or world.may_hide_gain(before, after)
   for item in 0..items.size {
-    expect not trader.try_moving(item, items, points, neighbors, options, max_turns: short_search)
+    expect not trader.try_moving(item, terrain, max_turns: short_search)
   }
 }
 
@@ -167,8 +162,7 @@ test "an overweight region is split as soon as a trade allows it" {
   items = [(0.0, 5), (0.0, 5), (0.0, 9), (0.0, 0), (9.0, 5), (9.0, 5)].map(
     ((value, weight)) => Item { features: [value], weight }
   )
-  neighbors = find_neighbors(6, grid_links(6, 1), [])
   options = Options { min_size: 2, max_weight: 10, max_passes: each(1, none) }
-  expect trade(items, Points.of(items), neighbors, Partition.of(split_at(3, 6)), options).labels
-    == [0, 0, 1, 1, 2, 2]
+  terrain = Terrain.of(items, grid_links(6, 1), options)
+  expect trade(Partition.of(split_at(3, 6)), terrain).labels == [0, 0, 1, 1, 2, 2]
 }

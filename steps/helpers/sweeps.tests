@@ -1,15 +1,12 @@
 import ../../regions { group }
 import ../../tests/model { World }
-import ../touching { find_neighbors }
-import ./points { Points }
 
 type Kind = deep | wide | alike
 
 test "every branch is connected, and so is the rest of its area" (seed: Int) {
   (world, kind) = (World.random(seed), each(Kind.all))
   World { items, links, options, .. } = world
-  (points, neighbors) = (Points.of(items), find_neighbors(items.size, links, options.barriers))
-  terrain = Terrain { items, points, neighbors, options }
+  terrain = Terrain.of(items, links, options)
   var sweeper = Sweeper.new(items.size)
   for region in group(items, links, options).regions {
     area = region.members

@@ -1,13 +1,39 @@
-// All that's known about the map, for the code that plans new regions.
-import ../../regions { Item, Options }
-import ../touching { Neighbors }
+// All that's known about the map. Every step takes it in this one shape.
+//
+// The lemmas name its parts instead, since they say nothing of the points, and reassigning has to
+// judge a request before it spends time on those.
+import ../../regions { Item, Link, Options }
+import ../touching { Neighbors, find_neighbors }
 import ./points { Points }
 
+// The barriers have done their work in `neighbors`, so `options` has none. The other large parts
+// are borrowed or shared, so a Terrain is cheap to copy.
 pub data Terrain {
   items: [Item],
-  points: read Points,
-  neighbors: read Neighbors,
-  options: read Options,
+  points: Frozen<Points>,
+  neighbors: Frozen<Neighbors>,
+  options: Options,
+}
+
+pub fn Terrain.of(items: [Item], links: [Link], options: Options) -> Terrain {
+  from items
+
+  Terrain.new(items, find_neighbors(items.size, links, options.barriers), options)
+}
+
+pub fn Terrain.new(items: [Item], take neighbors: Neighbors, options: Options) -> Terrain {
+  from items
+
+  Terrain {
+    items,
+    points: Frozen.of(Points.of(items, options.standardize)),
+    neighbors: Frozen.of(neighbors),
+    options: Options { ..options, barriers: [] },
+  }
+}
+
+pub fn Terrain.without_maximum(self) -> Terrain {
+  Terrain { ..self, options: Options { ..@options, max_weight: none } }
 }
 
 pub fn Terrain.weight(self, members: [Size]) -> Int { members.sum(item => @items[item].weight) }
