@@ -3,7 +3,6 @@
 import ../regions { Item, Options }
 import ./helpers/pairing { Crossing, Pairing, Scene }
 import ./helpers/partition { Partition }
-import ./helpers/points { Points }
 import ./helpers/terrain { Terrain }
 import ./lemmas/counting { are_apart, are_within_count, regions_under }
 import ./lemmas/settling
@@ -11,17 +10,13 @@ import ./lemmas/soundness { is_answer, is_checked, is_sound }
 import ./merging { Groups }
 import ./touching { Neighbors }
 
-// It stops early if every pair that's left would weigh more than `max_weight`.
-internal fn join(
-  take partition: Partition,
-  terrain: Terrain,
-  max_weight: Int = Int.max_value(),
-) -> Partition {
+// With a maximum, it only joins pairs that fit, so it may stop short of the count.
+internal fn join(take partition: Partition, terrain: Terrain) -> Partition {
   proved require is_sound(partition, terrain)
   claim is_sound(result, terrain)
-  claim if max_weight == Int.max_value() { is_answer(result, terrain) }
+  claim if terrain.options.max_weight is none { is_answer(result, terrain) }
 
-  Terrain { items, points, neighbors, options } = terrain
+  Terrain { items, neighbors, options, .. } = terrain
   wanted = options.region_count else return partition
   if count_regions(items, partition.labels, partition.count, options) <= wanted { return partition }
 
@@ -31,20 +26,20 @@ internal fn join(
   // No join is cheaper than a free one. So while an area of equal values is being gathered up,
   // there's no need to price all that's around it again and again.
   free = crossings.filter(((a, b)) => {
-    groups.centers.cost_of_joining(groups.labels[a], groups.labels[b], points) == 0.0
+    groups.centers.cost_of_joining(groups.labels[a], groups.labels[b], terrain.points) == 0.0
   })
 
-  _ = join_across(edit groups, free, wanted, max_weight, terrain)
-  count = join_across(edit groups, crossings, wanted, max_weight, terrain)
+  _ = join_across(edit groups, free, wanted, terrain)
+  count = join_across(edit groups, crossings, wanted, terrain)
 
   // Nothing is proved about the pairing, so the claim about the count rests on this.
-  if count > wanted and max_weight == Int.max_value() {
+  if count > wanted and options.max_weight is none {
     if not find_crossings(groups.labels, neighbors).is_empty() { panic("the pairing lost a pair") }
   }
 
   joined = Partition.of(groups.labels)
   proof settling.renumbering_keeps_settled(groups.labels, joined.labels, items, neighbors, options)
-  prove if max_weight == Int.max_value() {
+  prove if options.max_weight is none {
     are_within_count(joined.labels, joined.count, items, neighbors, options)
   } by {
     counting.renumbering_keeps_count(
@@ -65,20 +60,14 @@ internal fn join_within(plan: [Size], terrain: Terrain) -> Partition {
   wanted = options.region_count else panic("only a count calls for joining")
   var groups = Groups.merged(terrain)
   inside = find_crossings(groups.labels, neighbors).filter(((a, b)) => plan[a] == plan[b])
-  _ = join_across(edit groups, inside, wanted, Int.max_value(), terrain)
+  _ = join_across(edit groups, inside, wanted, terrain)
   joined = Partition.of(groups.labels)
   proof settling.renumbering_keeps_settled(groups.labels, joined.labels, items, neighbors, options)
   joined
 }
 
 // Only joins groups that these crossings lead between, and returns how many regions are left.
-fn join_across(
-  edit groups: Groups,
-  crossings: [Crossing],
-  wanted: Int,
-  max_weight: Int,
-  terrain: Terrain,
-) -> Int {
+fn join_across(edit groups: Groups, crossings: [Crossing], wanted: Int, terrain: Terrain) -> Int {
   proved require is_checked(terrain) and groups.is_sound(terrain)
   proved require every crossing in crossings {
     crossing.0 < terrain.neighbors.size and terrain.neighbors[crossing.0].has(crossing.1)
@@ -87,23 +76,23 @@ fn join_across(
   claim groups.is_sound(terrain)
   claim result == regions_under(groups.labels, terrain.items, terrain.options, terrain.items.size)
 
-  Terrain { items, points, neighbors, options } = terrain
+  Terrain { items, neighbors, options, .. } = terrain
   var count = count_regions(items, groups.labels, items.size, options)
   if crossings.is_empty() { return count }
-  var pairing = Pairing.new(scene_of(groups, crossings, points, max_weight))
+  var pairing = Pairing.new(scene_of(groups, crossings, terrain))
   while count > wanted {
     // After every join, every region is connected and meets the minimums.
     invariant groups.is_sound(terrain)
     invariant count == regions_under(groups.labels, items, options, items.size)
 
-    crossing = pairing.next(scene_of(groups, crossings, points, max_weight)) else break
+    crossing = pairing.next(scene_of(groups, crossings, terrain)) else break
     (a, b) = crossings[crossing]
     spec before = groups.labels
     (into, from) = groups.unite(groups.labels[a], groups.labels[b], terrain)
     proof settling.join_keeps_settled(before, groups.labels, items, neighbors, options, from, into)
     proof counting.join_lowers_count(before, groups.labels, items, options, from, into)
     count -= 1
-    pairing.note_join(into, from, scene_of(groups, crossings, points, max_weight))
+    pairing.note_join(into, from, scene_of(groups, crossings, terrain))
   }
 
   count
@@ -152,13 +141,13 @@ fn find_crossings(labels: [Size], neighbors: Neighbors) -> List<Crossing> {
   crossings
 }
 
-fn scene_of(groups: Groups, crossings: [Crossing], points: Points, max_weight: Int) -> Scene {
+fn scene_of(groups: Groups, crossings: [Crossing], terrain: Terrain) -> Scene {
   Scene {
     crossings,
     labels: groups.labels,
     weights: groups.weights,
     centers: groups.centers,
-    points,
-    max_weight,
+    points: terrain.points,
+    options: terrain.options,
   }
 }

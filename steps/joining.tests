@@ -10,7 +10,7 @@ fn check_each_join(items: [Item], links: [Link], options: Options, patience: Siz
   maximum = options.max_weight else Int.max_value()
   var groups = Groups.merged(terrain)
   crossings = find_crossings(groups.labels, neighbors)
-  var pairing = Pairing.new(scene_of(groups, crossings, points, maximum), patience)
+  var pairing = Pairing.new(scene_of(groups, crossings, terrain), patience)
   loop {
     costs = crossings.map(((a, b)) => {
       (one, other) = (groups.labels[a], groups.labels[b])
@@ -19,14 +19,14 @@ fn check_each_join(items: [Item], links: [Link], options: Options, patience: Siz
     })
 
     least = costs.min() else F64.infinity()
-    next = pairing.next(scene_of(groups, crossings, points, maximum))
+    next = pairing.next(scene_of(groups, crossings, terrain))
     expect (next is not none) == least.is_finite()
     crossing = next else return
     expect costs[crossing] <= least + 1e-12 * max(least, least_precise)
 
     (a, b) = crossings[crossing]
     (into, from) = groups.unite(groups.labels[a], groups.labels[b], terrain)
-    pairing.note_join(into, from, scene_of(groups, crossings, points, maximum))
+    pairing.note_join(into, from, scene_of(groups, crossings, terrain))
   }
 }
 

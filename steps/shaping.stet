@@ -15,17 +15,17 @@ internal fn shape(take partition: Partition, terrain: Terrain) -> Partition {
   if terrain.options.region_count is none { return partition }
 
   partition = redrawn(partition, :more, terrain)
-  if terrain.options.max_weight is some(maximum) {
-    partition = join(partition, terrain, maximum)
+  if terrain.options.max_weight is not none {
+    partition = join(partition, terrain)
     partition = redrawn(partition, :fewer, terrain)
 
     // The count comes before the maximum.
-    partition = join(partition, terrain)
+    partition = join(partition, terrain.without_maximum())
     partition = redrawn(partition, :balance, terrain)
   }
 
   // Since this comes last, no plan can leave too many regions.
-  join(partition, terrain)
+  join(partition, terrain.without_maximum())
 }
 
 fn redrawn(take partition: Partition, goal: Goal, terrain: Terrain) -> Partition {

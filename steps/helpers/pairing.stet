@@ -3,6 +3,7 @@
 // Each pair is looked after by the group that changed last, and each group has one offer in a heap,
 // for the cheapest pair that it looks after. Until that group changes it can only lose pairs, so an
 // offer that's out of date is never dearer than the one that will replace it.
+import ../../regions { Options }
 import ./centers { Centers }
 import ./points { Points }
 import ./shelves { Entry, Shelf }
@@ -10,14 +11,14 @@ import ./shelves { Entry, Shelf }
 // Pairs of items that touch. Each is listed both ways round, and is known by its position.
 pub type Crossing = (Size, Size)
 
-// The groups as they are now. No two may be joined if they'd weigh more than `max_weight`.
+// The groups as they are now. No two may be joined if together they'd be overweight.
 pub data Scene {
   crossings: [Crossing],
   labels: [Size],
   weights: [Int],
   centers: read Centers,
   points: read Points,
-  max_weight: Int,
+  options: read Options,
 }
 
 // A group shelves its exits once it has looked at each of them about this many times. It waits
@@ -159,7 +160,10 @@ fn Group.take_exits(edit self) -> List<Size> {
 // The group that the crossing leads to, if it can be joined and hasn't come up yet on this visit.
 fn Pairing.new_partner(edit self, crossing: Size, scene: Scene) -> Size? {
   (own, other) = scene.ends(crossing)
-  if own == other or scene.weights[own] + scene.weights[other] > scene.max_weight { return none }
+  if own == other or scene.options.is_overweight(scene.weights[own] + scene.weights[other]) {
+    return none
+  }
+
   if replace(edit @groups[other].visited, @visit) == @visit { none } else { other }
 }
 
