@@ -25,8 +25,9 @@ internal fn join(take partition: Partition, terrain: Terrain) -> Partition {
 
   // No join is cheaper than a free one. So while an area of equal values is being gathered up,
   // there's no need to price all that's around it again and again.
-  free = crossings.filter(((a, b)) => {
-    groups.centers.cost_of_joining(groups.labels[a], groups.labels[b], terrain.points) == 0.0
+  free = crossings.filter(crossing => {
+    (one, other) = crossing.ends(groups.labels)
+    groups.centers.cost_of_joining(one, other, terrain.points) == 0.0
   })
 
   _ = join_across(edit groups, free, wanted, terrain)
@@ -59,7 +60,8 @@ internal fn join_within(plan: [Size], terrain: Terrain) -> Partition {
   Terrain { items, neighbors, options, .. } = terrain
   wanted = options.region_count else panic("only a count calls for joining")
   var groups = Groups.merged(terrain)
-  inside = find_crossings(groups.labels, neighbors).filter(((a, b)) => plan[a] == plan[b])
+  inside = find_crossings(groups.labels, neighbors)
+    .filter(crossing => plan[crossing.from] == plan[crossing.to])
   _ = join_across(edit groups, inside, wanted, terrain)
   joined = Partition.of(groups.labels)
   proof settling.renumbering_keeps_settled(groups.labels, joined.labels, items, neighbors, options)
@@ -69,10 +71,7 @@ internal fn join_within(plan: [Size], terrain: Terrain) -> Partition {
 // Only joins groups that these crossings lead between, and returns how many regions are left.
 fn join_across(edit groups: Groups, crossings: [Crossing], wanted: Int, terrain: Terrain) -> Int {
   proved require is_checked(terrain) and groups.is_sound(terrain)
-  proved require every crossing in crossings {
-    crossing.0 < terrain.neighbors.size and terrain.neighbors[crossing.0].has(crossing.1)
-  }
-
+  proved require are_real(crossings, terrain.neighbors)
   claim groups.is_sound(terrain)
   claim result == regions_under(groups.labels, terrain.items, terrain.options, terrain.items.size)
 
@@ -86,9 +85,9 @@ fn join_across(edit groups: Groups, crossings: [Crossing], wanted: Int, terrain:
     invariant count == regions_under(groups.labels, items, options, items.size)
 
     crossing = pairing.next(scene_of(groups, crossings, terrain)) else break
-    (a, b) = crossings[crossing]
+    (one, other) = crossing.ends(groups.labels)
     spec before = groups.labels
-    (into, from) = groups.unite(groups.labels[a], groups.labels[b], terrain)
+    (into, from) = groups.unite(one, other, terrain)
     proof settling.join_keeps_settled(before, groups.labels, items, neighbors, options, from, into)
     proof counting.join_lowers_count(before, groups.labels, items, options, from, into)
     count -= 1
@@ -124,17 +123,21 @@ fn count_regions(items: [Item], labels: [Size], limit: Size, options: Options) -
   count
 }
 
-fn find_crossings(labels: [Size], neighbors: Neighbors) -> List<Crossing> {
-  claim every crossing in result {
-    crossing.0 < neighbors.size and neighbors[crossing.0].has(crossing.1)
+// Whether each crossing's items really touch.
+spec fn are_real(crossings: [Crossing], neighbors: Neighbors) -> Bool {
+  every crossing in crossings {
+    crossing.from < neighbors.size and neighbors[crossing.from].has(crossing.to)
   }
+}
 
+fn find_crossings(labels: [Size], neighbors: Neighbors) -> List<Crossing> {
+  claim are_real(result, neighbors)
   claim if result.is_empty() { are_apart(labels, neighbors) }
 
   var crossings = List<Crossing>()
   for item, list in neighbors {
     for neighbor in list {
-      if labels[neighbor] != labels[item] { crossings.push((item, neighbor)) }
+      if labels[neighbor] != labels[item] { crossings.push(Crossing { from: item, to: neighbor }) }
     }
   }
 

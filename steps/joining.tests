@@ -12,8 +12,8 @@ fn check_each_join(items: [Item], links: [Link], options: Options, patience: Siz
   crossings = find_crossings(groups.labels, neighbors)
   var pairing = Pairing.new(scene_of(groups, crossings, terrain), patience)
   loop {
-    costs = crossings.map(((a, b)) => {
-      (one, other) = (groups.labels[a], groups.labels[b])
+    costs = crossings.map(crossing => {
+      (one, other) = crossing.ends(groups.labels)
       fits = one != other and groups.weights[one] + groups.weights[other] <= maximum
       if fits { groups.centers.cost_of_joining(one, other, points) } else { F64.infinity() }
     })
@@ -21,11 +21,11 @@ fn check_each_join(items: [Item], links: [Link], options: Options, patience: Siz
     least = costs.min() else F64.infinity()
     next = pairing.next(scene_of(groups, crossings, terrain))
     expect (next is not none) == least.is_finite()
-    crossing = next else return
-    expect costs[crossing] <= least + 1e-12 * max(least, least_precise)
+    (one, other) = (next else return).ends(groups.labels)
+    cost = groups.centers.cost_of_joining(one, other, points)
+    expect cost <= least + 1e-12 * max(least, least_precise)
 
-    (a, b) = crossings[crossing]
-    (into, from) = groups.unite(groups.labels[a], groups.labels[b], terrain)
+    (into, from) = groups.unite(one, other, terrain)
     pairing.note_join(into, from, scene_of(groups, crossings, terrain))
   }
 }

@@ -8,8 +8,14 @@ import ./centers { Centers }
 import ./points { Points }
 import ./shelves { Entry, Shelf }
 
-// Pairs of items that touch. Each is listed both ways round, and is known by its position.
-pub type Crossing = (Size, Size)
+// Two items that touch, and were in different groups. Each such pair is listed both ways round.
+pub data Crossing { from: Size, to: Size }
+
+// The groups that the crossing leads from and to.
+pub fn Crossing.ends(self, labels: [Size]) -> (Size, Size) { (labels[@from], labels[@to]) }
+
+// A crossing's position in a Scene's list.
+pub type CrossingId = distinct Int
 
 // The groups as they are now. No two may be joined if together they'd be overweight.
 pub data Scene {
@@ -39,11 +45,11 @@ pub type Pairing {
 
 type Group {
   // With those on `shelves`, a crossing to each group that this one could join, and perhaps others.
-  exits: List<Size> = [],
+  exits: List<CrossingId> = [],
   // Each was filled with under half as many as the one before had then, so there are only a few.
   shelves: List<Shelf> = [],
   // Shelved crossings that lead here. They become exits again when this group changes.
-  watchers: List<Size> = [],
+  watchers: List<CrossingId> = [],
   changed: Size = 0,
   visited: Size = 0,
   // How many exits it has looked at since it last shelved them.
@@ -51,12 +57,12 @@ type Group {
 }
 
 // `size` is what the two groups have together.
-type Offer { cost: F64, size: Size, crossing: Size, time: Size }
+type Offer { cost: F64, size: Size, id: CrossingId, time: Size }
 
 // A tie goes to the smaller pair, so that an area of equal values is shared out evenly.
 fn is_better(a: Offer, b: Offer) -> Bool {
   if a.cost != b.cost { return a.cost < b.cost }
-  (a.size, a.crossing) < (b.size, b.crossing)
+  (a.size, a.id) < (b.size, b.id)
 }
 
 pub fn Pairing.new(scene: Scene, patience: Size = usual_patience) -> Pairing {
@@ -67,8 +73,8 @@ pub fn Pairing.new(scene: Scene, patience: Size = usual_patience) -> Pairing {
     patience,
   }
 
-  for crossing, (item, _) in scene.crossings {
-    pairing.groups[scene.labels[item]].exits.push(crossing)
+  for at, crossing in scene.crossings {
+    pairing.groups[scene.labels[crossing.from]].exits.push(CrossingId(at))
   }
 
   for label in 0..scene.weights.size { pairing.make_offer(label, scene) }
@@ -76,12 +82,14 @@ pub fn Pairing.new(scene: Scene, patience: Size = usual_patience) -> Pairing {
 }
 
 // A crossing between the cheapest pair. The caller has to join them, and then call `note_join`.
-pub fn Pairing.next(edit self, scene: Scene) -> Size? {
+pub fn Pairing.next(edit self, scene: Scene) -> Crossing? {
+  claim if result is some(crossing) { scene.crossings.has(crossing) }
+
   loop {
     offer = try @offers.pop(is_better)
-    (own, other) = scene.ends(offer.crossing)
+    (own, other) = scene.ends(offer.id)
     if @groups[own].changed > offer.time { continue }
-    if @groups[other].changed <= offer.time { return offer.crossing }
+    if @groups[other].changed <= offer.time { return scene.crossing(offer.id) }
     @make_offer(own, scene)
   }
 }
@@ -90,9 +98,9 @@ pub fn Pairing.note_join(edit self, into: Size, from: Size, scene: Scene) {
   @time += 1
   @groups[into].changed = @time
   for label in [into, from] {
-    for crossing in @groups[label].watchers.take() {
-      @is_watched[crossing] = false
-      @groups[scene.ends(crossing).0].exits.push(crossing)
+    for id in @groups[label].watchers.take() {
+      @is_watched[Int(id)] = false
+      @groups[scene.ends(id).0].exits.push(id)
     }
   }
 
@@ -106,20 +114,20 @@ fn Pairing.make_offer(edit self, label: Size, scene: Scene) {
   var exits = @groups[label].exits.take(), best: Offer? = none
 
   // Fetching the neighbors from memory all at once is quicker than waiting for each in turn.
-  for crossing in exits {
-    other = scene.ends(crossing).1
+  for id in exits {
+    other = scene.ends(id).1
     @groups.prefetch(other)
     scene.weights.prefetch(other)
     scene.centers.prefetch(other, scene.points)
   }
 
-  exits.retain(crossing => @consider(crossing, edit best, scene))
+  exits.retain(id => @consider(id, edit best, scene))
 
   var shelves = @groups[label].shelves.take()
   for edit shelf in shelves {
     while shelf.take_rival(best?.cost else F64.infinity(), scene.centers, scene.points)
-        is some(crossing) {
-      if @consider(crossing, edit best, scene) { exits.push(crossing) }
+        is some(id) {
+      if @consider(id, edit best, scene) { exits.push(id) }
     }
   }
 
@@ -136,30 +144,30 @@ fn Pairing.make_offer(edit self, label: Size, scene: Scene) {
 fn Pairing.shelve(edit self, label: Size, scene: Scene) {
   edit group = @groups[label]
   while group.shelves.last() is some(shelf) and shelf.count <= 2 * group.exits.size {
-    group.exits.append(shelf.crossings())
+    group.exits.append(shelf.ids())
     _ = group.shelves.pop()
   }
 
   @visit += 1
   var entries = List<Entry>()
-  for crossing in @groups[label].exits.take() {
-    neighbor = @new_partner(crossing, scene) else continue
-    entries.push(Entry { crossing, neighbor })
-    if not replace(edit @is_watched[crossing], true) { @groups[neighbor].watchers.push(crossing) }
+  for id in @groups[label].exits.take() {
+    neighbor = @new_partner(id, scene) else continue
+    entries.push(Entry { id, neighbor })
+    if not replace(edit @is_watched[Int(id)], true) { @groups[neighbor].watchers.push(id) }
   }
 
   @groups[label].shelves.push(Shelf.of(label, entries, scene.centers, scene.points))
   @groups[label].work = 0
 }
 
-fn Group.take_exits(edit self) -> List<Size> {
-  for shelf in @shelves.take() { @exits.append(shelf.crossings()) }
+fn Group.take_exits(edit self) -> List<CrossingId> {
+  for shelf in @shelves.take() { @exits.append(shelf.ids()) }
   @exits.take()
 }
 
 // The group that the crossing leads to, if it can be joined and hasn't come up yet on this visit.
-fn Pairing.new_partner(edit self, crossing: Size, scene: Scene) -> Size? {
-  (own, other) = scene.ends(crossing)
+fn Pairing.new_partner(edit self, id: CrossingId, scene: Scene) -> Size? {
+  (own, other) = scene.ends(id)
   if own == other or scene.options.is_overweight(scene.weights[own] + scene.weights[other]) {
     return none
   }
@@ -169,20 +177,19 @@ fn Pairing.new_partner(edit self, crossing: Size, scene: Scene) -> Size? {
 
 // Makes the crossing's offer the best if it's better, and says whether the crossing is worth
 // keeping.
-fn Pairing.consider(edit self, crossing: Size, edit best: Offer?, scene: Scene) -> Bool {
-  own = scene.ends(crossing).0
-  other = @new_partner(crossing, scene) else return false
+fn Pairing.consider(edit self, id: CrossingId, edit best: Offer?, scene: Scene) -> Bool {
+  own = scene.ends(id).0
+  other = @new_partner(id, scene) else return false
   if (@groups[other].changed, other) < (@groups[own].changed, own) {
     cost = scene.centers.cost_of_joining(own, other, scene.points)
     size = scene.centers.size(own) + scene.centers.size(other)
-    offer = Offer { cost, size, crossing, time: @time }
+    offer = Offer { cost, size, id, time: @time }
     if not (best is some(rival) and is_better(rival, offer)) { best = offer }
   }
 
   true
 }
 
-// The groups that the crossing leads from and to.
-fn Scene.ends(self, crossing: Size) -> (Size, Size) {
-  (@labels[@crossings[crossing].0], @labels[@crossings[crossing].1])
-}
+fn Scene.crossing(self, id: CrossingId) -> Crossing { @crossings[Int(id)] }
+
+fn Scene.ends(self, id: CrossingId) -> (Size, Size) { @crossing(id).ends(@labels) }

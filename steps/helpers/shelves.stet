@@ -4,10 +4,11 @@
 // group's. That mean moves a little with each join, so each result says how far it can travel
 // before the match has to be played again. A tie between equal neighbors never has to be.
 import ./centers { Centers, joining_factor }
+import ./pairing { CrossingId }
 import ./points { Points }
 
 // A crossing, and the neighbor that it leads to.
-pub data Entry { crossing: Size, neighbor: Size }
+pub data Entry { id: CrossingId, neighbor: Size }
 
 // `means` has each entry's neighbor as it was when the shelf was filled. `travel` is the length of
 // the path that the group's mean has taken to `position`.
@@ -67,7 +68,7 @@ pub fn Shelf.of(label: Size, take entries: List<Entry>, centers: Centers, points
 
 // Removes the crossing that costs the least, if it beats `cost`. That goes by what the neighbors
 // were like when they were shelved.
-pub fn Shelf.take_rival(edit self, cost: F64, centers: Centers, points: Points) -> Size? {
+pub fn Shelf.take_rival(edit self, cost: F64, centers: Centers, points: Points) -> CrossingId? {
   drift = centers.update_position(@label, edit @position)
 
   // This rounds up, so that a long journey can't hide a short step.
@@ -88,14 +89,13 @@ pub fn Shelf.take_rival(edit self, cost: F64, centers: Centers, points: Points) 
 
   winner = @rows[try best].take_winner()
   @count -= 1
-  @entries[winner].crossing
+  @entries[winner].id
 }
 
-pub fn Shelf.crossings(self) -> List<Size> {
+// The crossings that are still on the shelf.
+pub fn Shelf.ids(self) -> List<CrossingId> {
   @rows.flat_map(row => {
-    row.matches[row.matches.size / 2..].filter_map(
-      own => own.winner.map(at => @entries[at].crossing)
-    )
+    row.matches[row.matches.size / 2..].filter_map(own => own.winner.map(at => @entries[at].id))
   })
 }
 

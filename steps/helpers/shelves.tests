@@ -18,14 +18,14 @@ fn check_each_rival(seed: Int) {
   labels = List<Size>.filled_by(300, item => if item < 200 { item } else { 1 + rng.below(199) })
   var centers = Centers.of(points, labels, 200), left = List<Size>.filled_by(199, at => at + 1)
   var shelf =
-    Shelf.of(0, left.map(neighbor => Entry { crossing: neighbor, neighbor }), centers, points)
+    Shelf.of(0, left.map(neighbor => Entry { id: CrossingId(neighbor), neighbor }), centers, points)
   while left.map(other => centers.cost_of_joining(0, other, points)).min() is some(least) {
     expect shelf.take_rival(least * (1.0 - 1e-12), centers, points) is none
-    taken = shelf.take_rival(F64.infinity(), centers, points) else panic("some are left")
+    taken = Int(shelf.take_rival(F64.infinity(), centers, points) else panic("some are left"))
     expect left.has(taken)
       and centers.cost_of_joining(0, taken, points) <= max(least * (1.0 + 1e-12), rounded_zero)
     left.retain(other => other != taken)
-    expect shelf.count == left.size and shelf.crossings().sorted() == left
+    expect shelf.count == left.size and shelf.ids().map(id => Size(Int(id))).sorted() == left
     for _ in 0..rng.below(3) { centers.add(0, rng.below(300), points) }
   }
 }
