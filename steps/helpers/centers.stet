@@ -80,8 +80,10 @@ inline fn Centers.add_copies(edit self, label: Size, item: Size, copies: Int, po
   }
 }
 
+pub fn Centers.anchor(self, label: Size) -> Size { @groups[label].anchor }
+
 // How far the group's mean is from its anchor.
-inline fn Centers.offset(self, label: Size, feature: Int) -> F64 {
+pub inline fn Centers.offset(self, label: Size, feature: Int) -> F64 {
   @sums[label * @width + feature] / F64(@groups[label].size)
 }
 
@@ -96,62 +98,27 @@ fn Centers.squared_distance(self, label: Size, item: Size, points: Points) -> F6
   total
 }
 
-// How far one group's mean is above another's in a feature. The other group is one of `others`.
-pub inline fn Centers.gap(
-  self,
-  one: Size,
-  others: Centers,
-  other: Size,
-  feature: Int,
-  points: Points,
-) -> F64 {
-  points.gap(@groups[one].anchor, others.groups[other].anchor, feature)
+// How far one group's mean is above another's in a feature.
+pub inline fn Centers.gap(self, one: Size, other: Size, feature: Int, points: Points) -> F64 {
+  points.gap(@anchor(one), @anchor(other), feature)
     + @offset(one, feature)
-    - others.offset(other, feature)
-}
-
-// The squared distance between those means.
-pub fn Centers.squared_gap(self, one: Size, others: Centers, other: Size, points: Points) -> F64 {
-  var total = 0.0
-  for feature in 0..@width {
-    gap = @gap(one, others, other, feature, points)
-    total += gap * gap
-  }
-
-  total
+    - @offset(other, feature)
 }
 
 // How much the variation would rise if two groups became one. This is Ward's criterion.
 pub fn Centers.cost_of_joining(self, one: Size, other: Size, points: Points) -> F64 {
-  @squared_gap(one, self, other, points) * joining_factor(@size(one), @size(other))
+  var total = 0.0
+  for feature in 0..@width {
+    gap = @gap(one, other, feature, points)
+    total += gap * gap
+  }
+
+  total * joining_factor(@size(one), @size(other))
 }
 
 // What joining groups of these sizes costs, for each unit of squared distance between their means.
 pub inline fn joining_factor(one: Size, other: Size) -> F64 {
   F64(one) * F64(other) / F64(one + other)
-}
-
-// A copy of these groups, in which each one's label is its position in the list.
-pub fn Centers.selection(self, labels: [Size]) -> Centers {
-  var sums = List<F64>()
-  for label in labels { sums.extend(@sums[label * @width..(label + 1) * @width]) }
-  Centers { groups: labels.map(label => @groups[label]), width: @width, sums }
-}
-
-// Where the group's mean is, in a form that's only good for `update_position`.
-pub fn Centers.position(self, label: Size) -> List<F64> {
-  List.filled_by(@width, feature => @offset(label, feature))
-}
-
-// Brings a position that the group had earlier up to date, and returns how far it moved.
-pub fn Centers.update_position(self, label: Size, edit position: [F64]) -> F64 {
-  var total = 0.0
-  for feature, edit offset in position {
-    now = @offset(label, feature)
-    total += (now - replace(edit offset, now)).powi(2)
-  }
-
-  total.sqrt()
 }
 
 // How much the group's variation would rise if it took in the item.

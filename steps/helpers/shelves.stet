@@ -10,14 +10,15 @@ import ./points { Points }
 // A crossing, and the neighbor that it leads to.
 pub data Entry { id: CrossingId, neighbor: Size }
 
-// `means` has each entry's neighbor as it was when the shelf was filled. `travel` is the length of
-// the path that the group's mean has taken to `position`.
 pub type Shelf {
   label: Size,
   entries: List<Entry>,
-  means: Centers,
+  // Each entry's neighbor, as it was when the shelf was filled.
+  means: Means,
   rows: List<Row>,
-  position: List<F64>,
+  // How far the group's mean was from its anchor, when the shelf last looked.
+  offsets: List<F64>,
+  // The length of the path that the mean has taken to there.
   travel: F64 = 0.0,
   pub readonly count: Size,
 }
@@ -43,7 +44,7 @@ pub fn Shelf.of(label: Size, take entries: List<Entry>, centers: Centers, points
     .map(entry => {
       var height = 0.0
       for feature, share in slant {
-        height += share * centers.gap(label, centers, entry.neighbor, feature, points)
+        height += share * centers.gap(label, entry.neighbor, feature, points)
       }
 
       (centers.size(entry.neighbor), height, entry)
@@ -62,19 +63,31 @@ pub fn Shelf.of(label: Size, take entries: List<Entry>, centers: Centers, points
     first += row.size
   }
 
-  means = centers.selection(entries.map(entry => entry.neighbor))
-  Shelf { label, count: entries.size, entries, means, rows, position: centers.position(label) }
+  means = Means.of(entries, centers, points.width)
+  offsets = List.filled_by(points.width, feature => centers.offset(label, feature))
+  Shelf { label, count: entries.size, entries, means, rows, offsets }
+}
+
+// Catches up with the group's mean, and adds that step to the travel.
+fn Shelf.follow(edit self, centers: Centers) {
+  var squares = 0.0
+  for feature, edit offset in @offsets {
+    now = centers.offset(@label, feature)
+    squares += (now - replace(edit offset, now)).powi(2)
+  }
+
+  // This rounds up, so that a long journey can't hide a short step.
+  if squares > 0.0 {
+    @travel = (@travel + squares.sqrt()).nextafter(F64.infinity())
+  }
 }
 
 // Removes the crossing that costs the least, if it beats `cost`. That goes by what the neighbors
 // were like when they were shelved.
 pub fn Shelf.take_rival(edit self, cost: F64, centers: Centers, points: Points) -> CrossingId? {
-  drift = centers.update_position(@label, edit @position)
-
-  // This rounds up, so that a long journey can't hide a short step.
-  if drift > 0.0 { @travel = (@travel + drift).nextafter(F64.infinity()) }
-
-  view = View { label: @label, centers, means: @means, points, travel: @travel }
+  @follow(centers)
+  own = Mean { anchor: centers.anchor(@label), offsets: @offsets }
+  view = View { own, means: @means, points, travel: @travel }
   var best: Size? = none, least = cost * clear_saving
   for at, edit row in @rows {
     factor = joining_factor(centers.size(@label), row.size)
@@ -112,13 +125,7 @@ fn Row.take_winner(edit self) -> Size {
 }
 
 // The shelved means, as seen from where the group's is now.
-type View {
-  label: Size,
-  centers: read Centers,
-  means: read Centers,
-  points: read Points,
-  travel: F64,
-}
+type View { own: Mean, means: read Means, points: read Points, travel: F64 }
 
 // None of the match's entries can be nearer than this.
 fn Match.bound(self, view: View) -> F64 { max(@distance - (view.travel - @measured), 0.0) }
@@ -132,7 +139,7 @@ fn play(edit matches: [Match], at: Size, view: View) {
   if matches[at].expires >= view.travel {
     edit known = matches[at]
     if known.measured != view.travel and known.winner is some(winner) {
-      known.distance = view.centers.squared_gap(view.label, view.means, winner, view.points).sqrt()
+      known.distance = view.own.distance(view.means.get(winner), view.points)
       known.measured = view.travel
     }
 
@@ -164,12 +171,48 @@ fn lead_expires(near: Match, far: Match, view: View) -> F64 {
 // How far the group's mean is on one's side of the plane that's halfway between two entries. If
 // they're close together, the difference between their distances would be mostly rounding.
 fn View.to_halfway(self, one: Size, other: Size) -> F64 {
+  (near, far) = (@means.get(one), @means.get(other))
   var lead = 0.0, squares = 0.0
   for feature in 0..@points.width {
-    apart = @means.gap(one, @means, other, feature, @points)
-    lead += apart * (@centers.gap(@label, @means, one, feature, @points) + apart / 2.0)
+    apart = near.gap(far, feature, @points)
+    lead += apart * (@own.gap(near, feature, @points) + apart / 2.0)
     squares += apart * apart
   }
 
   if squares == 0.0 { F64.infinity() } else { lead / squares.sqrt() }
+}
+
+// A copy of a group's mean. As in Centers, it's an item and how far the mean is from that.
+type Mean { anchor: Size, offsets: [F64] }
+
+// How far this mean is above the other in a feature.
+inline fn Mean.gap(self, other: Mean, feature: Int, points: Points) -> F64 {
+  points.gap(@anchor, other.anchor, feature) + @offsets[feature] - other.offsets[feature]
+}
+
+fn Mean.distance(self, other: Mean, points: Points) -> F64 {
+  var total = 0.0
+  for feature in 0..points.width {
+    gap = @gap(other, feature, points)
+    total += gap * gap
+  }
+
+  total.sqrt()
+}
+
+// A Mean for each entry, with their offsets end to end.
+type Means { width: Size, anchors: List<Size>, offsets: List<F64> }
+
+fn Means.of(entries: [Entry], centers: Centers, width: Size) -> Means {
+  var offsets = List<F64>()
+  offsets.reserve(entries.size * width)
+  for entry in entries {
+    for feature in 0..width { offsets.push(centers.offset(entry.neighbor, feature)) }
+  }
+
+  Means { width, anchors: entries.map(entry => centers.anchor(entry.neighbor)), offsets }
+}
+
+fn Means.get(self, entry: Size) -> Mean {
+  Mean { anchor: @anchors[entry], offsets: @offsets[entry * @width..(entry + 1) * @width] }
 }
