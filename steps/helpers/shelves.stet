@@ -28,19 +28,49 @@ pub type Shelf {
 type Row { size: Size, first: Size, matches: List<Match> }
 
 // `distance` was the winner's when the travel was `measured`, and it stays the winner until the
-// travel passes `expires`. There's no winner once all of a match's entries have been taken.
-type Match { winner: Size?, distance: F64 = 0.0, measured: F64 = never_yet, expires: F64 }
+// travel passes `expires`. If it hasn't been measured, the distance is 0, which rules nothing out.
+// Once all of a match's entries have been taken, it has no winner, and the distance is infinite.
+type Match { winner: Size?, distance: F64 = 0.0, measured: F64? = none, expires: F64 }
 
-const never_yet = -1.0
+// The `expires` of a match that has to be played, and of one whose result stands for good.
+const expired = -F64.infinity()
+const never_expires = F64.infinity()
 
 // Costs that are this close count as a tie. Otherwise rounding could bring down every one of a
 // thousand equal neighbors.
 const clear_saving = 1.0 - 1e-13
 
-pub fn Shelf.of(label: Size, take entries: List<Entry>, centers: Centers, points: Points) -> Shelf {
-  // Like neighbors have to meet early, or most matches would be close calls between unlike ones.
+pub fn Shelf.of(label: Size, unordered: [Entry], centers: Centers, points: Points) -> Shelf {
+  entries = in_playing_order(label, unordered, centers, points)
+  var rows = List<Row>(), first = 0
+  for row in entries.chunks_by(entry => centers.size(entry.neighbor)) {
+    var matches = List.filled(row.size, Match { winner: none, expires: expired })
+    for at in 0..row.size {
+      matches.push(Match { winner: first + at, expires: never_expires })
+    }
+
+    rows.push(Row { size: centers.size(row[0].neighbor), first, matches })
+    first += row.size
+  }
+
+  means = Means.of(entries, centers, points.width)
+  offsets = List.filled_by(points.width, feature => centers.offset(label, feature))
+  Shelf { label, count: entries.size, entries, means, rows, offsets }
+}
+
+// Puts the entries in order of size, and then of how far their means lie in one fixed direction.
+// Like neighbors have to meet early, or most matches would be close calls between unlike ones.
+fn in_playing_order(
+  label: Size,
+  entries: [Entry],
+  centers: Centers,
+  points: Points,
+) -> List<Entry> {
+  // With equal shares, the features (1, 0) and (0, 1) would have the same height, and be mixed
+  // together. No whole multiples of sin 1, sin 2 and so on cancel out, so with these, each pattern
+  // of yes/no features or of counts has a height of its own.
   slant = List.filled_by(points.width, feature => F64(feature + 1).sin())
-  entries = entries
+  entries
     .map(entry => {
       var height = 0.0
       for feature, share in slant {
@@ -51,21 +81,6 @@ pub fn Shelf.of(label: Size, take entries: List<Entry>, centers: Centers, points
     })
     .sorted_by(((size, height, _)) => (size, height))
     .map(((_, _, entry)) => entry)
-
-  var rows = List<Row>(), first = 0
-  for row in entries.chunks_by(entry => centers.size(entry.neighbor)) {
-    var matches = List.filled(row.size, Match { winner: none, expires: never_yet })
-    for at in 0..row.size {
-      matches.push(Match { winner: first + at, expires: F64.infinity() })
-    }
-
-    rows.push(Row { size: centers.size(row[0].neighbor), first, matches })
-    first += row.size
-  }
-
-  means = Means.of(entries, centers, points.width)
-  offsets = List.filled_by(points.width, feature => centers.offset(label, feature))
-  Shelf { label, count: entries.size, entries, means, rows, offsets }
 }
 
 // Catches up with the group's mean, and adds that step to the travel.
@@ -115,10 +130,10 @@ pub fn Shelf.ids(self) -> List<CrossingId> {
 fn Row.take_winner(edit self) -> Size {
   winner = @matches[1].winner else panic("a row that has a price has a winner")
   var at = @matches.size / 2 + winner - @first
-  @matches[at] = Match { winner: none, distance: F64.infinity(), expires: F64.infinity() }
+  @matches[at] = Match { winner: none, distance: F64.infinity(), expires: never_expires }
   while at > 1 {
     at /= 2
-    @matches[at].expires = never_yet
+    @matches[at].expires = expired
   }
 
   winner
@@ -128,7 +143,10 @@ fn Row.take_winner(edit self) -> Size {
 type View { own: Mean, means: read Means, points: read Points, travel: F64 }
 
 // None of the match's entries can be nearer than this.
-fn Match.bound(self, view: View) -> F64 { max(@distance - (view.travel - @measured), 0.0) }
+fn Match.bound(self, view: View) -> F64 {
+  measured = @measured else return @distance
+  max(@distance - (view.travel - measured), 0.0)
+}
 
 // Brings a match's winner and distance up to date.
 // allow(deep-input): each call doubles `at`, so the depth is the log of the row's size.
@@ -160,7 +178,7 @@ fn play(edit matches: [Match], at: Size, view: View) {
 
 // The travel up to which none of the entries in `far` can come nearer than the winner of `near`.
 fn lead_expires(near: Match, far: Match, view: View) -> F64 {
-  if not far.distance.is_finite() { return F64.infinity() }
+  if not far.distance.is_finite() { return never_expires }
   by_distance = view.travel + (far.bound(view) - near.distance) / 2.0
   (some(one), some(other)) = (near.winner, far.winner) else return by_distance
   if far.measured != view.travel { return by_distance }
