@@ -6,7 +6,7 @@
 import random { Rng }
 import ./helpers/dividing { Style, divide }
 import ./helpers/drafting { Draft }
-import ./helpers/packing { pack }
+import ./helpers/packing { pack_overweight, pack_pool }
 import ./helpers/partition { Partition }
 import ./helpers/sweeps { Sweeper }
 import ./helpers/terrain { Tally, Terrain }
@@ -68,20 +68,18 @@ pub fn redraw(
   }
 
   // What's promised of single links, and of maps with no loops, mustn't depend on luck.
-  if goal is :split { search.pack_overweight(terrain) }
+  if goal is :split {
+    pack_overweight(edit search.draft, edit search.sweeper, terrain)
+  }
+
   if goal is :more and not search.is_met(terrain) {
     for part in search.draft.parts(terrain) {
-      if not search.is_met(terrain) { search.try_packing(part, terrain) }
+      if not search.is_met(terrain) {
+        pack_pool(part, edit search.draft, edit search.sweeper, terrain)
+      }
     }
   }
 
-  search.draft.plan()
-}
-
-// The same as `redraw` with `split`, but without a search.
-pub fn split_quickly(partition: Partition, terrain: Terrain) -> List<Size>? {
-  var search = Search.new(partition, :split, terrain, 0)
-  search.pack_overweight(terrain)
   search.draft.plan()
 }
 
@@ -215,19 +213,4 @@ fn Search.aim(edit self, now: Int, tally: Tally, is_last: Bool, terrain: Terrain
     :fewer if fewest < now => now - min((now - fewest).ceil_div(steps), @surplus(terrain))
     else => none
   }
-}
-
-// Leaves no overweight region that one cut link would part into two that qualify.
-fn Search.pack_overweight(edit self, terrain: Terrain) {
-  for label in @draft.regions() {
-    if terrain.options.is_overweight(terrain.weight(@draft.members[label])) {
-      @try_packing([label], terrain)
-    }
-  }
-}
-
-fn Search.try_packing(edit self, pool: [Size], terrain: Terrain) {
-  area = @draft.area(pool)
-  pieces = pack(area, area.min() else panic("no region is empty"), edit @sweeper, terrain)
-  if pieces.size > pool.size { @draft.replace(pool, pieces, terrain) }
 }

@@ -15,7 +15,7 @@ import ./lemmas/settling { are_settled, group_weight }
 import ./lemmas/soundness { is_answer, is_checked }
 import ./lemmas/wholeness { are_whole }
 import ./merging { merge }
-import ./redrawing { split_quickly }
+import ./splitting { split_overweight }
 
 // A pass is followed up if fewer than one item in this many moved.
 const sparse_pass = 100
@@ -89,7 +89,7 @@ internal fn trade(partition: Partition, terrain: Terrain) -> Partition {
     if options.region_count is none
         and options.max_weight is some(maximum)
         and trader.weights.any(weight => weight > maximum) {
-      if split_quickly(Partition.of(trader.labels), terrain) is some(plan) {
+      if split_overweight(Partition.of(trader.labels), terrain) is some(plan) {
         trader = Trader.new(merge(terrain, plan), terrain)
       }
     }

@@ -3,16 +3,28 @@
 // It works inward from the tips of a tree of links, and cuts off each piece as soon as it
 // qualifies. No division of that tree has more pieces, and none of them can be parted at one link.
 // An area with no loops has no other tree, so there it's the most possible.
+import ./drafting { Draft }
 import ./sweeps { Sweeper }
 import ./terrain { Terrain }
 
+// Leaves no overweight region that one cut link would part into two that qualify.
+pub fn pack_overweight(edit draft: Draft, edit sweeper: Sweeper, terrain: Terrain) {
+  for label in draft.regions() {
+    if terrain.options.is_overweight(terrain.weight(draft.members[label])) {
+      pack_pool([label], edit draft, edit sweeper, terrain)
+    }
+  }
+}
+
+// Packs the area of these regions afresh, if that makes more of them.
+pub fn pack_pool(pool: [Size], edit draft: Draft, edit sweeper: Sweeper, terrain: Terrain) {
+  area = draft.area(pool)
+  pieces = pack(area, area.min() else panic("no region is empty"), edit sweeper, terrain)
+  if pieces.size > pool.size { draft.replace(pool, pieces, terrain) }
+}
+
 // The area has to be connected, and meet the minimums.
-pub fn pack(
-  area: [Size],
-  start: Size,
-  edit sweeper: Sweeper,
-  terrain: Terrain,
-) -> List<List<Size>> {
+fn pack(area: [Size], start: Size, edit sweeper: Sweeper, terrain: Terrain) -> List<List<Size>> {
   sweep = sweeper.deep(area, start, terrain)
   var weights = sweep.items.map(item => terrain.items[item].weight)
   var sizes = List.filled(area.size, 1)
