@@ -1,6 +1,23 @@
 import ../regions { Item, Options, grid_links }
 import ../tests/model { World }
+import ./helpers/goals { Balance, Fewer, More, Split }
 import ./merging { merge }
+
+type GoalName = split | balance | more | fewer
+
+fn redraw_for(
+  partition: Partition,
+  goal: GoalName,
+  terrain: Terrain,
+  max_work: Int? = none,
+) -> List<Size>? {
+  match goal {
+    :split => redraw(partition, Split {}, terrain, max_work)
+    :balance => redraw(partition, Balance {}, terrain, max_work)
+    :more => redraw(partition, More {}, terrain, max_work)
+    :fewer => redraw(partition, Fewer {}, terrain, max_work)
+  }
+}
 
 // Merging would mend a bad plan, so the tests of whole answers mightn't notice one.
 test "a plan's regions are connected, meet the minimums and are closer to the goal" (seed: Int) {
@@ -8,8 +25,8 @@ test "a plan's regions are connected, meet the minimums and are closer to the go
   World { items, links, options, .. } = world
   terrain = Terrain.of(items, links, options)
   merged = merge(terrain)
-  goal = each(Goal.all)
-  plan = redraw(merged, goal, terrain) else return
+  goal = each(GoalName.all)
+  plan = redraw_for(merged, goal, terrain) else return
 
   before = merged.members()
   after = List<Size>.filled_by(items.size, item => item).group_by(item => plan[item]).values()
@@ -37,9 +54,10 @@ test "a search that runs out of work divides the whole map afresh" {
   terrain = Terrain.of(items, grid_links(20, 20), options)
 
   // Bands of two rows, of which the last takes all that's left.
-  (goal, bands) = each((Goal.split, 1), (Goal.more, 2), (Goal.balance, 8), (Goal.fewer, 10))
+  (goal, bands) =
+    each((GoalName.split, 1), (GoalName.more, 2), (GoalName.balance, 8), (GoalName.fewer, 10))
   labels = List<Size>.filled_by(400, cell => min(cell / 40, bands - 1))
-  plan = try redraw(Partition.of(labels), goal, terrain, max_work: 0)
+  plan = try redraw_for(Partition.of(labels), goal, terrain, max_work: 0)
   found = Partition.of(plan).members()
   expect found.size == 8 and found.all(members => 40 <= members.size <= 60)
 }

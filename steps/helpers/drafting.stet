@@ -32,6 +32,11 @@ pub fn Draft.plan(self) -> List<Size>? {
   if @changes > 0 { @labels } else { none }
 }
 
+// How many more regions there are than were asked for.
+pub fn Draft.surplus(self, terrain: Terrain) -> Int {
+  @count - (terrain.options.region_count else @count)
+}
+
 // The labels of the regions.
 pub fn Draft.regions(self) -> List<Size> {
   List<Size>
