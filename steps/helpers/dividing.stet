@@ -12,7 +12,12 @@ import ./terrain { Tally, Terrain }
 pub type Style = by_value | compact | by_chance
 
 // The branch at one position of a sweep is to become `inside` regions, and the rest `outside`.
-type Cut { at: Size, inside: Int, outside: Int, flaws: Flaws }
+type Cut { at: Size, inside: Int, outside: Int, flaws: Flaws, merit: F64 }
+
+// Merit only decides between cuts that have the same flaws.
+fn Cut.beats(self, other: Cut) -> Bool {
+  if @flaws == other.flaws { @merit > other.merit } else { @flaws.beat(other.flaws) }
+}
 
 // In order of importance.
 type Flaws {
@@ -21,12 +26,10 @@ type Flaws {
   // How many of the regions neither side has room for.
   shortfall: Int,
   strain: F64,
-  variation_change: F64,
 }
 
 fn Flaws.beat(self, other: Flaws) -> Bool {
-  (@imbalance, @shortfall, @strain, @variation_change)
-    < (other.imbalance, other.shortfall, other.strain, other.variation_change)
+  (@imbalance, @shortfall, @strain) < (other.imbalance, other.shortfall, other.strain)
 }
 
 // The area has to be connected, and meet the minimums. There may be fewer than `count` pieces.
@@ -77,7 +80,7 @@ fn cut_in_two(
   var best: (Sweep, Cut)? = none
   for sweep in take sweeps {
     cut = best_cut(sweep, count, style, edit rng, terrain) else continue
-    if not (best is some((_, rival)) and rival.flaws.beat(cut.flaws)) { best = (sweep, cut) }
+    if not (best is some((_, rival)) and rival.beats(cut)) { best = (sweep, cut) }
   }
 
   best
@@ -90,41 +93,39 @@ fn best_cut(sweep: Sweep, count: Int, style: Style, edit rng: Rng, terrain: Terr
   }
 
   whole = Pressure.of(tallies[0], count, terrain)
-  is_random = style is :by_chance
-  comfort = if is_random {
-    Pressure { fullness: 1.0, thinness: 1.0 }
-  } else {
-    whole.halfway_to_limits()
+  (comfort, merits) = match style {
+    :by_value | :compact =>
+      (whole.halfway_to_limits(), Merits.gains(branch_sums(sweep, terrain.points)))
+    :by_chance => (at_limits, Merits.draws(tallies.map(_ => rng.float())))
   }
-
-  draws = if is_random { tallies.map(_ => rng.float()) } else { [] }
-  sums = if is_random { [] } else { branch_sums(sweep, terrain.points) }
 
   var best: Cut? = none
   for at in 1..tallies.size {
     (branch, rest) = (tallies[at], tallies[0].minus(tallies[at]))
     (inside, outside) = share_out(count, branch, rest, whole, terrain) else continue
-    var flaws = Flaws {
+    flaws = Flaws {
       imbalance: max(count / 4 - min(inside, outside), 0),
       shortfall: count - inside - outside,
       strain: strain(branch, inside, comfort, terrain) + strain(rest, outside, comfort, terrain),
-      variation_change: -F64.infinity(),
     }
 
     // Most cuts lose whatever they gain, and that takes the longest to work out.
     if best is some(rival) and rival.flaws.beat(flaws) { continue }
-    flaws.variation_change = -if is_random {
-      draws[at]
-    } else {
-      variation_gain(at, sums, tallies, terrain.points.width)
-    }
-
-    if not (best is some(rival) and rival.flaws.beat(flaws)) {
-      best = Cut { at, inside, outside, flaws }
-    }
+    cut = Cut { at, inside, outside, flaws, merit: merits.of_cut(at, tallies, terrain.points) }
+    if not (best is some(rival) and rival.beats(cut)) { best = cut }
   }
 
   best
+}
+
+// A cut's merit is how much it lowers the variation, or else a random draw for its position.
+type Merits = gains(branch_sums: List<F64>) | draws(List<F64>)
+
+fn Merits.of_cut(self, at: Size, tallies: [Tally], points: Points) -> F64 {
+  match self {
+    :gains(sums) => variation_gain(at, sums, tallies, points.width)
+    :draws(draws) => draws[at]
+  }
 }
 
 // For each position, a row that adds up how far its branch's items are from the first item. An
@@ -161,6 +162,8 @@ fn variation_gain(at: Size, sums: [F64], tallies: [Tally], width: Size) -> F64 {
 // How close an area's average region would be to the maximum, and to the minimums. At 1 it's right
 // at that limit.
 type Pressure { fullness: F64, thinness: F64 }
+
+const at_limits = Pressure { fullness: 1.0, thinness: 1.0 }
 
 fn Pressure.of(tally: Tally, count: Int, terrain: Terrain) -> Pressure {
   Pressure {
