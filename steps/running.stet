@@ -23,7 +23,8 @@ import ./lemmas/wholeness
 import ./merging { merge }
 import ./redrawing { redraw }
 import ./reporting { report }
-import ./trading { trade }
+import ./splitting { split_overweight }
+import ./trading { Trader }
 
 pub fn run_steps(items: [Item], links: [Link], options: Options) -> Grouping fails Problem {
   check_input(items, links, options)
@@ -55,7 +56,7 @@ fn try_from(take start: Partition, terrain: Terrain) -> Partition {
   claim is_answer(result, terrain)
 
   shaped = shape(start, terrain)
-  trade(shaped, terrain)
+  trade_and_split(shaped, terrain)
 }
 
 // On a map with no loops, where every item meets the minimums by itself, this finds a division
@@ -84,7 +85,7 @@ fn try_without_maximum(merged: Partition, to_beat: Misses, terrain: Terrain) -> 
   if not at_best.beat(to_beat) { return none }
 
   // These trades pay no heed to the maximum, so they're only kept if every region ends within it.
-  traded = trade(shaped, no_maximum)
+  traded = trade_and_split(shaped, no_maximum)
   if not Misses.of(traded, terrain).is_overweight { return traded }
 
   // From a better start, a try keeps every region that the count calls for.
@@ -121,4 +122,30 @@ fn redrawn(take partition: Partition, goal: any Goal, terrain: Terrain) -> Parti
 
   plan = redraw(partition, goal, terrain) else return partition
   merge(terrain, plan)
+}
+
+// Trading and splitting take turns, until a pass moves nothing or `max_passes` have been made.
+internal fn trade_and_split(partition: Partition, terrain: Terrain) -> Partition {
+  proved require is_answer(partition, terrain)
+  claim is_answer(result, terrain)
+  claim if terrain.options.max_passes is some(limit) { Trader.make_pass.calls.size <= limit }
+  claim Trader.make_pass.calls.size == terrain.options.max_passes
+    or last Trader.make_pass returned false
+
+  var trader = Trader.new(partition, terrain), passes = 0
+  while passes != terrain.options.max_passes {
+    // After every pass, every region is connected and meets the minimums.
+    invariant trader.is_sound(terrain)
+    invariant Trader.make_pass.calls.size == passes
+
+    passes += 1
+    if not trader.make_pass(terrain) { break }
+
+    // Splitting adds regions, so a count rules it out.
+    if terrain.options.region_count is not none or not trader.has_overweight(terrain) { continue }
+    plan = split_overweight(trader.partition(terrain), terrain) else continue
+    trader = Trader.new(merge(terrain, plan), terrain)
+  }
+
+  trader.partition(terrain)
 }

@@ -14,8 +14,6 @@ import ./lemmas/counting { are_within_count }
 import ./lemmas/settling { are_settled, group_weight }
 import ./lemmas/soundness { is_answer, is_checked }
 import ./lemmas/wholeness { are_whole }
-import ./merging { merge }
-import ./splitting { split_overweight }
 
 // A pass is followed up if fewer than one item in this many moved.
 const sparse_pass = 100
@@ -35,7 +33,7 @@ const max_overruns = 2
 // An item is a close call if about this many moves could change which region suits it better.
 const few_moves = 32
 
-type Trader {
+internal type Trader {
   labels: List<Size>,
   weights: List<Int>,
   centers: Centers,
@@ -45,7 +43,7 @@ type Trader {
 
 // Whether the sizes and weights are the true ones, every region is in one piece and meets the
 // minimums, and there aren't too many.
-spec fn Trader.is_sound(self, terrain: Terrain) -> Bool {
+internal spec fn Trader.is_sound(self, terrain: Terrain) -> Bool {
   Terrain { items, neighbors, options, .. } = terrain
   is_checked(terrain)
     and @labels.size == items.size
@@ -65,45 +63,7 @@ spec fn adds_no_overweight(before: [Size], after: [Size], terrain: Terrain) -> B
   }
 }
 
-internal fn trade(partition: Partition, terrain: Terrain) -> Partition {
-  proved require is_answer(partition, terrain)
-  claim is_answer(result, terrain)
-  claim if terrain.options.max_passes is some(limit) { Trader.make_pass.calls.size <= limit }
-  claim Trader.make_pass.calls.size == terrain.options.max_passes
-    or last Trader.make_pass returned false
-
-  Terrain { items, points, neighbors, options } = terrain
-  var trader = Trader.new(partition, terrain), passes = 0
-  while passes != options.max_passes {
-    // After every pass, every region is connected and meets the minimums.
-    invariant trader.is_sound(terrain)
-    invariant Trader.make_pass.calls.size == passes
-
-    passes += 1
-    if not trader.make_pass(terrain) { break }
-
-    // Starting afresh keeps rounding errors from building up, and from holding up a move for long.
-    trader.centers = Centers.of(points, trader.labels, trader.weights.size)
-
-    // The pass may have left an overweight region in a shape that can be split.
-    if options.region_count is none
-        and options.max_weight is some(maximum)
-        and trader.weights.any(weight => weight > maximum) {
-      if split_overweight(Partition.of(trader.labels), terrain) is some(plan) {
-        trader = Trader.new(merge(terrain, plan), terrain)
-      }
-    }
-  }
-
-  traded = Partition.of(trader.labels)
-  proof settling.renumbering_keeps_settled(trader.labels, traded.labels, items, neighbors, options)
-  proof counting.renumbering_keeps_count(
-    trader.labels, trader.weights.size, traded.labels, traded.count, items, neighbors, options,
-  )
-  traded
-}
-
-fn Trader.new(partition: Partition, terrain: Terrain) -> Trader {
+internal fn Trader.new(partition: Partition, terrain: Terrain) -> Trader {
   claim result.labels == partition.labels and result.centers.has_sizes_of(result.labels)
   claim result.weights.size == partition.count
   claim every label, weight in result.weights {
@@ -121,8 +81,26 @@ fn Trader.new(partition: Partition, terrain: Terrain) -> Trader {
   }
 }
 
+// The groups as they are now.
+internal fn Trader.partition(self, terrain: Terrain) -> Partition {
+  proved require @is_sound(terrain)
+  claim is_answer(result, terrain)
+
+  Terrain { items, neighbors, options, .. } = terrain
+  traded = Partition.of(@labels)
+  proof settling.renumbering_keeps_settled(@labels, traded.labels, items, neighbors, options)
+  proof counting.renumbering_keeps_count(
+    @labels, @weights.size, traded.labels, traded.count, items, neighbors, options,
+  )
+  traded
+}
+
+internal fn Trader.has_overweight(self, terrain: Terrain) -> Bool {
+  terrain.options.max_weight is some(maximum) and @weights.any(weight => weight > maximum)
+}
+
 // Gives each item a turn to move, follows that up if only a few did, and says whether any did.
-fn Trader.make_pass(edit self, terrain: Terrain) -> Bool {
+internal fn Trader.make_pass(edit self, terrain: Terrain) -> Bool {
   proved require @is_sound(terrain)
   claim @is_sound(terrain)
   claim result or @labels == old @labels
@@ -134,8 +112,12 @@ fn Trader.make_pass(edit self, terrain: Terrain) -> Bool {
     if not is_neck and @try_moving(item, terrain) { moves += 1 }
   }
 
-  if 0 < moves < terrain.items.size / sparse_pass { @follow_up(terrain) }
-  moves > 0
+  if moves == 0 { return false }
+  if moves < terrain.items.size / sparse_pass { @follow_up(terrain) }
+
+  // Starting afresh keeps rounding errors from building up, and from holding up a move for long.
+  @centers = Centers.of(terrain.points, @labels, @weights.size)
+  true
 }
 
 // A border may only advance by one item in a pass, and have to cross much of the map. So this goes

@@ -2,6 +2,7 @@ import ../regions { Item, Link, Options, grid_links }
 import ../tests/maps { row }
 import ../tests/model { World }
 import ./merging { merge }
+import ./running { trade_and_split }
 
 fn traded(
   values: [F64],
@@ -11,7 +12,7 @@ fn traded(
   max_passes: Size? = none,
 ) -> List<Size> {
   terrain = Terrain.of(row(values), links, Options { min_size, max_passes })
-  trade(Partition.of(labels), terrain).labels
+  trade_and_split(Partition.of(labels), terrain).labels
 }
 
 // The labels of a row that's cut in two.
@@ -164,5 +165,5 @@ test "an overweight region is split as soon as a trade allows it" {
   )
   options = Options { min_size: 2, max_weight: 10, max_passes: each(1, none) }
   terrain = Terrain.of(items, grid_links(6, 1), options)
-  expect trade(Partition.of(split_at(3, 6)), terrain).labels == [0, 0, 1, 1, 2, 2]
+  expect trade_and_split(Partition.of(split_at(3, 6)), terrain).labels == [0, 0, 1, 1, 2, 2]
 }
