@@ -47,13 +47,24 @@ pub spec fn Centers.has_sizes_of(self, labels: [Size]) -> Bool {
   every label, center in @groups { center.size == group_size(labels, label) }
 }
 
+// Whether one group's size has changed by this much, and no other's has. An importer's proof of
+// trading runs out of time without the claims that use this, though ours doesn't.
+spec fn Centers.is_resized(self, before: Centers, label: Int, change: Int) -> Bool {
+  @groups.size == before.groups.size and every each, center in @groups {
+    center.size == before.groups[each].size + if each == label { change } else { 0 }
+  }
+}
+
 pub fn Centers.add(edit self, label: Size, item: Size, points: Points) {
+  claim @is_resized(old self, label, 1)
+
   if @groups[label].size == 0 { @groups[label].anchor = item }
   @add_copies(label, item, 1, points)
 }
 
 pub fn Centers.remove(edit self, label: Size, item: Size, points: Points) {
   require @size(label) > 1
+  claim @is_resized(old self, label, -1)
 
   @add_copies(label, item, -1, points)
 }
