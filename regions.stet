@@ -36,12 +36,13 @@ pub data Options {
   // counts as constant, and adds nothing to either, if its highest and lowest values differ by no
   // more than 1e-15 times the larger of their absolute values.
   standardize: Bool = false,
-  // The most passes that trading may make, where 0 only merges. Each takes time roughly in
-  // proportion to the map. With none, it goes on until no move helps. A call that has to try
-  // again for its count or maximum may make this many each time.
+  // The most passes that trading may make. With 0 nothing is traded, but merging, redrawing and
+  // joining still happen. Each pass takes time roughly in proportion to the map. With none, trading
+  // goes on until no move helps. A call that has to try again for its count or maximum may make
+  // this many each time.
   max_passes: Size? = none,
   // How many regions to make, not counting islands. There may be fewer if the minimums are in the
-  // way, and there are more only if the map has more separate parts than this.
+  // way, and there are more only if more separate parts of the map than this meet the minimums.
   region_count: Int? = none,
   // The most that a region should weigh. The minimums and the count come first, so a region may
   // still be above it, and is then listed in `overweight`.

@@ -86,7 +86,7 @@ fn find_overweight(regions: [Region], options: Options) -> List<Size> {
   overweight
 }
 
-// The `proved require` makes merging and trading show that the panic below can't happen.
+// The `proved require` makes the earlier steps show that the panic below can't happen.
 fn find_borders(places: [Place], terrain: Terrain) -> List<Border> {
   proved require are_islands_alone(places, terrain.neighbors)
   claim every border in result {

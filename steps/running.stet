@@ -9,7 +9,8 @@
 //
 // A program that imports this package has to prove each `proved require` of a `pub` function again,
 // along with all that it rests on, before it can be released. So a function that has one is
-// `internal`, and this is how regions.stet reaches them.
+// `internal`, and this is how regions.stet reaches them. A step can't see what's `internal` in
+// helpers/, so the functions that it calls there have none.
 import ../regions { Grouping, Item, Link, Options, Problem }
 import ./checking { check_input }
 import ./fitting { fit }

@@ -108,7 +108,7 @@ fn after_pass(world: World, start: Groups) -> Groups? {
   in_order(groups)
 }
 
-// The groups that merging left, and then those after each pass that moves an item.
+// The groups before trading, and then those after each pass that moves an item.
 fn traded(world: World) -> List<Groups>? {
   var history: List<Groups> = [grouped(world, 0)]
   loop {

@@ -1,5 +1,5 @@
 // Random requests to reassign items, compared with a slow, plain version that's written from
-// NOTES.md.
+// README.md and NOTES.md.
 import random { Rng }
 import regions { Grouping, Problem, group, reassign }
 import ./model { World }

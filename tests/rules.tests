@@ -1,4 +1,4 @@
-// The rules in NOTES.md, on random maps.
+// The rules in NOTES.md, on random maps with no count or maximum. limits.tests has those.
 import random
 import regions { Grouping, Item, Options, grid_links, group }
 import ./model { World, deviation, is_close, least_precise, mean }

@@ -69,7 +69,7 @@ pub fn Centers.remove(edit self, label: Size, item: Size, points: Points) {
   @add_copies(label, item, -1, points)
 }
 
-// Adds all of one group's items to another. The first group mustn't be used after that.
+// Adds all of one group's items to another. The group `from` mustn't be used after that.
 pub fn Centers.absorb(edit self, into: Size, from: Size, points: Points) {
   Center { size, anchor, traffic } = @groups[from]
   @add_copies(into, anchor, size, points)

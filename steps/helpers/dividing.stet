@@ -109,7 +109,7 @@ fn best_cut(sweep: Sweep, count: Int, style: Style, edit rng: Rng, terrain: Terr
       strain: strain(branch, inside, comfort, terrain) + strain(rest, outside, comfort, terrain),
     }
 
-    // Most cuts lose whatever they gain, and that takes the longest to work out.
+    // Most cuts lose whatever their merit is, and that takes the longest to work out.
     if best is some(rival) and rival.flaws.beat(flaws) { continue }
     cut = Cut { at, inside, outside, flaws, merit: merits.of_cut(at, tallies, terrain.points) }
     if not (best is some(rival) and rival.beats(cut)) { best = cut }

@@ -1,4 +1,4 @@
-// All that's known about the map. Every step takes it in this one shape.
+// All that's known about the map. Every step from merging on takes it in this one shape.
 //
 // The lemmas name its parts instead, since they say nothing of the points, and reassigning has to
 // judge a request before it spends time on those.
