@@ -22,7 +22,6 @@ None.
 - Any two neighbors that touch are compatible, however different they are. So an outlier joins a region.
 - A region may go around the end of a barrier.
 - Weights are whole numbers, and only count toward the minimum and the maximum. Every item counts once in means, variation and contrast.
-- `standardize` goes by every item, even on an island, both for a feature's deviation and for whether it counts as constant.
 - A trade never changes the number of regions. With no count, the number isn't always the most that the minimum allows.
 - An item of weight 0 adds no weight and takes none away. So it may join an overweight region, and only leaves one to lower the variation.
 - An overweight region gives up what it can, even if it can never get within the maximum.
@@ -30,8 +29,8 @@ None.
 - When `group` tries again, it keeps its first answer unless the next has more of the regions that the count calls for, or as many and none overweight. So a maximum that would have been met anyway can still change the regions, and with a maximum, a higher `max_passes` can give quite different regions, or miss a maximum that a lower one met.
 - If the first answer misses a maximum that rule 11 promises, the whole map is cut afresh by weight, and values only decide the cuts that are left over, and the trades.
 - When two joins cost the same, the smaller pair usually wins. Costs that agree to 13 digits may count as the same.
-- Redrawing makes some choices by chance, from a fixed seed, and gives up after an amount of work that goes by the size of the map, or sooner if it's getting nowhere near the count. So the same input gives the same answer, but a small change to it may redraw every region.
-- A bad count is reported before a bad maximum.
+- Redrawing makes some choices by chance, from a fixed seed, and gives up after an amount of work that goes by the size of the map, or sooner if it's getting nowhere near the count. So the same input gives the same answer.
+- A count under 1 is refused, and so is a maximum under `min_weight`. The count is reported first.
 - Trading doesn't swap a pair of items between two regions that are both right at a minimum.
 - A pass of trading takes the items in order, and moves each to the touching region that it adds the least to, of those that have room for it. An item that held its region together when the pass began waits for the next one.
 - If fewer than one item in 100 moves, the pass goes on with a follow-up, which gives more turns to the items around each change. It does a few passes' worth of work at most, and counts as part of the pass for `max_passes`. Once two follow-ups have used all of that, the later ones put first the items that are closest to moving. So the size of the whole map can affect the order of trades, and with it the regions, in any part of it.
@@ -42,7 +41,8 @@ None.
 - Items may have no features, and a weight may be 0. A negative weight or minimum is refused, and so is a total weight that doesn't fit in an Int.
 - A feature has to be a number from -1e100 to 1e100.
 - An item that's on both sides of one barrier is refused. A barrier may name items that aren't linked.
-- If the items, links or options have changed since the earlier answer, a reassignment is refused unless the new answer keeps rules 1 to 5 and 8. So a move can mend a region that has fallen under a minimum, but an island can't be brought in without grouping again.
-- A reassignment reports a problem with the input first, then an earlier answer of the wrong size or that contradicts itself, a missing item, a missing region, an item on an island, and last a rule that the new answer would break. Of those rules, an empty region comes before one under a minimum, and that before one in pieces.
+- If a change to the items, links or options means that an island no longer is one, it can't be brought in without grouping again.
+- A reassignment reports a problem with the input first, then an earlier answer of the wrong size or that's inconsistent, a missing item, a missing region, an item on an island, and last a rule that the new answer would break. Of those rules, an empty region comes before one under a minimum, and that before one in pieces.
 - If several listed items or several regions have the same problem, the lowest is named, so the order of the list doesn't change a refusal either.
 - A region that doesn't exist is refused even with an empty list.
+- An earlier answer is inconsistent if its places and members disagree, or a list of members is empty or not ascending.

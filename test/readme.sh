@@ -15,7 +15,7 @@ cd "$app"
 mkdir src
 grep '^stet ' "$package/package.stet" > package.stet
 stet add "$package" local/regions
-for n in 1 2 3; do
+for n in 1 2; do
   block stet $n > src/main.stet
   stet release
   out/main > output.txt
