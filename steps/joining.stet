@@ -82,6 +82,8 @@ fn join_across(edit groups: Groups, crossings: [Crossing], wanted: Int, terrain:
   while count > wanted {
     // After every join, every region is connected and meets the minimums.
     invariant groups.is_sound(terrain)
+
+    // Each join makes one region of two.
     invariant count == regions_under(groups.labels, items, options, items.size)
 
     crossing = pairing.next(scene_of(groups, crossings, terrain)) else break

@@ -30,16 +30,17 @@ fn spread(starts: [Size], labels: [Size], neighbors: Neighbors) -> List<Bool> {
   var reached = List.filled_by(labels.size, item => starts[labels[item]] == item)
   var waiting = copy starts
   while waiting.pop() is some(from) {
+    // Only what can be reached is marked.
     invariant are_reachable(reached, starts, labels, neighbors)
     invariant every item in waiting { item < reached.size and reached[item] }
+
+    // Once nothing is waiting, nothing more can be reached.
     invariant every item, list in neighbors {
       waiting.has(item) or has_spread(reached, labels, item, list)
     }
 
     for at, to in neighbors[from] {
       invariant are_reachable(reached, starts, labels, neighbors) and reached[from]
-      invariant every item in waiting { item < reached.size and reached[item] }
-      invariant every item, label in labels { reached[item] or starts[label] != item }
       invariant has_spread(reached, labels, from, neighbors[from][..at])
       invariant every item, list in neighbors {
         item == from or waiting.has(item) or has_spread(reached, labels, item, list)

@@ -119,6 +119,8 @@ pub proof fn join_lowers_count(
     == regions_under(before, items, options, before.size) - 1
 
   settling.merge_adds_up(before, after, items, from, into)
+
+  // Only `from` stops being a region.
   prove every label: Int {
     label == from
       or is_region(after, items, options, label) == is_region(before, items, options, label)

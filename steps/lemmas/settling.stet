@@ -94,6 +94,8 @@ pub proof fn join_keeps_settled(
   claim are_settled(after, items, neighbors, options)
 
   merge_adds_up(before, after, items, from, into)
+
+  // An island stays an island.
   prove every label in after {
     if label != into and is_alone(before, neighbors, label) { is_alone(after, neighbors, label) }
   }
@@ -131,6 +133,6 @@ pub proof fn members_add_up(members: [Size], labels: [Size], items: [Item], labe
 
   // An importer's proof fails without these, though ours doesn't.
   weight = found.sum(item => if 0 <= item < items.size { items[item].weight } else { 0 })
-  prove weight == group_weight(labels, items, label)
-  prove weight == regions.weight_of(members, items)  // Nor may this be pruned.
+  prove weight == group_weight(labels, items, label)  // This mustn't be pruned.
+  prove weight == regions.weight_of(members, items)   // Nor may this be pruned.
 }
