@@ -43,7 +43,7 @@ An item is known by its position in the list. Two items *touch* if they're linke
 To divide a map among a team, ask for one region each, with a minimum and a maximum on either side of a fair share, as `stet run demo/team.stet` does. Missing the count or the maximum isn't a failure, so check both.
 
 ## Moving items by hand
-`reassign` gives a list of items, all at once, to one region of an earlier answer, and works out every figure afresh. The move may raise the variation or put the region above the maximum. If it would leave a region empty, under a minimum or in pieces, it's refused.
+`reassign` gives a list of items, all at once, to one region of an earlier answer, and works out every figure afresh. The list's order and repeats don't matter. The move may raise the variation or put the region above the maximum. If it would leave a region empty, under a minimum or in pieces, it's refused.
 
 ```stet
 import local/regions { Item, Options, grid_links }
@@ -85,7 +85,7 @@ Every answer from `group` or `reassign` keeps these five rules:
 5. There are no more regions than the count, unless no two of them touch. In `group`, one step of this is checked on every call instead, and would panic if joining stopped too soon.
 
 These are proved too:
-- Each weight is the sum of its members' weights, `overweight` lists exactly the regions above the maximum, and two regions have a border just if they touch.
+- Each weight is the sum of its members' weights, `overweight` lists exactly the regions above the maximum in ascending order, and two regions have a border just if they touch.
 - `group` refuses invalid input, and nothing else. Reordering, reversing or repeating links doesn't change its answer.
 - Regions stay connected and meet the minimums after every join and trade.
 - No trade adds weight to a region so that it ends above the maximum, except in a try that's made without the maximum.
@@ -95,8 +95,8 @@ These are proved too:
 The proofs don't say that a region's items are similar, or that there are enough regions. One region for a whole connected map would satisfy them. Nor do they say that a call finishes without a panic.
 
 ## What's only tested
-These promises are tested on random maps, most of which have up to 49 items:
-- Each merge, join and trade picks the partner that adds the least variation. Those steps are also compared with slow, plain versions, except where two choices tie.
+These promises are tested on examples and on random maps, most of which have up to 49 items:
+- Each merge, join and trade picks the partner that adds the least variation, of those that it may choose. Those steps are also compared with slow, plain versions, except where two choices tie.
 - Each trade lowers the variation or lightens an overweight region. Unless `max_passes` cuts trading short, no single move that would help is left, apart from rounding errors.
 - Up to the count, you get no fewer regions than the same call gives without a count or a maximum. Where the links form no loops, no division comes closer to the count. Neither option changes the islands.
 - A maximum never costs a region. If the call without it has no region above it, none is overweight, unless that buys a number of regions closer to the count.
